@@ -1,0 +1,1 @@
+// Finds level, sunny sites in a deep valley, for a mapping tool that's written in C.
