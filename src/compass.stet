@@ -1,0 +1,55 @@
+// The directions in which horizons are found.
+//
+// They point from a cell to each cell on the rim of a square around it. So a sight line meets a
+// cell's center every few steps, and all the cells that it meets can share one sweep.
+
+import ./angles { full_turn }
+
+// A sweep's time grows with the square of this, and its exact arithmetic relies on the limit.
+export const max_directions = 360
+
+pub type DirectionCount = Int where 8 <= it <= max_directions and it % 8 == 0
+pub type Offset = Int where -max_directions / 8 <= it <= max_directions / 8
+
+// The way from a cell to the next center that a sight line meets, in cells.
+pub data Step { east: Offset, north: Offset }
+
+// Direction 0 is north, and the others follow clockwise.
+pub fn step_of(direction: Size, count: DirectionCount) -> Step {
+  require direction < count
+
+  radius = count / 8
+  from_corner = (direction + radius) % count  // This counts from the square's northwest corner.
+  along = from_corner % (2 * radius) - radius
+  (east, north) = match from_corner / (2 * radius) {
+    0 => (along, radius)
+    1 => (radius, -along)
+    2 => (-along, -radius)
+    else => (-radius, along)
+  }
+
+  common = radius.gcd(along)
+  Step { east: east / common, north: north / common }
+}
+
+fn Step.azimuth(self) -> Int {
+  angle = angles.from_radians(F64(@east).atan2(F64(@north))).round()
+  (angle.to_int() else panic("a step's angle is finite")).floor_mod(full_turn)
+}
+
+// Returns each direction's azimuth, clockwise from north, in rising order.
+pub fn azimuths(count: DirectionCount) -> List<Int> {
+  List.filled_by(count, direction => step_of(direction, count).azimuth())
+}
+
+// The nearest direction on each side of an azimuth. They're the same if it lies right on one.
+pub data Flanks { before: Size, after: Size }
+
+pub fn flanks(azimuths: [Int], azimuth: Int) -> Flanks {
+  claim result.before < azimuths.size and result.after < azimuths.size
+
+  bearing = azimuth.floor_mod(full_turn)
+  before = azimuths.find_last_where(each => each <= bearing) else panic("north is a direction")
+  after = if azimuths[before] == bearing { before } else { (before + 1) % azimuths.size }
+  Flanks { before, after }
+}

@@ -1,0 +1,30 @@
+test "eight directions are the points of the compass" {
+  expect azimuths(8) == [0, 4500, 9000, 13500, 18000, 22500, 27000, 31500]
+}
+
+test step_of {
+  0, 32  => Step { east: 0, north: 1 }
+  1, 32  => Step { east: 1, north: 4 }
+  2, 32  => Step { east: 1, north: 2 }
+  8, 32  => Step { east: 1, north: 0 }
+  11, 32 => Step { east: 4, north: -3 }
+  20, 32 => Step { east: -1, north: -1 }
+  31, 32 => Step { east: -1, north: 4 }
+}
+
+test "every compass starts at north and goes once around, clockwise" {
+  for count in 8..=max_directions by 8 {
+    all = azimuths(count)
+    expect all.size == count and all[0] == 0 and all[count - 1] < full_turn
+    for i in 1..count { expect all[i - 1] < all[i] }
+  }
+}
+
+test "an azimuth is flanked by the nearest direction on each side" {
+  points = azimuths(8)
+  expect flanks(points, 1) == Flanks { before: 0, after: 1 }
+  expect flanks(points, 17999) == Flanks { before: 3, after: 4 }
+  expect flanks(points, 18000) == Flanks { before: 4, after: 4 }
+  expect flanks(points, 35999) == Flanks { before: 7, after: 0 }
+  expect flanks(points, 36000) == Flanks { before: 0, after: 0 }
+}
