@@ -1,0 +1,34 @@
+// Terrain for the tests of several modules.
+
+import random
+import ./terrain { Terrain, missing }
+
+pub type SmallSide = Int where 1 <= it <= 12
+
+// Gentle ground has many ties, and extreme ground has the largest numbers that a caller can pass.
+pub type Landscape = gentle | rugged | extreme
+
+pub data Sample {
+  width: SmallSide,
+  height: SmallSide,
+  landscape: Landscape,
+  has_holes: Bool,
+  seed: u32,
+}
+
+pub fn Sample.elevations(self) -> List<i32> {
+  var rng = random.new(@seed)
+  List.filled_by(@width * @height, _ => {
+    if @has_holes and rng.below(15) == 0 { return missing }
+    match @landscape {
+      :gentle => i32(rng.below(3) * 500)
+      :rugged => i32(5_000_000 + rng.below(4000))
+      :extreme => [missing + 1, 0, i32.max_value()][rng.below(3)]
+    }
+  })
+}
+
+// Makes a terrain whose cells are a meter wide.
+pub fn terrain_of(width: Int, elevations: [i32]) -> Terrain {
+  Terrain { width, height: elevations.size / width, cell_size: 1000, elevations }
+}

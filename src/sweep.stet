@@ -1,0 +1,151 @@
+// Finds every cell's horizon in one direction, in time that's linear in the number of cells.
+//
+// Parallel lines are drawn so that each cell's center lies on one. A line is walked away from the
+// edge that its cells look toward, keeping the upper convex hull of the ground that it has passed.
+// A cell's horizon is then its neighbor on that hull.
+
+import ./angles { right_angle }
+import ./compass { Step }
+import ./terrain { Terrain, missing }
+
+// What a cell sees in one direction.
+pub data Horizon {
+  // How far the skyline is above level, in hundredths of a degree, rounded up.
+  angle: u16,
+  // Terrain is missing along the sight line, so the true skyline may be higher.
+  is_uncertain: Bool,
+}
+
+// A Horizon in two bytes, since one is kept for every cell and direction. The flag is the low bit.
+pub type Packed = u16
+
+fn pack(angle: Int, is_uncertain: Bool) -> Packed { u16(2 * angle + Int(is_uncertain)) }
+
+pub fn unpack(packed: Packed) -> Horizon {
+  Horizon { angle: packed / 2, is_uncertain: packed % 2 == 1 }
+}
+
+// Returns the horizon of each cell, looking along `step`.
+pub fn sweep(terrain: Terrain, step: Step) -> List<Packed> {
+  require terrain.problem() is none
+
+  // A missing cell is never visited, so it keeps this horizon, which no sun clears.
+  var horizons = List.filled(terrain.elevations.size, pack(right_angle, true))
+  var hull = List<Point>()
+  frame = Frame.new(terrain, step)
+  for line in frame.first_line()..=frame.last_line() {
+    sweep_line(terrain.elevations, frame, line, edit hull, edit horizons)
+  }
+
+  horizons
+}
+
+// One axis of the grid, numbered from the edge that the cells look toward.
+type Axis {
+  size: Int,
+  origin: Int,  // What the first position adds to a cell's index.
+  stride: Int,  // What each later position adds.
+  reach: Int,   // How many positions one Step covers.
+}
+
+fn Axis.new(size: Int, stride: Int, toward: Int) -> Axis {
+  if toward > 0 {
+    Axis { size, origin: (size - 1) * stride, stride: -stride, reach: toward }
+  } else {
+    Axis { size, origin: 0, stride, reach: -toward }
+  }
+}
+
+// The grid, turned so that all directions look alike. A line moves one cell `along` at a time, and
+// at most one cell `across`. Its place across is counted in parts, of which a cell has
+// `along.reach`, and at position `at` it's `line + at * across.reach`.
+type Frame {
+  along: Axis,
+  across: Axis,
+  step_length: F64,  // In millimeters.
+}
+
+fn Frame.new(terrain: Terrain, step: Step) -> Frame {
+  x = Axis.new(terrain.width, 1, step.east)
+  y = Axis.new(terrain.height, terrain.width, -step.north)
+  (along, across) = if x.reach >= y.reach { (x, y) } else { (y, x) }
+  cells = F64(x.reach * x.reach + y.reach * y.reach).sqrt()
+  Frame { along, across, step_length: cells * F64(terrain.cell_size) }
+}
+
+fn Frame.first_line(self) -> Int { -(@along.size - 1) * @across.reach }
+fn Frame.last_line(self) -> Int { (@across.size - 1) * @along.reach }
+
+// Returns the range of positions at which a line is over the map, without its end.
+fn Frame.span(self, line: Int) -> (Int, Int) {
+  if @across.reach == 0 { return (0, @along.size) }
+
+  enters = (-line).ceil_div(@across.reach)
+  leaves = (@last_line() - line) / @across.reach + 1
+  (max(enters, 0), min(leaves, @along.size))
+}
+
+// A point of the ground under a line. Its height is multiplied by the number of parts in a cell, so
+// that it's a whole number between cells too.
+type Point { at: Int, height: Int }
+
+fn sweep_line(
+  elevations: [i32],
+  frame: Frame,
+  line: Int,
+  edit hull: List<Point>,
+  edit horizons: [Packed],
+) {
+  Frame { along, across, step_length } = frame
+  parts = along.reach
+  (start, end) = frame.span(line)
+  place = line + start * across.reach
+
+  // The line passes `part` parts beyond the center of `cell`.
+  var cell = along.origin + start * along.stride + across.origin + place / parts * across.stride
+  var part = place % parts
+  var has_gap = false
+  hull.clear()
+  for at in start..end {
+    near = elevations[cell]
+    far = if part == 0 { near } else { elevations[cell + across.stride] }
+    if near == missing or far == missing {
+      has_gap = true
+    } else {
+      point = Point { at, height: Int(near) * (parts - part) + Int(far) * part }
+      drop_hidden(edit hull, point)
+      if part == 0 {
+        horizons[cell] = pack(skyline_angle(hull, point, step_length), has_gap)
+      }
+
+      hull.push(point)
+    }
+
+    cell += along.stride
+    part += across.reach
+    if part >= parts { (cell, part) = (cell + across.stride, part - parts) }
+  }
+}
+
+// Drops the points that look no higher from `eye` than one behind them. They can't be the skyline
+// of a later point either.
+fn drop_hidden(edit hull: List<Point>, eye: Point) {
+  while hull.size >= 2 and looks_as_high(hull[hull.size - 2], hull[hull.size - 1], eye) {
+    _ = hull.pop()
+  }
+}
+
+fn looks_as_high(far: Point, near: Point, eye: Point) -> Bool {
+  (far.height - eye.height) * (eye.at - near.at) >= (near.height - eye.height) * (eye.at - far.at)
+}
+
+fn skyline_angle(hull: [Point], eye: Point, step_length: F64) -> Int {
+  peak = hull.last() else return 0
+  if peak.height <= eye.height { return 0 }
+
+  // Both are too large by the number of parts in a cell, which leaves their ratio as it is.
+  rise = F64(peak.height - eye.height)
+  run = F64(eye.at - peak.at) * step_length
+  angle = angles.from_radians((rise / run).atan()).ceil()
+  angle.to_int(0, right_angle) else panic("a skyline is between level and overhead")
+}

@@ -1,0 +1,29 @@
+// The caller's elevation grid.
+
+import ./problem { Problem }
+
+// The elevation of a cell for which the map has no data. It's C's INT32_MIN.
+export const missing: i32 = -2_147_483_648
+
+// The most cells in a row or a column. It keeps a sweep's exact arithmetic within 64 bits.
+export const max_side = 16_000_000
+
+pub type Side = Int where 1 <= it <= max_side
+
+// Like every grid here, it's in rows from north to south, each of which runs from west to east.
+pub data Terrain {
+  width: Int,
+  height: Int,
+  // The distance between the centers of neighboring cells, in millimeters.
+  cell_size: Int,
+  // The ground at each cell's center, in millimeters above any datum, or `missing`.
+  elevations: [i32],
+}
+
+// Terrain has no `where`, since breaking one would abort the caller, who should get a Problem.
+pub fn Terrain.problem(self) -> Problem? {
+  if not (1 <= @width <= max_side and 1 <= @height <= max_side) { return :bad_side }
+  if @cell_size <= 0 { return :bad_cell_size }
+  if @elevations.size != @width * @height { return :wrong_grid_size }
+  none
+}
