@@ -1,3 +1,3 @@
 // Finds level, sunny sites in a deep valley, for a mapping tool that's written in C.
 
-import ./src/sweep
+import ./src/horizons

@@ -1,0 +1,56 @@
+// Tests the library through its C interface.
+#include <stdio.h>
+#include <stdlib.h>
+#include "sunhours.h"
+
+#define COUNT(array) (sizeof(array) / sizeof(array)[0])
+#define EXPECT(condition) expect(condition, #condition, __LINE__)
+
+static void expect(bool is_true, const char *text, int line) {
+  if (is_true) return;
+  fprintf(stderr, "tests.c:%d: failed: %s\n", line, text);
+  exit(1);
+}
+
+enum { WIDTH = 4, HEIGHT = 3, CELLS = WIDTH * HEIGHT, EAST = 2, SOUTH = 4 };
+
+// A yard with a wall along its east side, in which the map has a hole.
+static const int32_t elevations[CELLS] = {
+  0, 0, 0, 1000,
+  0, 0, 0, 1000,
+  0, 0, 0, sunhours_missing,
+};
+static const sunhours_Terrain yard = {
+  .width = WIDTH, .height = HEIGHT, .cell_size = 1000, .elevations = {elevations, CELLS},
+};
+
+static sunhours_Horizons sweep_yard(void) {
+  sunhours_HorizonsOrProblem swept = sunhours_Horizons_new(&yard, 8);
+  EXPECT(swept.kind == sunhours_HorizonsOrProblem_ok);
+  return swept.ok;
+}
+
+static void test_horizons(void) {
+  sunhours_Horizons horizons = sweep_yard();
+  EXPECT(sunhours_Horizons_azimuth(&horizons, EAST).value == 9000);
+
+  sunhours_HorizonOrNone wall = sunhours_Horizons_at(&horizons, 2, 0, EAST);
+  EXPECT(wall.is_some && wall.value.angle == 4500 && !wall.value.is_uncertain);
+  EXPECT(sunhours_Horizons_at(&horizons, 0, 2, EAST).value.is_uncertain);
+  EXPECT(!sunhours_Horizons_at(&horizons, 0, HEIGHT, SOUTH).is_some);
+  sunhours_drop_Horizons(&horizons);
+}
+
+static void test_bad_terrain(void) {
+  sunhours_Terrain too_tall = yard;
+  too_tall.height++;
+  sunhours_HorizonsOrProblem swept = sunhours_Horizons_new(&too_tall, 8);
+  EXPECT(swept.kind == sunhours_HorizonsOrProblem_failed);
+  EXPECT(swept.failed == sunhours_Problem_wrong_grid_size);
+}
+
+int main(void) {
+  test_horizons();
+  test_bad_terrain();
+  puts("The C tests passed.");
+}

@@ -1,0 +1,44 @@
+// The horizons of a whole map, which are swept once and then serve for any day's sun.
+
+import parallel
+import ./compass { DirectionCount }
+import ./problem { Problem }
+import ./sweep { Horizon, Packed }
+import ./terrain { Side, Terrain }
+
+// Every cell's horizon in every direction. It takes two bytes for each, and doesn't refer to the
+// terrain that it came from.
+pub type Horizons {
+  pub readonly width: Side,
+  pub readonly height: Side,
+  pub readonly azimuths: List<Int>,
+  pub readonly grids: List<List<Packed>>,  // One for each direction.
+}
+  claim @grids.size == @azimuths.size
+  claim every grid in @grids { grid.size == @width * @height }
+
+// Sweeps the terrain in `directions` directions, which is a multiple of 8. Direction 0 is north,
+// and the others follow clockwise.
+export fn Horizons.new(terrain: Terrain, directions: Int) -> Horizons fails Problem {
+  if terrain.problem() is some(problem) { fail problem }
+  count = DirectionCount.of(directions) else fail :bad_direction_count
+
+  Horizons {
+    width: terrain.width,
+    height: terrain.height,
+    azimuths: compass.azimuths(count),
+    grids: parallel.filled_by(count, i => sweep.sweep(terrain, compass.step_of(i, count))),
+  }
+}
+
+// Returns where a direction points, in hundredths of a degree clockwise from north, or none if
+// there's no such direction. The directions aren't quite evenly spaced.
+export fn Horizons.azimuth(self, direction: Int) -> Int? { @azimuths.get(direction) }
+
+// Returns the horizon of the cell in column x and row y, or none if there's no such cell or
+// direction.
+export fn Horizons.at(self, x: Int, y: Int, direction: Int) -> Horizon? {
+  if not (0 <= x < @width and 0 <= y < @height) { return none }
+  grid = try @grids.get(direction)
+  sweep.unpack(grid[y * @width + x])
+}

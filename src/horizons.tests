@@ -1,0 +1,30 @@
+import ./samples { terrain_of }
+
+// It's three cells wide and two high, with a tower in its southeast corner.
+const yard: List<i32> = [0, 0, 0, 0, 0, 1000]
+
+test "each cell sees the tower in the direction where it stands" {
+  horizons = Horizons.new(terrain_of(3, yard), 8)
+  angles_from = [(2, 0), (1, 0), (0, 1)].map(((x, y)) => {
+    List.filled_by(8, direction => horizons.at(x, y, direction)?.angle else panic("on the map"))
+  })
+
+  expect angles_from[0] == [0, 0, 0, 0, 4500, 0, 0, 0]
+  expect angles_from[1] == [0, 0, 0, 3527, 0, 0, 0, 0]
+  expect angles_from[2] == [0, 0, 2657, 0, 0, 0, 0, 0]
+  expect horizons.azimuth(3) == 13500
+}
+
+test "there's no horizon off the map, or in a direction that wasn't swept" {
+  horizons = Horizons.new(terrain_of(3, yard), 8)
+  expect horizons.at(each(-1, 3), 0, 0) is none
+  expect horizons.at(0, each(-1, 2), 0) is none
+  expect horizons.at(0, 0, each(-1, 8)) is none
+  expect horizons.azimuth(8) is none
+}
+
+test "a bad terrain or number of directions is refused" {
+  expect Horizons.new(terrain_of(4, yard), 8) fails :wrong_grid_size
+  expect Horizons.new(terrain_of(3, yard), each(-8, 0, 4, 12, 368)) fails :bad_direction_count
+  expect Horizons.new(terrain_of(3, yard), 360) succeeds
+}
