@@ -39,14 +39,33 @@ fn Step.azimuth(self) -> Int {
 
 // Returns each direction's azimuth, clockwise from north, in rising order.
 pub fn azimuths(count: DirectionCount) -> List<Int> {
-  List.filled_by(count, direction => step_of(direction, count).azimuth())
+  claim result.size == count and result[0] == 0
+
+  // North is set outright, so that `flanks` needn't rely on floating point to find a direction.
+  List.filled_by(count, i => if i == 0 { 0 } else { step_of(i, count).azimuth() })
 }
 
 // The nearest direction on each side of an azimuth. They're the same if it lies right on one.
 pub data Flanks { before: Size, after: Size }
 
 pub fn flanks(azimuths: [Int], azimuth: Int) -> Flanks {
+  proved require azimuths.size > 0 and azimuths[0] == 0
+  claim never panics
   claim result.before < azimuths.size and result.after < azimuths.size
+
+  // `before` is the last direction up to the azimuth, and `after` is the first from it on, or
+  // north.
+  spec wanted = azimuth.floor_mod(36_000)
+  claim azimuths[result.before] <= wanted
+  claim every i in result.before + 1..azimuths.size { azimuths[i] > wanted }
+  claim if azimuths.is_sorted() {
+    if azimuths.all(each => each < wanted) {
+      result.after == 0
+    } else {
+      azimuths[result.after] >= wanted
+        and every each in azimuths { each < wanted or each >= azimuths[result.after] }
+    }
+  }
 
   bearing = azimuth.floor_mod(full_turn)
   before = azimuths.find_last_where(each => each <= bearing) else panic("north is a direction")

@@ -14,6 +14,7 @@ pub type Horizons {
   pub readonly azimuths: List<Int>,
   pub readonly grids: List<List<Packed>>,  // One for each direction.
 }
+  claim @azimuths.size > 0 and @azimuths[0] == 0
   claim @grids.size == @azimuths.size
   claim every grid in @grids { grid.size == @width * @height }
 
@@ -38,7 +39,16 @@ export fn Horizons.azimuth(self, direction: Int) -> Int? { @azimuths.get(directi
 // Returns the horizon of the cell in column x and row y, or none if there's no such cell or
 // direction.
 export fn Horizons.at(self, x: Int, y: Int, direction: Int) -> Horizon? {
+  claim (result is not none)
+    == (0 <= x < @width and 0 <= y < @height and 0 <= direction < @azimuths.size)
+  claim if result is some(horizon) { horizon == @seen(y * @width + x, direction) }
+
   if not (0 <= x < @width and 0 <= y < @height) { return none }
   grid = try @grids.get(direction)
   sweep.unpack(grid[y * @width + x])
+}
+
+// A cell's computed horizon, as claims speak of it.
+pub spec fn Horizons.seen(self, cell: Int, direction: Int) -> Horizon {
+  sweep.unpack(@grids[direction][cell])
 }

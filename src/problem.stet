@@ -8,3 +8,7 @@ pub type Problem =
   | wrong_grid_size
   // The number of directions isn't a multiple of 8, from 8 to `max_directions`.
   | bad_direction_count
+  // The row of the sun table at this index has an angle that's out of range, or negative minutes.
+  | bad_sun(Int)
+  // The sun table's minutes add up to more than `max_minutes`.
+  | too_many_minutes

@@ -28,6 +28,7 @@ pub fn unpack(packed: Packed) -> Horizon {
 // Returns the horizon of each cell, looking along `step`.
 pub fn sweep(terrain: Terrain, step: Step) -> List<Packed> {
   require terrain.problem() is none
+  claim result.size == terrain.elevations.size
 
   // A missing cell is never visited, so it keeps this horizon, which no sun clears.
   var horizons = List.filled(terrain.elevations.size, pack(right_angle, true))

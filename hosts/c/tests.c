@@ -1,6 +1,7 @@
 // Tests the library through its C interface.
 #include <stdio.h>
 #include <stdlib.h>
+#include <string.h>
 #include "sunhours.h"
 
 #define COUNT(array) (sizeof(array) / sizeof(array)[0])
@@ -41,16 +42,46 @@ static void test_horizons(void) {
   sunhours_drop_Horizons(&horizons);
 }
 
+static void test_sunlight(void) {
+  sunhours_Horizons horizons = sweep_yard();
+  sunhours_Sun suns[] = {
+    {.azimuth = 9000, .altitude = 2000, .minutes = 60},
+    {.azimuth = 18000, .altitude = 6000, .minutes = 120},
+    {.azimuth = 27000, .altitude = -500, .minutes = 30},
+  };
+  uint16_t minutes[CELLS];
+  uint8_t uncertain[CELLS];
+  sunhours_SunSlice table = {suns, COUNT(suns)};
+  sunhours_MutableU16Slice minutes_out = {minutes, CELLS};
+  sunhours_MutableBytes uncertain_out = {uncertain, CELLS};
+
+  sunhours_NothingOrProblem filled =
+    sunhours_fill_sunlight(&horizons, table, minutes_out, uncertain_out);
+  const uint16_t expected[CELLS] = {180, 120, 120, 180, 180, 120, 120, 180, 180, 180, 180, 0};
+  const uint8_t expected_marks[CELLS] = {0, 0, 0, 1, 0, 0, 0, 1, 1, 1, 1, 1};
+  EXPECT(filled.kind == sunhours_NothingOrProblem_ok);
+  EXPECT(memcmp(minutes, expected, sizeof minutes) == 0);
+  EXPECT(memcmp(uncertain, expected_marks, sizeof uncertain) == 0);
+
+  suns[1].minutes = -1;
+  filled = sunhours_fill_sunlight(&horizons, table, minutes_out, uncertain_out);
+  EXPECT(filled.kind == sunhours_NothingOrProblem_failed);
+  EXPECT(filled.failed.kind == sunhours_Problem_bad_sun && filled.failed.bad_sun == 1);
+  EXPECT(memcmp(minutes, expected, sizeof minutes) == 0);
+  sunhours_drop_Horizons(&horizons);
+}
+
 static void test_bad_terrain(void) {
   sunhours_Terrain too_tall = yard;
   too_tall.height++;
   sunhours_HorizonsOrProblem swept = sunhours_Horizons_new(&too_tall, 8);
   EXPECT(swept.kind == sunhours_HorizonsOrProblem_failed);
-  EXPECT(swept.failed == sunhours_Problem_wrong_grid_size);
+  EXPECT(swept.failed.kind == sunhours_Problem_wrong_grid_size);
 }
 
 int main(void) {
   test_horizons();
+  test_sunlight();
   test_bad_terrain();
   puts("The C tests passed.");
 }

@@ -1,0 +1,159 @@
+// Totals each cell's direct sunlight, from its horizons and a table of sun positions.
+
+import parallel
+import ./angles { full_turn, right_angle }
+import ./compass
+import ./horizons { Horizons }
+import ./problem { Problem }
+import ./sweep { Packed, unpack }
+
+// The most that a cell of the minutes grid can hold.
+export const max_minutes = 65_535
+
+// One row of the sun table. The rows may be in any order.
+pub data Sun {
+  // In hundredths of a degree clockwise from the grid's north, from 0 to 36,000.
+  azimuth: Int,
+  // In hundredths of a degree above level, from -9,000 to 9,000.
+  altitude: Int,
+  // How much of the day this position stands for.
+  minutes: Int,
+}
+
+fn Sun.is_valid(self) -> Bool {
+  0 <= @azimuth <= full_turn and -right_angle <= @altitude <= right_angle and @minutes >= 0
+}
+
+spec fn is_valid_table(suns: [Sun]) -> Bool {
+  suns.all(
+    sun => 0 <= sun.azimuth <= 36_000 and -9_000 <= sun.altitude <= 9_000 and sun.minutes >= 0
+  ) and suns.sum(sun => sun.minutes) <= 65_535
+}
+
+fn table_problem(suns: [Sun]) -> Problem? {
+  claim (result is none) == is_valid_table(suns)
+
+  if suns.find_where(sun => not sun.is_valid()) is some(row) { return :bad_sun(row) }
+
+  var total = 0
+  for sun in suns {
+    if sun.minutes > max_minutes - total { return :too_many_minutes }
+    total += sun.minutes
+  }
+
+  none
+}
+
+spec fn credit(horizons: Horizons, cell: Int, sun: Sun) -> Int {
+  flanks = compass.flanks(horizons.azimuths, sun.azimuth)
+  is_lit = sun.altitude > horizons.seen(cell, flanks.before).angle
+    and sun.altitude > horizons.seen(cell, flanks.after).angle
+  if is_lit { sun.minutes } else { 0 }
+}
+
+spec fn is_in_doubt(horizons: Horizons, cell: Int, sun: Sun) -> Bool {
+  flanks = compass.flanks(horizons.azimuths, sun.azimuth)
+  sun.altitude > 0
+    and (horizons.seen(cell, flanks.before).is_uncertain
+      or horizons.seen(cell, flanks.after).is_uncertain)
+}
+
+// The whole table is applied to this many cells at a time, so that they stay in the cache.
+const tile_size = 4096
+
+// Fills two grids of the map's size. `minutes` gets each cell's direct sunlight. A row of the table
+// counts if the sun is above the cell's horizon in the nearest direction on each side of it.
+// `uncertain` gets 1 if terrain is missing along any of those sight lines while the sun is up, and
+// otherwise 0.
+export fn fill_sunlight(horizons: Horizons, suns: [Sun], edit minutes: [u16], edit uncertain: [u8])
+    fails Problem {
+  // A cell gets exactly the minutes in which the sun is above its horizon.
+  claim if succeeds {
+    every cell, total in minutes { total == suns.sum(sun => credit(horizons, cell, sun)) }
+  }
+
+  // It never gets more than the table contains.
+  claim if succeeds {
+    every total in minutes { total <= suns.sum(sun => sun.minutes) }
+  }
+
+  // It's marked exactly when it looks at the sun along an uncertain sight line.
+  claim if succeeds {
+    every cell, mark in uncertain {
+      mark == Int(suns.any(sun => is_in_doubt(horizons, cell, sun)))
+    }
+  }
+
+  // Only bad input is refused, and then nothing is written.
+  claim succeeds
+    == (minutes.size == horizons.width * horizons.height
+      and uncertain.size == minutes.size
+      and is_valid_table(suns))
+  claim if fails { minutes == old minutes and uncertain == old uncertain }
+
+  cells = horizons.width * horizons.height
+  if minutes.size != cells or uncertain.size != cells { fail :wrong_grid_size }
+  if table_problem(suns) is some(problem) { fail problem }
+
+  parallel.each_index(cells.ceil_div(tile_size), tile => {
+    fill_tile(
+      horizons,
+      suns,
+      tile * tile_size,
+      edit minutes.chunk_up_to(tile, tile_size),
+      edit uncertain.chunk_up_to(tile, tile_size),
+    )
+  })
+}
+
+fn fill_tile(
+  horizons: Horizons,
+  suns: [Sun],
+  start: Size,
+  edit minutes: [u16],
+  edit uncertain: [u8],
+) {
+  proved require is_valid_table(suns), uncertain.size == minutes.size
+  proved require start + minutes.size <= horizons.width * horizons.height
+  claim every i, total in minutes { total == suns.sum(sun => credit(horizons, start + i, sun)) }
+  claim every i, mark in uncertain {
+    mark == Int(suns.any(sun => is_in_doubt(horizons, start + i, sun)))
+  }
+
+  minutes.fill(0)
+  uncertain.fill(0)
+  end = start + minutes.size
+  for row, sun in suns {
+    invariant every i, total in minutes {
+      total == suns[..row].sum(each => credit(horizons, start + i, each))
+    }
+
+    invariant every i, mark in uncertain {
+      mark == Int(suns[..row].any(each => is_in_doubt(horizons, start + i, each)))
+    }
+
+    if sun.altitude <= 0 { continue }
+
+    flanks = compass.flanks(horizons.azimuths, sun.azimuth)
+    before = horizons.grids[flanks.before][start..end]
+    after = horizons.grids[flanks.after][start..end]
+    add_sun(u16(sun.altitude), u16(sun.minutes), before, after, edit minutes, edit uncertain)
+  }
+}
+
+simd fn add_sun(
+  altitude: u16,
+  duration: u16,
+  before: [Packed],
+  after: [Packed],
+  edit minutes: [u16],
+  edit uncertain: [u8],
+) {
+  require before.size == minutes.size, after.size == minutes.size, uncertain.size == minutes.size
+
+  for i in 0..minutes.size {
+    (a, b) = (unpack(before[i]), unpack(after[i]))
+    minutes[i] += if altitude > max(a.angle, b.angle) { duration } else { 0 }
+    uncertain[i] = if a.is_uncertain | b.is_uncertain { 1 } else { uncertain[i] }
+  }
+}

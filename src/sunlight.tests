@@ -1,0 +1,116 @@
+import ./samples { Sample, terrain_of }
+import ./terrain { missing }
+
+data Day { minutes: List<u16>, uncertain: List<u8> }
+
+// The grids start out with leftovers in them, as a C caller's may.
+fn day_of(horizons: Horizons, suns: [Sun]) -> Day {
+  cells = horizons.width * horizons.height
+  var day = Day { minutes: List.filled(cells, u16(777)), uncertain: List.filled(cells, u8(77)) }
+  fill_sunlight(horizons, suns, edit day.minutes, edit day.uncertain)
+  day
+}
+
+fn swept(width: Int, elevations: [i32]) -> Horizons {
+  Horizons.new(terrain_of(width, elevations), 8)
+}
+
+fn sun_at(azimuth: Int, altitude: Int, minutes: Int = 10) -> Sun {
+  Sun { azimuth, altitude, minutes }
+}
+
+test "a valley's floor loses the morning and the evening" {
+  suns = [sun_at(9000, 3000, 1), sun_at(18000, 7000, 10), sun_at(27000, 3000, 100)]
+  expect day_of(swept(5, [1000, 0, 0, 0, 1000]), suns).minutes == [111, 11, 111, 110, 111]
+}
+
+test "the sun has to be above the horizon, and not on it" {
+  wall = swept(2, [0, 1000])
+  expect day_of(wall, [sun_at(9000, 4500)]).minutes == [0, 10]
+  expect day_of(wall, [sun_at(9000, 4501)]).minutes == [10, 10]
+}
+
+test "between two directions, the higher horizon holds" {
+  wall = swept(2, [0, 1000])
+  expect day_of(wall, [sun_at(each(4501, 13499), 4000)]).minutes[0] == 0
+  expect day_of(wall, [sun_at(each(4500, 13500), 4000)]).minutes[0] == 10
+}
+
+test "the sun passes north without a break" {
+  wall = swept(1, [1000, 0])
+  expect day_of(wall, [sun_at(each(35999, 36000, 0, 1), 4000)]).minutes == [10, 0]
+}
+
+test "night and an empty table give no sun and no doubt, even on a summit" {
+  summit = swept(3, [9000, missing, 0])
+  nothing = Day { minutes: [0, 0, 0], uncertain: [0, 0, 0] }
+  expect day_of(summit, [sun_at(9000, each(0, -1, -9000))]) == nothing
+  expect day_of(summit, []) == nothing
+}
+
+test "a hole gets no sun, and marks only the cells that look across it at the sun" {
+  day = day_of(swept(3, [0, missing, 0]), [sun_at(9000, 9000)])
+  expect day == Day { minutes: [10, 0, 10], uncertain: [1, 1, 0] }
+}
+
+test "a cell can hold the longest table" {
+  suns = [sun_at(0, 100, max_minutes - 1), sun_at(0, 100, 1)]
+  expect day_of(swept(1, [0]), suns).minutes == [65_535]
+  expect day_of(swept(1, [0]), [
+    sun_at(0, 100, each(max_minutes, Int.max_value())),
+    suns[1],
+  ]) fails :too_many_minutes
+}
+
+test "a bad row is named, and nothing is written" {
+  bad = each(sun_at(-1, 0), sun_at(36001, 0), sun_at(0, 9001), sun_at(0, -9001), sun_at(0, 0, -1))
+  var minutes = [u16(7)], uncertain = [u8(7)]
+  expect fill_sunlight(
+    swept(1, [0]),
+    [sun_at(0, 100), bad],
+    edit minutes,
+    edit uncertain,
+  ) fails :bad_sun(1)
+  expect minutes == [7] and uncertain == [7]
+}
+
+test "a grid of the wrong size is refused" {
+  (first, second) = each((1, 2), (2, 1), (3, 3))
+  var minutes = List.filled(first, u16(0)), uncertain = List.filled(second, u8(0))
+  expect fill_sunlight(swept(2, [0, 0]), [], edit minutes, edit uncertain) fails :wrong_grid_size
+}
+
+// The plain version turns from the sun each way, to the first direction that it meets.
+fn plain_flanks(horizons: Horizons, azimuth: Int) -> List<Int> {
+  [-1, 1].map(way => {
+    horizons.azimuths.find_min_by(each => (way * (each - azimuth)).floor_mod(36_000))
+      else panic("there are directions")
+  })
+}
+
+fn expect_plain_day(horizons: Horizons, suns: [Sun]) {
+  day = day_of(horizons, suns)
+  for cell in 0..day.minutes.size {
+    var minutes = 0, is_uncertain = false
+    for sun in suns {
+      seen = plain_flanks(horizons, sun.azimuth).filter_map(direction => {
+        horizons.at(cell % horizons.width, cell / horizons.width, direction)
+      })
+
+      if seen.all(horizon => sun.altitude > horizon.angle) { minutes += sun.minutes }
+      if sun.altitude > 0 and seen.any(horizon => horizon.is_uncertain) { is_uncertain = true }
+    }
+
+    expect day.minutes[cell] == minutes and day.uncertain[cell] == Int(is_uncertain)
+  }
+}
+
+test "the totals follow from the horizons" (sample: Sample, rows: List<(u8, u8, u8)>) {
+  suns = rows.map(((a, b, c)) => sun_at(Int(a) * 141, 9000 - Int(b) * 40, c))
+  expect_plain_day(Horizons.new(terrain_of(sample.width, sample.elevations()), 16), suns)
+}
+
+test "a map of several tiles is filled to its last cell" {
+  elevations = List.filled_by(3 * 2777, i => if i == 5000 { missing } else { i32(i * i % 1999) })
+  expect_plain_day(swept(3, elevations), [sun_at(10000, 3000, 1), sun_at(18000, 2000, 2)])
+}
