@@ -2,3 +2,4 @@
 
 import ./src/horizons
 import ./src/sunlight
+import ./src/patches

@@ -12,3 +12,5 @@ pub type Problem =
   | bad_sun(Int)
   // The sun table's minutes add up to more than `max_minutes`.
   | too_many_minutes
+  // A patch's side is below 2, or its greatest relief or the number wanted is negative.
+  | bad_request

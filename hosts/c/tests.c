@@ -71,6 +71,32 @@ static void test_sunlight(void) {
   sunhours_drop_Horizons(&horizons);
 }
 
+static void test_patches(void) {
+  const uint16_t minutes[CELLS] = {9, 9, 5, 9, 9, 8, 5, 9, 1, 1, 1, 0};
+  const uint8_t uncertain[CELLS] = {[2] = 1};
+  const uint8_t excluded[CELLS] = {[0] = 255};
+  sunhours_Survey survey = {
+    .terrain = yard,
+    .minutes = {minutes, CELLS},
+    .uncertain = {uncertain, CELLS},
+    .excluded = {excluded, CELLS},
+  };
+
+  // The sunniest square is excluded, the next is against the wall, and the rest overlap the third.
+  sunhours_Request request = {.side = 2, .max_relief = 100, .count = 5};
+  sunhours_PatchListOrProblem ranked = sunhours_rank_patches(&survey, &request);
+  EXPECT(ranked.kind == sunhours_PatchListOrProblem_ok && ranked.ok.size == 1);
+  sunhours_Patch best = ranked.ok.data[0];
+  EXPECT(best.x == 1 && best.y == 0 && best.total_minutes == 27);
+  EXPECT(best.relief == 0 && best.is_uncertain);
+  sunhours_drop_PatchList(&ranked.ok);
+
+  request.side = 1;
+  ranked = sunhours_rank_patches(&survey, &request);
+  EXPECT(ranked.kind == sunhours_PatchListOrProblem_failed);
+  EXPECT(ranked.failed.kind == sunhours_Problem_bad_request);
+}
+
 static void test_bad_terrain(void) {
   sunhours_Terrain too_tall = yard;
   too_tall.height++;
@@ -82,6 +108,7 @@ static void test_bad_terrain(void) {
 int main(void) {
   test_horizons();
   test_sunlight();
+  test_patches();
   test_bad_terrain();
   puts("The C tests passed.");
 }

@@ -1,0 +1,171 @@
+// Ranks level, sunny patches of ground.
+
+import ./problem { Problem }
+import ./squares { Summary }
+import ./terrain { Terrain, missing }
+
+// All that's known about a map. Each grid has one item for each of the terrain's cells.
+pub data Survey {
+  terrain: Terrain,
+  // These two are what `fill_sunlight` wrote.
+  minutes: [u16],
+  uncertain: [u8],
+  // Anything but 0 excludes a cell.
+  excluded: [u8],
+}
+
+// Which patches are wanted.
+pub data Request {
+  // A patch is a square with this many cells on a side. It's at least 2, since one cell's elevation
+  // doesn't show whether the ground is level.
+  side: Int,
+  // How far a patch's highest cell may be above its lowest, in millimeters.
+  max_relief: Int,
+  // The most patches to suggest.
+  count: Int,
+}
+
+pub data Patch {
+  // The column and the row of its northwest cell.
+  x: Int,
+  y: Int,
+  // The sunlit minutes of all its cells, added up.
+  total_minutes: Int,
+  // How far its highest cell is above its lowest, in millimeters.
+  relief: u32,
+  // One of its cells is uncertain, so it may get less sun than this says.
+  is_uncertain: Bool,
+}
+
+// Suggests patches, best first. Each is the best that doesn't overlap an earlier one, among those
+// that are level, get some sun, and have no excluded or missing cell. The best has the most sun.
+// A tie goes to one that's certain, then to the flattest, and then to the first in the grid.
+export fn rank_patches(survey: Survey, request: Request) -> List<Patch> fails Problem {
+  spec side = request.side
+  spec width = survey.terrain.width
+
+  // Every patch is on the map, and none of its cells is excluded.
+  tested claim if succeeds {
+    every patch in result {
+      is_on_map(patch, side, width, survey.terrain.height)
+        and avoids(patch, side, width, survey.excluded)
+    }
+  }
+
+  // No two patches overlap.
+  tested claim if succeeds { are_apart(result, side) }
+  tested claim if succeeds { result.size <= request.count }
+
+  if survey.terrain.problem() is some(problem) { fail problem }
+  cells = survey.terrain.elevations.size
+  if survey.minutes.size != cells
+      or survey.uncertain.size != cells
+      or survey.excluded.size != cells {
+    fail :wrong_grid_size
+  }
+
+  if request.side < 2 or request.max_relief < 0 or request.count < 0 { fail :bad_request }
+
+  choose(candidates(survey, request), survey, request)
+}
+
+spec fn is_on_map(patch: Patch, side: Int, width: Int, height: Int) -> Bool {
+  0 <= patch.x <= width - side and 0 <= patch.y <= height - side
+}
+
+spec fn avoids(patch: Patch, side: Int, width: Int, mask: [u8]) -> Bool {
+  every y in patch.y..patch.y + side {
+    every x in patch.x..patch.x + side { mask.get(y * width + x) == 0 }
+  }
+}
+
+spec fn are_apart(patches: [Patch], side: Int) -> Bool {
+  every i, a in patches {
+    every j, b in patches {
+      i == j or (a.x - b.x).abs() >= side or (a.y - b.y).abs() >= side
+    }
+  }
+}
+
+fn Survey.summary_of(self, cell: Int) -> Summary {
+  elevation = @terrain.elevations[cell]
+  Summary {
+    lowest: elevation,
+    highest: elevation,
+    minutes: @minutes[cell],
+    has_uncertain: @uncertain[cell] != 0,
+    has_unusable: elevation == missing or @excluded[cell] != 0,
+  }
+}
+
+// Returns every square that would do by itself.
+fn candidates(survey: Survey, request: Request) -> List<Patch> {
+  Terrain { width, height, .. } = survey.terrain
+  var found = List<Patch>()
+  squares.each_square(
+    width,
+    height,
+    request.side,
+    cell => survey.summary_of(cell),
+    (x, y, square) => {
+      relief = u32(Int(square.highest) - square.lowest)
+      if not square.has_unusable and relief <= request.max_relief and square.minutes > 0 {
+        found.push(Patch {
+          x,
+          y,
+          total_minutes: square.minutes,
+          relief,
+          is_uncertain: square.has_uncertain,
+        })
+      }
+    },
+  )
+
+  found
+}
+
+fn is_better(a: Patch, b: Patch) -> Bool {
+  (b.total_minutes, a.is_uncertain, a.relief, a.y, a.x)
+    < (a.total_minutes, b.is_uncertain, b.relief, b.y, b.x)
+}
+
+// Takes the best candidates whose ground is free. Excluded ground starts out as taken, so the
+// promises about it don't depend on how the candidates were found.
+fn choose(take candidates: List<Patch>, survey: Survey, request: Request) -> List<Patch> {
+  (side, width) = (request.side, survey.terrain.width)
+  var queue = Heap.of(candidates, is_better)
+  var taken = copy survey.excluded
+  var chosen = List<Patch>()
+  while chosen.size < request.count {
+    patch = queue.pop(is_better) else break
+    if is_free(taken, width, patch, side) {
+      occupy(edit taken, width, patch, side)
+      chosen.push(patch)
+    }
+  }
+
+  chosen
+}
+
+fn is_free(taken: [u8], width: Int, patch: Patch, side: Int) -> Bool {
+  // Squares of one size can't overlap without covering a corner, so this makes refusals quick.
+  for y in [patch.y, patch.y + side - 1] {
+    for x in [patch.x, patch.x + side - 1] {
+      if taken[y * width + x] != 0 { return false }
+    }
+  }
+
+  for y in patch.y..patch.y + side {
+    for x in patch.x..patch.x + side {
+      if taken[y * width + x] != 0 { return false }
+    }
+  }
+
+  true
+}
+
+fn occupy(edit taken: [u8], width: Int, patch: Patch, side: Int) {
+  for y in patch.y..patch.y + side {
+    for x in patch.x..patch.x + side { taken[y * width + x] = 1 }
+  }
+}
