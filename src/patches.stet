@@ -45,7 +45,7 @@ export fn rank_patches(survey: Survey, request: Request) -> List<Patch> fails Pr
   spec width = survey.terrain.width
 
   // Every patch is on the map, and none of its cells is excluded.
-  tested claim if succeeds {
+  claim if succeeds {
     every patch in result {
       is_on_map(patch, side, width, survey.terrain.height)
         and avoids(patch, side, width, survey.excluded)
@@ -53,8 +53,8 @@ export fn rank_patches(survey: Survey, request: Request) -> List<Patch> fails Pr
   }
 
   // No two patches overlap.
-  tested claim if succeeds { are_apart(result, side) }
-  tested claim if succeeds { result.size <= request.count }
+  claim if succeeds { are_apart(result, side) }
+  claim if succeeds { result.size <= request.count }
 
   if survey.terrain.problem() is some(problem) { fail problem }
   cells = survey.terrain.elevations.size
@@ -73,10 +73,24 @@ spec fn is_on_map(patch: Patch, side: Int, width: Int, height: Int) -> Bool {
   0 <= patch.x <= width - side and 0 <= patch.y <= height - side
 }
 
+// What's outside the grid counts as marked.
+spec fn mark_at(mask: [u8], width: Int, x: Int, y: Int) -> u8 { mask.get(y * width + x) else 1 }
+
 spec fn avoids(patch: Patch, side: Int, width: Int, mask: [u8]) -> Bool {
   every y in patch.y..patch.y + side {
-    every x in patch.x..patch.x + side { mask.get(y * width + x) == 0 }
+    every x in patch.x..patch.x + side { mark_at(mask, width, x, y) == 0 }
   }
+}
+
+spec fn is_covered(patch: Patch, side: Int, width: Int, mask: [u8]) -> Bool {
+  every y in patch.y..patch.y + side {
+    every x in patch.x..patch.x + side { mark_at(mask, width, x, y) != 0 }
+  }
+}
+
+// Every cell that's marked in `before` is marked in `after`.
+spec fn keeps_marks(before: [u8], after: [u8]) -> Bool {
+  after.size == before.size and every i in 0..before.size { before[i] == 0 or after[i] != 0 }
 }
 
 spec fn are_apart(patches: [Patch], side: Int) -> Bool {
@@ -100,6 +114,10 @@ fn Survey.summary_of(self, cell: Int) -> Summary {
 
 // Returns every square that would do by itself.
 fn candidates(survey: Survey, request: Request) -> List<Patch> {
+  claim every patch in result {
+    is_on_map(patch, request.side, survey.terrain.width, survey.terrain.height)
+  }
+
   Terrain { width, height, .. } = survey.terrain
   var found = List<Patch>()
   squares.each_square(
@@ -108,6 +126,8 @@ fn candidates(survey: Survey, request: Request) -> List<Patch> {
     request.side,
     cell => survey.summary_of(cell),
     (x, y, square) => {
+      invariant every patch in found { is_on_map(patch, request.side, width, height) }
+
       relief = u32(Int(square.highest) - square.lowest)
       if not square.has_unusable and relief <= request.max_relief and square.minutes > 0 {
         found.push(Patch {
@@ -132,13 +152,34 @@ fn is_better(a: Patch, b: Patch) -> Bool {
 // Takes the best candidates whose ground is free. Excluded ground starts out as taken, so the
 // promises about it don't depend on how the candidates were found.
 fn choose(take candidates: List<Patch>, survey: Survey, request: Request) -> List<Patch> {
+  proved require request.side >= 1, request.count >= 0
+  claim result.size <= request.count and are_apart(result, request.side)
+  claim every patch in result {
+    (old candidates).has(patch)
+      and avoids(patch, request.side, survey.terrain.width, survey.excluded)
+  }
+
   (side, width) = (request.side, survey.terrain.width)
   var queue = Heap.of(candidates, is_better)
   var taken = copy survey.excluded
   var chosen = List<Patch>()
   while chosen.size < request.count {
+    invariant keeps_marks(survey.excluded, taken) and are_apart(chosen, side)
+    invariant every each in queue.items() { (old candidates).has(each) }
+    invariant every each in chosen {
+      (old candidates).has(each)
+        and avoids(each, side, width, survey.excluded)
+        and is_covered(each, side, width, taken)
+    }
+
     patch = queue.pop(is_better) else break
     if is_free(taken, width, patch, side) {
+      prove every other in chosen {
+        (patch.x - other.x).abs() >= side or (patch.y - other.y).abs() >= side
+      } by {
+        free_ground_is_apart(patch, other, side, width, taken)
+      }
+
       occupy(edit taken, width, patch, side)
       chosen.push(patch)
     }
@@ -147,7 +188,22 @@ fn choose(take candidates: List<Patch>, survey: Survey, request: Request) -> Lis
   chosen
 }
 
+// If two squares overlapped, this cell would be in both.
+proof fn free_ground_is_apart(a: Patch, b: Patch, side: Int, width: Int, taken: [u8]) {
+  require avoids(a, side, width, taken), is_covered(b, side, width, taken)
+  claim (a.x - b.x).abs() >= side or (a.y - b.y).abs() >= side
+
+  if (a.x - b.x).abs() < side and (a.y - b.y).abs() < side {
+    (x, y) = (max(a.x, b.x), max(a.y, b.y))
+    prove every column in a.x..a.x + side { mark_at(taken, width, column, y) == 0 }
+    prove every column in b.x..b.x + side { mark_at(taken, width, column, y) != 0 }
+    prove mark_at(taken, width, x, y) == 0
+  }
+}
+
 fn is_free(taken: [u8], width: Int, patch: Patch, side: Int) -> Bool {
+  claim if result { avoids(patch, side, width, taken) }
+
   // Squares of one size can't overlap without covering a corner, so this makes refusals quick.
   for y in [patch.y, patch.y + side - 1] {
     for x in [patch.x, patch.x + side - 1] {
@@ -165,6 +221,8 @@ fn is_free(taken: [u8], width: Int, patch: Patch, side: Int) -> Bool {
 }
 
 fn occupy(edit taken: [u8], width: Int, patch: Patch, side: Int) {
+  claim keeps_marks(old taken, taken) and is_covered(patch, side, width, taken)
+
   for y in patch.y..patch.y + side {
     for x in patch.x..patch.x + side { taken[y * width + x] = 1 }
   }

@@ -42,6 +42,7 @@ pub fn each_square(
 // into blocks of that length, a run is the tail of one block and the head of the next.
 fn runs(count: Int, length: Int, item: fn(Int) -> Summary) -> List<Summary> {
   require 1 <= length <= count
+  claim result.size == count - length + 1
 
   var tails = List.filled_by(count, i => item(i))
   for block in 0..=count - length by length {
