@@ -1,0 +1,82 @@
+// Maps a day's sun in a valley at 28 degrees north, and suggests where to dry refuse.
+#include <stdio.h>
+#include <stdlib.h>
+#include "sunhours.h"
+#include "valley.h"
+
+enum { WIDTH = 64, HEIGHT = 32, CELLS = WIDTH * HEIGHT, SUN_ROWS = 288, SIDE = 3 };
+
+static int32_t elevations[CELLS];
+static uint16_t minutes[CELLS];
+static uint8_t uncertain[CELLS], excluded[CELLS];
+
+static void load_map(void) {
+  for (int y = 0; y < HEIGHT; y++) {
+    for (int x = 0; x < WIDTH; x++) {
+      bool is_tent = 33 <= x && x < 43 && 3 <= y && y < 7;
+      elevations[y * WIDTH + x] = valley_elevation((double)x / WIDTH, (double)y / HEIGHT);
+      excluded[y * WIDTH + x] = is_tent;
+    }
+  }
+  elevations[1 * WIDTH + 4] = sunhours_missing;
+}
+
+static char symbol(int x, int y, sunhours_PatchList patches) {
+  for (size_t i = 0; i < patches.size; i++) {
+    sunhours_Patch patch = patches.data[i];
+    if (patch.x <= x && x < patch.x + SIDE && patch.y <= y && y < patch.y + SIDE) return 'A' + i;
+  }
+  int cell = y * WIDTH + x;
+  if (excluded[cell]) return 'x';
+  if (uncertain[cell]) return '?';
+  return " .:-=+*#%%%%%"[minutes[cell] / 120];
+}
+
+static void print_report(sunhours_PatchList patches) {
+  for (int y = 0; y < HEIGHT; y++) {
+    for (int x = 0; x < WIDTH; x++) putchar(symbol(x, y, patches));
+    putchar('\n');
+  }
+  puts("Hours of sun: . 2+  : 4+  - 6+  = 8+  + 10+  * 12+    x excluded  ? uncertain\n");
+  for (size_t i = 0; i < patches.size; i++) {
+    sunhours_Patch patch = patches.data[i];
+    printf("%c: column %d, row %d, %d minutes of sun%s, %.1f m of relief\n", (int)('A' + i),
+           (int)patch.x, (int)patch.y, (int)(patch.total_minutes / (SIDE * SIDE)),
+           patch.is_uncertain ? " at most" : "", patch.relief / 1000.0);
+  }
+}
+
+static void give_up(const char *job, sunhours_Problem problem) {
+  fprintf(stderr, "Can't %s: problem %d in sunhours.h\n", job, problem.kind);
+  exit(1);
+}
+
+int main(void) {
+  load_map();
+  sunhours_Terrain terrain = {
+    .width = WIDTH, .height = HEIGHT, .cell_size = 30000, .elevations = {elevations, CELLS},
+  };
+  sunhours_HorizonsOrProblem swept = sunhours_Horizons_new(&terrain, 64);
+  if (swept.kind == sunhours_HorizonsOrProblem_failed) give_up("sweep the map", swept.failed);
+
+  sunhours_Sun suns[SUN_ROWS];
+  fill_sun_table(suns, SUN_ROWS, 28, -10);  // Late October.
+  sunhours_NothingOrProblem filled = sunhours_fill_sunlight(
+    &swept.ok, (sunhours_SunSlice){suns, SUN_ROWS},
+    (sunhours_MutableU16Slice){minutes, CELLS}, (sunhours_MutableBytes){uncertain, CELLS});
+  sunhours_drop_Horizons(&swept.ok);
+  if (filled.kind == sunhours_NothingOrProblem_failed) give_up("total the sun", filled.failed);
+
+  sunhours_Survey survey = {
+    .terrain = terrain,
+    .minutes = {minutes, CELLS},
+    .uncertain = {uncertain, CELLS},
+    .excluded = {excluded, CELLS},
+  };
+  sunhours_Request request = {.side = SIDE, .max_relief = 5000, .count = 4};
+  sunhours_PatchListOrProblem ranked = sunhours_rank_patches(&survey, &request);
+  if (ranked.kind == sunhours_PatchListOrProblem_failed) give_up("rank sites", ranked.failed);
+
+  print_report(ranked.ok);
+  sunhours_drop_PatchList(&ranked.ok);
+}
