@@ -2,8 +2,8 @@
 
 ## Open questions
 - **Is the land beyond the map's edge "missing terrain"?** Every sight line leaves the map, so that
-  would make every result uncertain. It's taken as open sky, and only holes in the map count. The
-  map has to reach the ridges that matter.
+  would make every result uncertain, while ignoring it makes the map's edge look like the best
+  site. So the caller gives a margin, and a sight line that leaves the map within it is uncertain.
 - **Which horizon holds between two swept directions?** The higher of the two. That tends to
   understate the sun, which seems the cheaper mistake for a crew that has to dry a load.
 - **May an uncertain patch be suggested?** Yes, with a mark, since one hole in a far ridge could

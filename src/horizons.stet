@@ -20,15 +20,24 @@ pub type Horizons {
 
 // Sweeps the terrain in `directions` directions, which is a multiple of 8. Direction 0 is north,
 // and the others follow clockwise.
-export fn Horizons.new(terrain: Terrain, directions: Int) -> Horizons fails Problem {
+//
+// The land beyond the map hides no sun, so cells near an edge can look sunnier than they are. A
+// sight line that leaves the map within `edge_margin` millimeters counts as crossing missing
+// terrain. Pass the distance at which a ridge could still matter, or 0 if the map has them all.
+export fn Horizons.new(terrain: Terrain, directions: Int, edge_margin: Int) -> Horizons
+    fails Problem {
   if terrain.problem() is some(problem) { fail problem }
   count = DirectionCount.of(directions) else fail :bad_direction_count
+  if edge_margin < 0 { fail :bad_edge_margin }
 
   Horizons {
     width: terrain.width,
     height: terrain.height,
     azimuths: compass.azimuths(count),
-    grids: parallel.filled_by(count, i => sweep.sweep(terrain, compass.step_of(i, count))),
+    grids: parallel.filled_by(
+      count,
+      i => sweep.sweep(terrain, compass.step_of(i, count), edge_margin),
+    ),
   }
 }
 

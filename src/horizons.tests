@@ -4,7 +4,7 @@ import ./samples { terrain_of }
 const yard: List<i32> = [0, 0, 0, 0, 0, 1000]
 
 test "each cell sees the tower in the direction where it stands" {
-  horizons = Horizons.new(terrain_of(3, yard), 8)
+  horizons = Horizons.new(terrain_of(3, yard), 8, 0)
   angles_from = [(2, 0), (1, 0), (0, 1)].map(((x, y)) => {
     List.filled_by(8, direction => horizons.at(x, y, direction)?.angle else panic("on the map"))
   })
@@ -16,15 +16,16 @@ test "each cell sees the tower in the direction where it stands" {
 }
 
 test "there's no horizon off the map, or in a direction that wasn't swept" {
-  horizons = Horizons.new(terrain_of(3, yard), 8)
+  horizons = Horizons.new(terrain_of(3, yard), 8, 0)
   expect horizons.at(each(-1, 3), 0, 0) is none
   expect horizons.at(0, each(-1, 2), 0) is none
   expect horizons.at(0, 0, each(-1, 8)) is none
   expect horizons.azimuth(8) is none
 }
 
-test "a bad terrain or number of directions is refused" {
-  expect Horizons.new(terrain_of(4, yard), 8) fails :wrong_grid_size
-  expect Horizons.new(terrain_of(3, yard), each(-8, 0, 4, 12, 368)) fails :bad_direction_count
-  expect Horizons.new(terrain_of(3, yard), 360) succeeds
+test "a bad terrain, number of directions or margin is refused" {
+  expect Horizons.new(terrain_of(4, yard), 8, 0) fails :wrong_grid_size
+  expect Horizons.new(terrain_of(3, yard), each(-8, 0, 4, 12, 368), 0) fails :bad_direction_count
+  expect Horizons.new(terrain_of(3, yard), 8, -1) fails :bad_edge_margin
+  expect Horizons.new(terrain_of(3, yard), 360, Int.max_value()) succeeds
 }

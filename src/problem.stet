@@ -8,6 +8,8 @@ pub type Problem =
   | wrong_grid_size
   // The number of directions isn't a multiple of 8, from 8 to `max_directions`.
   | bad_direction_count
+  // The edge margin is negative.
+  | bad_edge_margin
   // The row of the sun table at this index has an angle that's out of range, or negative minutes.
   | bad_sun(Int)
   // The sun table's minutes add up to more than `max_minutes`.

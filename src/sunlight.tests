@@ -12,7 +12,7 @@ fn day_of(horizons: Horizons, suns: [Sun]) -> Day {
 }
 
 fn swept(width: Int, elevations: [i32]) -> Horizons {
-  Horizons.new(terrain_of(width, elevations), 8)
+  Horizons.new(terrain_of(width, elevations), 8, 0)
 }
 
 fn sun_at(azimuth: Int, altitude: Int, minutes: Int = 10) -> Sun {
@@ -107,7 +107,7 @@ fn expect_plain_day(horizons: Horizons, suns: [Sun]) {
 
 test "the totals follow from the horizons" (sample: Sample, rows: List<(u8, u8, u8)>) {
   suns = rows.map(((a, b, c)) => sun_at(Int(a) * 141, 9000 - Int(b) * 40, c))
-  expect_plain_day(Horizons.new(terrain_of(sample.width, sample.elevations()), 16), suns)
+  expect_plain_day(Horizons.new(terrain_of(sample.width, sample.elevations()), 16, 1500), suns)
 }
 
 test "a map of several tiles is filled to its last cell" {

@@ -12,7 +12,8 @@ import ./terrain { Terrain, missing }
 pub data Horizon {
   // How far the skyline is above level, in hundredths of a degree, rounded up.
   angle: u16,
-  // Terrain is missing along the sight line, so the true skyline may be higher.
+  // The sight line crosses a missing cell, or leaves the map within the edge margin. So the true
+  // skyline may be higher.
   is_uncertain: Bool,
 }
 
@@ -25,15 +26,16 @@ pub fn unpack(packed: Packed) -> Horizon {
   Horizon { angle: packed / 2, is_uncertain: packed % 2 == 1 }
 }
 
-// Returns the horizon of each cell, looking along `step`.
-pub fn sweep(terrain: Terrain, step: Step) -> List<Packed> {
+// Returns the horizon of each cell, looking along `step`. It's uncertain if the sight line crosses
+// a missing cell, or if its last point on the map is less than `edge_margin` millimeters away.
+pub fn sweep(terrain: Terrain, step: Step, edge_margin: Int) -> List<Packed> {
   require terrain.problem() is none
   claim result.size == terrain.elevations.size
 
   // A missing cell is never visited, so it keeps this horizon, which no sun clears.
   var horizons = List.filled(terrain.elevations.size, pack(right_angle, true))
   var hull = List<Point>()
-  frame = Frame.new(terrain, step)
+  frame = Frame.new(terrain, step, edge_margin)
   for line in frame.first_line()..=frame.last_line() {
     sweep_line(terrain.elevations, frame, line, edit hull, edit horizons)
   }
@@ -64,14 +66,15 @@ type Frame {
   along: Axis,
   across: Axis,
   step_length: F64,  // In millimeters.
+  margin: F64,       // The edge margin, in positions along a line.
 }
 
-fn Frame.new(terrain: Terrain, step: Step) -> Frame {
+fn Frame.new(terrain: Terrain, step: Step, edge_margin: Int) -> Frame {
   x = Axis.new(terrain.width, 1, step.east)
   y = Axis.new(terrain.height, terrain.width, -step.north)
   (along, across) = if x.reach >= y.reach { (x, y) } else { (y, x) }
-  cells = F64(x.reach * x.reach + y.reach * y.reach).sqrt()
-  Frame { along, across, step_length: cells * F64(terrain.cell_size) }
+  step_length = F64(x.reach * x.reach + y.reach * y.reach).sqrt() * F64(terrain.cell_size)
+  Frame { along, across, step_length, margin: F64(edge_margin) * F64(along.reach) / step_length }
 }
 
 fn Frame.first_line(self) -> Int { -(@along.size - 1) * @across.reach }
@@ -97,7 +100,7 @@ fn sweep_line(
   edit hull: List<Point>,
   edit horizons: [Packed],
 ) {
-  Frame { along, across, step_length } = frame
+  Frame { along, across, step_length, margin } = frame
   parts = along.reach
   (start, end) = frame.span(line)
   place = line + start * across.reach
@@ -116,7 +119,8 @@ fn sweep_line(
       point = Point { at, height: Int(near) * (parts - part) + Int(far) * part }
       drop_hidden(edit hull, point)
       if part == 0 {
-        horizons[cell] = pack(skyline_angle(hull, point, step_length), has_gap)
+        is_uncertain = has_gap or F64(at - start) < margin
+        horizons[cell] = pack(skyline_angle(hull, point, step_length), is_uncertain)
       }
 
       hull.push(point)

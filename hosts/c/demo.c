@@ -5,6 +5,7 @@
 #include "valley.h"
 
 enum { WIDTH = 64, HEIGHT = 32, CELLS = WIDTH * HEIGHT, SUN_ROWS = 288, SIDE = 3 };
+enum { DIRECTIONS = 64, EDGE_MARGIN = 150000 };
 
 static int32_t elevations[CELLS];
 static uint16_t minutes[CELLS];
@@ -18,7 +19,7 @@ static void load_map(void) {
       excluded[y * WIDTH + x] = is_tent;
     }
   }
-  elevations[1 * WIDTH + 4] = sunhours_missing;
+  elevations[1 * WIDTH + 20] = sunhours_missing;
 }
 
 static char symbol(int x, int y, sunhours_PatchList patches) {
@@ -27,9 +28,9 @@ static char symbol(int x, int y, sunhours_PatchList patches) {
     if (patch.x <= x && x < patch.x + SIDE && patch.y <= y && y < patch.y + SIDE) return 'A' + i;
   }
   int cell = y * WIDTH + x;
-  if (excluded[cell]) return 'x';
   if (uncertain[cell]) return '?';
-  return " .:-=+*#%%%%%"[minutes[cell] / 120];
+  if (excluded[cell]) return 'x';
+  return " .:-=+*******"[minutes[cell] / 120];
 }
 
 static void print_report(sunhours_PatchList patches) {
@@ -40,9 +41,9 @@ static void print_report(sunhours_PatchList patches) {
   puts("Hours of sun: . 2+  : 4+  - 6+  = 8+  + 10+  * 12+    x excluded  ? uncertain\n");
   for (size_t i = 0; i < patches.size; i++) {
     sunhours_Patch patch = patches.data[i];
-    printf("%c: column %d, row %d, %d minutes of sun%s, %.1f m of relief\n", (int)('A' + i),
+    printf("%c: column %d, row %d, %d minutes of sun, %.1f m of relief\n", (int)('A' + i),
            (int)patch.x, (int)patch.y, (int)(patch.total_minutes / (SIDE * SIDE)),
-           patch.is_uncertain ? " at most" : "", patch.relief / 1000.0);
+           patch.relief / 1000.0);
   }
 }
 
@@ -56,7 +57,7 @@ int main(void) {
   sunhours_Terrain terrain = {
     .width = WIDTH, .height = HEIGHT, .cell_size = 30000, .elevations = {elevations, CELLS},
   };
-  sunhours_HorizonsOrProblem swept = sunhours_Horizons_new(&terrain, 64);
+  sunhours_HorizonsOrProblem swept = sunhours_Horizons_new(&terrain, DIRECTIONS, EDGE_MARGIN);
   if (swept.kind == sunhours_HorizonsOrProblem_failed) give_up("sweep the map", swept.failed);
 
   sunhours_Sun suns[SUN_ROWS];
@@ -66,6 +67,9 @@ int main(void) {
     (sunhours_MutableU16Slice){minutes, CELLS}, (sunhours_MutableBytes){uncertain, CELLS});
   sunhours_drop_Horizons(&swept.ok);
   if (filled.kind == sunhours_NothingOrProblem_failed) give_up("total the sun", filled.failed);
+
+  // An uncertain cell may get less sun than it seems to, so no site should rely on one.
+  for (int cell = 0; cell < CELLS; cell++) excluded[cell] |= uncertain[cell];
 
   sunhours_Survey survey = {
     .terrain = terrain,

@@ -26,7 +26,7 @@ static const sunhours_Terrain yard = {
 };
 
 static sunhours_Horizons sweep_yard(void) {
-  sunhours_HorizonsOrProblem swept = sunhours_Horizons_new(&yard, 8);
+  sunhours_HorizonsOrProblem swept = sunhours_Horizons_new(&yard, 8, 0);
   EXPECT(swept.kind == sunhours_HorizonsOrProblem_ok);
   return swept.ok;
 }
@@ -100,7 +100,7 @@ static void test_patches(void) {
 static void test_bad_terrain(void) {
   sunhours_Terrain too_tall = yard;
   too_tall.height++;
-  sunhours_HorizonsOrProblem swept = sunhours_Horizons_new(&too_tall, 8);
+  sunhours_HorizonsOrProblem swept = sunhours_Horizons_new(&too_tall, 8, 0);
   EXPECT(swept.kind == sunhours_HorizonsOrProblem_failed);
   EXPECT(swept.failed.kind == sunhours_Problem_wrong_grid_size);
 }
