@@ -14,3 +14,6 @@ dist/tests
 
 compile demo
 dist/demo
+
+compile large
+dist/large

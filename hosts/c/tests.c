@@ -1,17 +1,10 @@
 // Tests the library through its C interface.
 #include <stdio.h>
-#include <stdlib.h>
 #include <string.h>
+#include "expect.h"
 #include "sunhours.h"
 
 #define COUNT(array) (sizeof(array) / sizeof(array)[0])
-#define EXPECT(condition) expect(condition, #condition, __LINE__)
-
-static void expect(bool is_true, const char *text, int line) {
-  if (is_true) return;
-  fprintf(stderr, "tests.c:%d: failed: %s\n", line, text);
-  exit(1);
-}
 
 enum { WIDTH = 4, HEIGHT = 3, CELLS = WIDTH * HEIGHT, EAST = 2, SOUTH = 4 };
 
