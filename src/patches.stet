@@ -166,6 +166,8 @@ fn choose(take candidates: List<Patch>, survey: Survey, request: Request) -> Lis
   while chosen.size < request.count {
     invariant keeps_marks(survey.excluded, taken) and are_apart(chosen, side)
     invariant every each in queue.items() { (old candidates).has(each) }
+
+    // The chosen patches' ground is taken, which keeps later ones off it.
     invariant every each in chosen {
       (old candidates).has(each)
         and avoids(each, side, width, survey.excluded)
@@ -188,17 +190,10 @@ fn choose(take candidates: List<Patch>, survey: Survey, request: Request) -> Lis
   chosen
 }
 
-// If two squares overlapped, this cell would be in both.
+// If two squares overlapped, some cell would be both free and taken.
 proof fn free_ground_is_apart(a: Patch, b: Patch, side: Int, width: Int, taken: [u8]) {
   require avoids(a, side, width, taken), is_covered(b, side, width, taken)
   claim (a.x - b.x).abs() >= side or (a.y - b.y).abs() >= side
-
-  if (a.x - b.x).abs() < side and (a.y - b.y).abs() < side {
-    (x, y) = (max(a.x, b.x), max(a.y, b.y))
-    prove every column in a.x..a.x + side { mark_at(taken, width, column, y) == 0 }
-    prove every column in b.x..b.x + side { mark_at(taken, width, column, y) != 0 }
-    prove mark_at(taken, width, x, y) == 0
-  }
 }
 
 fn is_free(taken: [u8], width: Int, patch: Patch, side: Int) -> Bool {

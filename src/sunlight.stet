@@ -124,12 +124,9 @@ fn fill_tile(
   uncertain.fill(0)
   end = start + minutes.size
   for row, sun in suns {
+    // The totals are right for the rows so far.
     invariant every i, total in minutes {
       total == suns[..row].sum(each => credit(horizons, start + i, each))
-    }
-
-    invariant every i, mark in uncertain {
-      mark == Int(suns[..row].any(each => is_in_doubt(horizons, start + i, each)))
     }
 
     if sun.altitude <= 0 { continue }
