@@ -1,5 +1,77 @@
 // Finds level, sunny sites in a deep valley, for a mapping tool that's written in C.
+//
+// The tool sweeps its map with `Horizons.new`, in src/horizons.stet, and then makes these calls.
 
-import ./src/horizons
-import ./src/sunlight
-import ./src/patches
+import ./src/horizons { Horizons }
+import ./src/patches { Patch, Request, Survey, are_apart, avoids, is_on_map }
+import ./src/problem { Problem }
+import ./src/sunlight { Sun, credit, is_in_doubt, is_valid_table }
+
+// Fills two grids of the map's size. `minutes` gets each cell's direct sunlight. A row of the table
+// counts if the sun is above the cell's horizon in the nearest direction on each side of it.
+// `uncertain` gets 1 if terrain is missing along any of those sight lines while the sun is up, and
+// otherwise 0.
+export fn fill_sunlight(horizons: Horizons, suns: [Sun], edit minutes: [u16], edit uncertain: [u8])
+    fails Problem {
+  // A cell gets exactly the minutes in which the sun is above its horizon.
+  claim if succeeds {
+    every cell, total in minutes { total == suns.sum(sun => credit(horizons, cell, sun)) }
+  }
+
+  // It never gets more than the table contains.
+  claim if succeeds {
+    every total in minutes { total <= suns.sum(sun => sun.minutes) }
+  }
+
+  // It's marked exactly when it looks at the sun along an uncertain sight line.
+  claim if succeeds {
+    every cell, mark in uncertain {
+      mark == Int(suns.any(sun => is_in_doubt(horizons, cell, sun)))
+    }
+  }
+
+  // Only bad input is refused, and then nothing is written.
+  claim succeeds
+    == (minutes.size == horizons.width * horizons.height
+      and uncertain.size == minutes.size
+      and is_valid_table(suns))
+  claim if fails { minutes == old minutes and uncertain == old uncertain }
+
+  cells = horizons.width * horizons.height
+  if minutes.size != cells or uncertain.size != cells { fail :wrong_grid_size }
+  if sunlight.table_problem(suns) is some(problem) { fail problem }
+
+  sunlight.fill(horizons, suns, edit minutes, edit uncertain)
+}
+
+// Suggests patches, best first. Each is the best that doesn't overlap an earlier one, among those
+// that are level, get some sun, and have no excluded or missing cell. The best has the most sun.
+// A tie goes to one that's certain, then to the flattest, and then to the first in the grid.
+export fn rank_patches(survey: Survey, request: Request) -> List<Patch> fails Problem {
+  spec side = request.side
+  spec width = survey.terrain.width
+
+  // Every patch is on the map, and none of its cells is excluded.
+  claim if succeeds {
+    every patch in result {
+      is_on_map(patch, side, width, survey.terrain.height)
+        and avoids(patch, side, width, survey.excluded)
+    }
+  }
+
+  // No two patches overlap.
+  claim if succeeds { are_apart(result, side) }
+  claim if succeeds { result.size <= request.count }
+
+  if survey.terrain.problem() is some(problem) { fail problem }
+  cells = survey.terrain.elevations.size
+  if survey.minutes.size != cells
+      or survey.uncertain.size != cells
+      or survey.excluded.size != cells {
+    fail :wrong_grid_size
+  }
+
+  if request.side < 2 or request.max_relief < 0 or request.count < 0 { fail :bad_request }
+
+  patches.choose(patches.candidates(survey, request), survey, request)
+}

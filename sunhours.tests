@@ -1,9 +1,7 @@
 // Tests the whole library against geometry that can be worked out by hand.
 
 import math { pi }
-import ./src/horizons { Horizons }
 import ./src/samples { terrain_of }
-import ./src/sunlight { Sun }
 
 const size = 21
 const middle = size / 2
@@ -36,7 +34,7 @@ fn floor_minutes(runs_north: Bool, directions: Int) -> Int {
 
   horizons = Horizons.new(terrain_of(size, elevations), directions, 0)
   var minutes = List.filled(size * size, u16(0)), uncertain = List.filled(size * size, u8(0))
-  sunlight.fill_sunlight(horizons, equinox(), edit minutes, edit uncertain)
+  fill_sunlight(horizons, equinox(), edit minutes, edit uncertain)
   minutes[middle * size + middle]
 }
 

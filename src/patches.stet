@@ -1,6 +1,5 @@
 // Ranks level, sunny patches of ground.
 
-import ./problem { Problem }
 import ./squares { Summary }
 import ./terrain { Terrain, missing }
 
@@ -37,46 +36,14 @@ pub data Patch {
   is_uncertain: Bool,
 }
 
-// Suggests patches, best first. Each is the best that doesn't overlap an earlier one, among those
-// that are level, get some sun, and have no excluded or missing cell. The best has the most sun.
-// A tie goes to one that's certain, then to the flattest, and then to the first in the grid.
-export fn rank_patches(survey: Survey, request: Request) -> List<Patch> fails Problem {
-  spec side = request.side
-  spec width = survey.terrain.width
-
-  // Every patch is on the map, and none of its cells is excluded.
-  claim if succeeds {
-    every patch in result {
-      is_on_map(patch, side, width, survey.terrain.height)
-        and avoids(patch, side, width, survey.excluded)
-    }
-  }
-
-  // No two patches overlap.
-  claim if succeeds { are_apart(result, side) }
-  claim if succeeds { result.size <= request.count }
-
-  if survey.terrain.problem() is some(problem) { fail problem }
-  cells = survey.terrain.elevations.size
-  if survey.minutes.size != cells
-      or survey.uncertain.size != cells
-      or survey.excluded.size != cells {
-    fail :wrong_grid_size
-  }
-
-  if request.side < 2 or request.max_relief < 0 or request.count < 0 { fail :bad_request }
-
-  choose(candidates(survey, request), survey, request)
-}
-
-spec fn is_on_map(patch: Patch, side: Int, width: Int, height: Int) -> Bool {
+pub spec fn is_on_map(patch: Patch, side: Int, width: Int, height: Int) -> Bool {
   0 <= patch.x <= width - side and 0 <= patch.y <= height - side
 }
 
 // What's outside the grid counts as marked.
 spec fn mark_at(mask: [u8], width: Int, x: Int, y: Int) -> u8 { mask.get(y * width + x) else 1 }
 
-spec fn avoids(patch: Patch, side: Int, width: Int, mask: [u8]) -> Bool {
+pub spec fn avoids(patch: Patch, side: Int, width: Int, mask: [u8]) -> Bool {
   every y in patch.y..patch.y + side {
     every x in patch.x..patch.x + side { mark_at(mask, width, x, y) == 0 }
   }
@@ -93,7 +60,7 @@ spec fn keeps_marks(before: [u8], after: [u8]) -> Bool {
   after.size == before.size and every i in 0..before.size { before[i] == 0 or after[i] != 0 }
 }
 
-spec fn are_apart(patches: [Patch], side: Int) -> Bool {
+pub spec fn are_apart(patches: [Patch], side: Int) -> Bool {
   every i, a in patches {
     every j, b in patches {
       i == j or (a.x - b.x).abs() >= side or (a.y - b.y).abs() >= side
@@ -113,7 +80,7 @@ fn Survey.summary_of(self, cell: Int) -> Summary {
 }
 
 // Returns every square that would do by itself.
-fn candidates(survey: Survey, request: Request) -> List<Patch> {
+pub fn candidates(survey: Survey, request: Request) -> List<Patch> {
   claim every patch in result {
     is_on_map(patch, request.side, survey.terrain.width, survey.terrain.height)
   }
@@ -151,7 +118,7 @@ fn is_better(a: Patch, b: Patch) -> Bool {
 
 // Takes the best candidates whose ground is free. Excluded ground starts out as taken, so the
 // promises about it don't depend on how the candidates were found.
-fn choose(take candidates: List<Patch>, survey: Survey, request: Request) -> List<Patch> {
+pub fn choose(take candidates: List<Patch>, survey: Survey, request: Request) -> List<Patch> {
   proved require request.side >= 1, request.count >= 0
   claim result.size <= request.count and are_apart(result, request.side)
   claim every patch in result {

@@ -1,4 +1,5 @@
 import random
+import /sunhours { rank_patches }
 import ./samples { Sample, terrain_of }
 
 // A map that owns its grids, so that a test can change them.

@@ -24,13 +24,13 @@ fn Sun.is_valid(self) -> Bool {
   0 <= @azimuth <= full_turn and -right_angle <= @altitude <= right_angle and @minutes >= 0
 }
 
-spec fn is_valid_table(suns: [Sun]) -> Bool {
+pub spec fn is_valid_table(suns: [Sun]) -> Bool {
   suns.all(
     sun => 0 <= sun.azimuth <= 36_000 and -9_000 <= sun.altitude <= 9_000 and sun.minutes >= 0
   ) and suns.sum(sun => sun.minutes) <= 65_535
 }
 
-fn table_problem(suns: [Sun]) -> Problem? {
+pub fn table_problem(suns: [Sun]) -> Problem? {
   claim (result is none) == is_valid_table(suns)
 
   if suns.find_where(sun => not sun.is_valid()) is some(row) { return :bad_sun(row) }
@@ -44,14 +44,15 @@ fn table_problem(suns: [Sun]) -> Problem? {
   none
 }
 
-spec fn credit(horizons: Horizons, cell: Int, sun: Sun) -> Int {
+// The minutes that one row of the table gives a cell.
+pub spec fn credit(horizons: Horizons, cell: Int, sun: Sun) -> Int {
   flanks = compass.flanks(horizons.azimuths, sun.azimuth)
   is_lit = sun.altitude > horizons.seen(cell, flanks.before).angle
     and sun.altitude > horizons.seen(cell, flanks.after).angle
   if is_lit { sun.minutes } else { 0 }
 }
 
-spec fn is_in_doubt(horizons: Horizons, cell: Int, sun: Sun) -> Bool {
+pub spec fn is_in_doubt(horizons: Horizons, cell: Int, sun: Sun) -> Bool {
   flanks = compass.flanks(horizons.azimuths, sun.azimuth)
   sun.altitude > 0
     and (horizons.seen(cell, flanks.before).is_uncertain
@@ -61,41 +62,11 @@ spec fn is_in_doubt(horizons: Horizons, cell: Int, sun: Sun) -> Bool {
 // The whole table is applied to this many cells at a time, so that they stay in the cache.
 const tile_size = 4096
 
-// Fills two grids of the map's size. `minutes` gets each cell's direct sunlight. A row of the table
-// counts if the sun is above the cell's horizon in the nearest direction on each side of it.
-// `uncertain` gets 1 if terrain is missing along any of those sight lines while the sun is up, and
-// otherwise 0.
-export fn fill_sunlight(horizons: Horizons, suns: [Sun], edit minutes: [u16], edit uncertain: [u8])
-    fails Problem {
-  // A cell gets exactly the minutes in which the sun is above its horizon.
-  claim if succeeds {
-    every cell, total in minutes { total == suns.sum(sun => credit(horizons, cell, sun)) }
-  }
+pub fn fill(horizons: Horizons, suns: [Sun], edit minutes: [u16], edit uncertain: [u8]) {
+  proved require is_valid_table(suns), uncertain.size == minutes.size
+  proved require minutes.size == horizons.width * horizons.height
 
-  // It never gets more than the table contains.
-  claim if succeeds {
-    every total in minutes { total <= suns.sum(sun => sun.minutes) }
-  }
-
-  // It's marked exactly when it looks at the sun along an uncertain sight line.
-  claim if succeeds {
-    every cell, mark in uncertain {
-      mark == Int(suns.any(sun => is_in_doubt(horizons, cell, sun)))
-    }
-  }
-
-  // Only bad input is refused, and then nothing is written.
-  claim succeeds
-    == (minutes.size == horizons.width * horizons.height
-      and uncertain.size == minutes.size
-      and is_valid_table(suns))
-  claim if fails { minutes == old minutes and uncertain == old uncertain }
-
-  cells = horizons.width * horizons.height
-  if minutes.size != cells or uncertain.size != cells { fail :wrong_grid_size }
-  if table_problem(suns) is some(problem) { fail problem }
-
-  parallel.each_index(cells.ceil_div(tile_size), tile => {
+  parallel.each_index(minutes.size.ceil_div(tile_size), tile => {
     fill_tile(
       horizons,
       suns,

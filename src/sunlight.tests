@@ -1,3 +1,4 @@
+import /sunhours { fill_sunlight }
 import ./samples { Sample, terrain_of }
 import ./terrain { missing }
 
