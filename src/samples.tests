@@ -17,10 +17,15 @@ pub data Sample {
 }
 
 pub fn Sample.elevations(self) -> List<i32> {
-  var rng = random.new(@seed)
-  List.filled_by(@width * @height, _ => {
-    if @has_holes and rng.below(15) == 0 { return missing }
-    match @landscape {
+  @landscape.elevations(@width * @height, if @has_holes { 15 } else { none }, @seed)
+}
+
+// About one cell in `hole_rarity` is missing.
+pub fn Landscape.elevations(self, cells: Int, hole_rarity: Int?, seed: u32) -> List<i32> {
+  var rng = random.new(seed)
+  List.filled_by(cells, _ => {
+    if hole_rarity is some(rarity) and rng.below(rarity) == 0 { return missing }
+    match self {
       :gentle => i32(rng.below(3) * 500)
       :rugged => i32(5_000_000 + rng.below(4000))
       :extreme => [missing + 1, 0, i32.max_value()][rng.below(3)]

@@ -1,4 +1,6 @@
-import ./samples { Sample, terrain_of }
+import random
+import ./compass { DirectionCount, max_directions }
+import ./samples { Landscape, Sample, terrain_of }
 
 const east = Step { east: 1, north: 0 }
 const west = Step { east: -1, north: 0 }
@@ -81,16 +83,67 @@ fn plain_horizon(terrain: Terrain, x: Int, y: Int, step: Step, edge_margin: Int)
   Horizon { angle: u16(angle), is_uncertain: is_uncertain or farthest < F64(edge_margin) }
 }
 
+// The plain version is slow on a large map, so it may be given only cells that are `spacing` apart.
+fn expect_plain_sweep(terrain: Terrain, step: Step, edge_margin: Int, spacing: Int = 1) {
+  horizons = sweep(terrain, step, edge_margin)
+  for cell in 0..horizons.size by spacing {
+    expect unpack(horizons[cell])
+      == plain_horizon(terrain, cell % terrain.width, cell / terrain.width, step, edge_margin)
+  }
+}
+
 test "a sweep finds what looking out from each cell does" (sample: Sample, meters: u8) {
   edge_margin = Int(meters) % 4 * 1000
   elevations = sample.elevations()
   terrain = terrain_of(sample.width, elevations)
   for direction in 0..40 {
-    step = compass.step_of(direction, 40)
-    for cell, packed in sweep(terrain, step, edge_margin) {
-      expect unpack(packed)
-        == plain_horizon(terrain, cell % sample.width, cell / sample.width, step, edge_margin)
+    expect_plain_sweep(terrain, compass.step_of(direction, 40), edge_margin)
+  }
+}
+
+type WideSide = Int where 1 <= it <= 100
+type CellSize = Int where 1 <= it <= 1_000_000
+
+data WideSample { width: WideSide, height: WideSide, landscape: Landscape, seed: u32 }
+
+test "it does so for any compass, cell size and margin" (
+  sample: WideSample,
+  count: DirectionCount,
+  cell_size: CellSize,
+) {
+  WideSample { width, height, landscape, seed } = sample
+  elevations = landscape.elevations(width * height, 200, seed)
+  var rng = random.new(u64(seed) + u64(cell_size))
+  step = compass.step_of(rng.below(count), count)
+  edge_margin = rng.below(max(width, height) * cell_size)
+  expect_plain_sweep(Terrain { width, height, cell_size, elevations }, step, edge_margin, 7)
+}
+
+test "it does so in every direction of every compass" {
+  elevations = Landscape.rugged.elevations(7 * 6, 20, 1)
+  terrain = Terrain { ..terrain_of(7, elevations), cell_size: 2500 }
+  count = 8 * each(1..=max_directions / 8)
+  for direction in 0..count {
+    expect_plain_sweep(terrain, compass.step_of(direction, count), 6250)
+  }
+}
+
+// A dome makes long hulls, and its spires cut them short. Even the longest step fits on it twice.
+test "it does so on a wide dome with spires and holes, in 64 and in 360 directions" {
+  (width, height) = (96, 92)
+  elevations = List.filled_by(width * height, cell => {
+    dome = 6_000_000 - 300 * ((cell % width - 40).pow(2) + (cell / width - 50).pow(2))
+    if cell % 499 == 0 {
+      missing
+    } else {
+      i32(dome + if cell % 211 == 0 { 200_000 } else { 0 })
     }
+  })
+
+  terrain = Terrain { width, height, cell_size: 30_000, elevations }
+  count = each(64, max_directions)
+  for direction in 0..count {
+    expect_plain_sweep(terrain, compass.step_of(direction, count), 450_000, 37)
   }
 }
 
