@@ -12,7 +12,15 @@ pub type DirectionCount = Int where 8 <= it <= max_directions and it % 8 == 0
 pub type Offset = Int where -max_directions / 8 <= it <= max_directions / 8
 
 // The way from a cell to the next center that a sight line meets, in cells.
-pub data Step { east: Offset, north: Offset }
+pub data Step { east: Offset, north: Offset } where east != 0 or north != 0
+
+// A sight line is walked in paces. Each takes it to the next column, or to the next row if it
+// crosses more of those. This is how many there are in a step.
+pub fn Step.paces(self) -> Int {
+  claim result >= 1 and result == max(@east.abs(), @north.abs())
+
+  max(@east.abs(), @north.abs())
+}
 
 // Direction 0 is north, and the others follow clockwise.
 pub fn step_of(direction: Size, count: DirectionCount) -> Step {

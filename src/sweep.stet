@@ -6,6 +6,7 @@
 
 import ./angles { right_angle }
 import ./compass { Step }
+import ./margin
 import ./terrain { Terrain, missing }
 
 // What a cell sees in one direction.
@@ -66,7 +67,7 @@ type Frame {
   along: Axis,
   across: Axis,
   step_length: F64,  // In millimeters.
-  margin: F64,       // The edge margin, in positions along a line.
+  margin_paces: Int,
 }
 
 fn Frame.new(terrain: Terrain, step: Step, edge_margin: Int) -> Frame {
@@ -74,7 +75,8 @@ fn Frame.new(terrain: Terrain, step: Step, edge_margin: Int) -> Frame {
   y = Axis.new(terrain.height, terrain.width, -step.north)
   (along, across) = if x.reach >= y.reach { (x, y) } else { (y, x) }
   step_length = F64(x.reach * x.reach + y.reach * y.reach).sqrt() * F64(terrain.cell_size)
-  Frame { along, across, step_length, margin: F64(edge_margin) * F64(along.reach) / step_length }
+  margin_paces = margin.in_paces(step, terrain.cell_size, edge_margin)
+  Frame { along, across, step_length, margin_paces }
 }
 
 fn Frame.first_line(self) -> Int { -(@along.size - 1) * @across.reach }
@@ -100,7 +102,7 @@ fn sweep_line(
   edit hull: List<Point>,
   edit horizons: [Packed],
 ) {
-  Frame { along, across, step_length, margin } = frame
+  Frame { along, across, step_length, margin_paces } = frame
   parts = along.reach
   (start, end) = frame.span(line)
   place = line + start * across.reach
@@ -119,7 +121,7 @@ fn sweep_line(
       point = Point { at, height: Int(near) * (parts - part) + Int(far) * part }
       drop_hidden(edit hull, point)
       if part == 0 {
-        is_uncertain = has_gap or F64(at - start) < margin
+        is_uncertain = has_gap or at - start < margin_paces
         horizons[cell] = pack(skyline_angle(hull, point, step_length), is_uncertain)
       }
 

@@ -147,6 +147,15 @@ test "it does so on a wide dome with spires and holes, in 64 and in 360 directio
   }
 }
 
+test "a margin that's a hair beyond the map's edge marks the cell" {
+  // The diagonal is 131,836,322.999999996 millimeters long.
+  flat: List<i32> = [0, 0, 0, 0]
+  terrain = Terrain { ..terrain_of(2, flat), cell_size: 93_222_358 }
+  southeast = Step { east: 1, north: -1 }
+  expect unpack(sweep(terrain, southeast, 131_836_323)[0]).is_uncertain
+  expect not unpack(sweep(terrain, southeast, 131_836_322)[0]).is_uncertain
+}
+
 test "a horizon that's certain is the same whatever the holes hide" (sample: Sample, hidden: i32) {
   holed = sample.elevations()
   whole = holed.map(elevation => if elevation == missing { hidden } else { elevation })
