@@ -6,6 +6,7 @@
 
 import ./angles { right_angle }
 import ./compass { Step }
+import ./hull { Hull, Point }
 import ./margin
 import ./terrain { Terrain, missing }
 
@@ -35,7 +36,7 @@ pub fn sweep(terrain: Terrain, step: Step, edge_margin: Int) -> List<Packed> {
 
   // A missing cell is never visited, so it keeps this horizon, which no sun clears.
   var horizons = List.filled(terrain.elevations.size, pack(right_angle, true))
-  var hull = List<Point>()
+  var hull = Hull.new()
   frame = Frame.new(terrain, step, edge_margin)
   for line in frame.first_line()..=frame.last_line() {
     sweep_line(terrain.elevations, frame, line, edit hull, edit horizons)
@@ -91,15 +92,11 @@ fn Frame.span(self, line: Int) -> (Int, Int) {
   (max(enters, 0), min(leaves, @along.size))
 }
 
-// A point of the ground under a line. Its height is multiplied by the number of parts in a cell, so
-// that it's a whole number between cells too.
-type Point { at: Int, height: Int }
-
 fn sweep_line(
   elevations: [i32],
   frame: Frame,
   line: Int,
-  edit hull: List<Point>,
+  edit hull: Hull,
   edit horizons: [Packed],
 ) {
   Frame { along, across, step_length, margin_paces } = frame
@@ -118,14 +115,13 @@ fn sweep_line(
     if near == missing or far == missing {
       has_gap = true
     } else {
+      // Heights are multiplied by `parts`, so that they're whole numbers between cells too.
       point = Point { at, height: Int(near) * (parts - part) + Int(far) * part }
-      drop_hidden(edit hull, point)
+      peak = hull.advance(point)
       if part == 0 {
         is_uncertain = has_gap or at - start < margin_paces
-        horizons[cell] = pack(skyline_angle(hull, point, step_length), is_uncertain)
+        horizons[cell] = pack(skyline_angle(peak, point, step_length), is_uncertain)
       }
-
-      hull.push(point)
     }
 
     cell += along.stride
@@ -134,20 +130,8 @@ fn sweep_line(
   }
 }
 
-// Drops the points that look no higher from `eye` than one behind them. They can't be the skyline
-// of a later point either.
-fn drop_hidden(edit hull: List<Point>, eye: Point) {
-  while hull.size >= 2 and looks_as_high(hull[hull.size - 2], hull[hull.size - 1], eye) {
-    _ = hull.pop()
-  }
-}
-
-fn looks_as_high(far: Point, near: Point, eye: Point) -> Bool {
-  (far.height - eye.height) * (eye.at - near.at) >= (near.height - eye.height) * (eye.at - far.at)
-}
-
-fn skyline_angle(hull: [Point], eye: Point, step_length: F64) -> Int {
-  peak = hull.last() else return 0
+fn skyline_angle(highest: Point?, eye: Point, step_length: F64) -> Int {
+  peak = highest else return 0
   if peak.height <= eye.height { return 0 }
 
   // Both are too large by the number of parts in a cell, which leaves their ratio as it is.
