@@ -22,6 +22,11 @@ pub fn Step.paces(self) -> Int {
   max(@east.abs(), @north.abs())
 }
 
+// In millimeters.
+pub fn Step.length(self, cell_size: Int) -> F64 {
+  F64(@east * @east + @north * @north).sqrt() * F64(cell_size)
+}
+
 // Direction 0 is north, and the others follow clockwise.
 pub fn step_of(direction: Size, count: DirectionCount) -> Step {
   require direction < count

@@ -28,3 +28,9 @@ test "an azimuth is flanked by the nearest direction on each side" {
   expect flanks(points, 35999) == Flanks { before: 7, after: 0 }
   expect flanks(points, 36000) == Flanks { before: 0, after: 0 }
 }
+
+test "a step's length is the distance between its ends" {
+  expect Step { east: 0, north: -1 }.length(30_000) == 30_000.0
+  expect Step { east: -3, north: 4 }.length(250) == 1250.0
+  expect Step { east: 45, north: 28 }.length(1) == 53.0
+}

@@ -8,7 +8,10 @@ import ./angles { right_angle }
 import ./compass { Step }
 import ./hull { Hull, Point }
 import ./margin
-import ./terrain { Terrain, missing }
+import ./sight { Sight }
+import ./terrain { Terrain, max_side, missing }
+
+part proofs/frame
 
 // What a cell sees in one direction.
 pub data Horizon {
@@ -39,7 +42,7 @@ pub fn sweep(terrain: Terrain, step: Step, edge_margin: Int) -> List<Packed> {
   var hull = Hull.new()
   frame = Frame.new(terrain, step, edge_margin)
   for line in frame.first_line()..=frame.last_line() {
-    sweep_line(terrain.elevations, frame, line, edit hull, edit horizons)
+    sweep_line(frame, line, edit hull, edit horizons)
   }
 
   horizons
@@ -65,19 +68,45 @@ fn Axis.new(size: Int, stride: Int, toward: Int) -> Axis {
 // at most one cell `across`. Its place across is counted in parts, of which a cell has
 // `along.reach`, and at position `at` it's `line + at * across.reach`.
 type Frame {
+  terrain: Terrain,
+  step: Step,
+  edge_margin: Int,
   along: Axis,
   across: Axis,
-  step_length: F64,  // In millimeters.
+  step_length: F64,
   margin_paces: Int,
+}
+  claim @terrain.is_valid()
+  claim @along.reach == @step.paces() and 0 <= @across.reach <= @along.reach
+  claim if @step.east.abs() >= @step.north.abs() {
+    are_axes(@along, @across, @terrain, @step)
+  } else {
+    are_axes(@across, @along, @terrain, @step)
+  }
+  claim identical(@step_length, @step.length(@terrain.cell_size))
+  claim every paces in 0..max_side {
+    (paces < @margin_paces) == margin.is_within(paces, @step, @terrain.cell_size, @edge_margin)
+  }
+
+spec fn Axis.is_from(self, size: Int, stride: Int, toward: Int) -> Bool {
+  @size == size
+    and @reach == toward.abs()
+    and (@origin, @stride) == if toward > 0 { ((size - 1) * stride, -stride) } else { (0, stride) }
+}
+
+spec fn are_axes(x: Axis, y: Axis, terrain: Terrain, step: Step) -> Bool {
+  x.is_from(terrain.width, 1, step.east) and y.is_from(terrain.height, terrain.width, -step.north)
 }
 
 fn Frame.new(terrain: Terrain, step: Step, edge_margin: Int) -> Frame {
+  proved require terrain.is_valid()
+
   x = Axis.new(terrain.width, 1, step.east)
   y = Axis.new(terrain.height, terrain.width, -step.north)
   (along, across) = if x.reach >= y.reach { (x, y) } else { (y, x) }
-  step_length = F64(x.reach * x.reach + y.reach * y.reach).sqrt() * F64(terrain.cell_size)
+  step_length = step.length(terrain.cell_size)
   margin_paces = margin.in_paces(step, terrain.cell_size, edge_margin)
-  Frame { along, across, step_length, margin_paces }
+  Frame { terrain, step, edge_margin, along, across, step_length, margin_paces }
 }
 
 fn Frame.first_line(self) -> Int { -(@along.size - 1) * @across.reach }
@@ -92,14 +121,9 @@ fn Frame.span(self, line: Int) -> (Int, Int) {
   (max(enters, 0), min(leaves, @along.size))
 }
 
-fn sweep_line(
-  elevations: [i32],
-  frame: Frame,
-  line: Int,
-  edit hull: Hull,
-  edit horizons: [Packed],
-) {
-  Frame { along, across, step_length, margin_paces } = frame
+fn sweep_line(frame: Frame, line: Int, edit hull: Hull, edit horizons: [Packed]) {
+  Frame { along, across, step_length, margin_paces, .. } = frame
+  elevations = frame.terrain.elevations
   parts = along.reach
   (start, end) = frame.span(line)
   place = line + start * across.reach
@@ -134,9 +158,7 @@ fn skyline_angle(highest: Point?, eye: Point, step_length: F64) -> Int {
   peak = highest else return 0
   if peak.height <= eye.height { return 0 }
 
-  // Both are too large by the number of parts in a cell, which leaves their ratio as it is.
-  rise = F64(peak.height - eye.height)
-  run = F64(eye.at - peak.at) * step_length
-  angle = angles.from_radians((rise / run).atan()).ceil()
-  angle.to_int(0, right_angle) else panic("a skyline is between level and overhead")
+  // The rise and the run are both too large by the parts in a cell, which leaves their ratio alone.
+  angles.of_slope(peak.height - eye.height, eye.at - peak.at, step_length)
+    else panic("a skyline is between level and overhead")
 }

@@ -20,8 +20,21 @@ pub data Terrain {
   elevations: [i32],
 }
 
+pub spec fn Terrain.is_valid(self) -> Bool {
+  1 <= @width <= 16_000_000
+    and 1 <= @height <= 16_000_000
+    and @cell_size > 0
+    and @elevations.size == @width * @height
+}
+
+pub spec fn Terrain.elevation(self, x: Int, y: Int) -> Int {
+  @elevations.get(y * @width + x) else missing
+}
+
 // Terrain has no `where`, since breaking one would abort the caller, who should get a Problem.
 pub fn Terrain.problem(self) -> Problem? {
+  claim (result is none) == @is_valid()
+
   if not (1 <= @width <= max_side and 1 <= @height <= max_side) { return :bad_side }
   if @cell_size <= 0 { return :bad_cell_size }
   if @elevations.size != @width * @height { return :wrong_grid_size }

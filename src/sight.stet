@@ -1,0 +1,78 @@
+// Says what a horizon is, in terms of the map. The sweep is proved against this, and none of it is
+// built.
+
+import ./angles
+import ./compass { Step }
+import ./margin { is_within }
+import ./terrain { Terrain, max_side, missing }
+
+// The line from the center of the cell in column x and row y, along a step. No map has room for
+// `max_side` paces of it.
+pub spec data Sight { terrain: Terrain, x: Int, y: Int, step: Step }
+
+pub spec fn from_cell(terrain: Terrain, cell: Int, step: Step) -> Sight {
+  require terrain.width > 0
+
+  Sight { terrain, x: cell % terrain.width, y: cell / terrain.width, step }
+}
+
+// Where it is after some paces. This and the next are multiplied by the paces in a step, as
+// heights are below, so that they're whole numbers.
+pub spec fn Sight.column(self, pace: Int) -> Int { @x * @step.paces() + pace * @step.east }
+pub spec fn Sight.row(self, pace: Int) -> Int { @y * @step.paces() - pace * @step.north }
+
+pub spec fn Sight.is_on_map(self, pace: Int) -> Bool {
+  opaque
+  0 <= @column(pace) <= (@terrain.width - 1) * @step.paces()
+    and 0 <= @row(pace) <= (@terrain.height - 1) * @step.paces()
+}
+
+// A pace ends on a center, or on the even slope between two. This is the height there, or none if
+// either is missing.
+pub spec fn Sight.ground(self, pace: Int) -> Int? {
+  opaque
+  (column, row, parts) = (@column(pace), @row(pace), @step.paces())
+  first = @terrain.elevation(column / parts, row / parts)
+  second = @terrain.elevation(column.ceil_div(parts), row.ceil_div(parts))
+  if first == missing or second == missing { return none }
+  first * parts + (second - first) * (column % parts + row % parts)
+}
+
+// This counts the cell's own ground too.
+pub spec fn Sight.crosses_hole(self) -> Bool {
+  any pace in 0..max_side { @is_on_map(pace) and @ground(pace) is none }
+}
+
+pub spec fn Sight.ends_within(self, margin: Int) -> Bool {
+  every pace in 0..max_side {
+    if @is_on_map(pace) { is_within(pace, @step, @terrain.cell_size, margin) }
+  }
+}
+
+// How far the ground is above the cell's. What isn't known counts as level, and so hides no sun.
+pub spec fn Sight.rise(self, pace: Int) -> Int {
+  if @is_on_map(pace) and @ground(0) is some(eye) and @ground(pace) is some(height) {
+    height - eye
+  } else {
+    0
+  }
+}
+
+// `angle` is that of the steepest ground along the line, or 0 if none of it rises.
+// - `of_slope` and `length` use floating point, and are only tested.
+pub spec fn Sight.has_skyline(self, angle: Int) -> Bool {
+  if every pace in 1..max_side { @rise(pace) <= 0 } { return angle == 0 }
+
+  any peak in 1..max_side {
+    0 < @rise(peak) <= Int.max_value()
+      and (every pace in 1..max_side { @rise(pace) * peak <= @rise(peak) * pace })
+      and angles.of_slope(@rise(peak), peak, @step.length(@terrain.cell_size)) == angle
+  }
+}
+
+// A missing cell's horizon is overhead, so that no sun clears it.
+pub spec fn Sight.has_horizon(self, angle: Int, is_uncertain: Bool, margin: Int) -> Bool {
+  opaque
+  is_uncertain == (@crosses_hole() or @ends_within(margin))
+    and if @terrain.elevation(@x, @y) == missing { angle == 9_000 } else { @has_skyline(angle) }
+}
