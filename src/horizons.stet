@@ -3,6 +3,7 @@
 import parallel
 import ./compass { DirectionCount }
 import ./problem { Problem }
+import ./sight { Sight }
 import ./sweep { Horizon, Packed }
 import ./terrain { Side, Terrain }
 
@@ -14,7 +15,7 @@ pub type Horizons {
   pub readonly azimuths: List<Int>,
   pub readonly grids: List<List<Packed>>,  // One for each direction.
 }
-  claim @azimuths.size > 0 and @azimuths[0] == 0
+  claim DirectionCount.of(@azimuths.size) is not none and @azimuths[0] == 0
   claim @grids.size == @azimuths.size
   claim every grid in @grids { grid.size == @width * @height }
 
@@ -26,6 +27,15 @@ pub type Horizons {
 // terrain. Pass the distance at which a ridge could still matter, or 0 if the map has them all.
 export fn Horizons.new(terrain: Terrain, directions: Int, edge_margin: Int) -> Horizons
     fails Problem {
+  // Every cell's horizon in every direction is what its sight line shows.
+  claim if succeeds {
+    result.are_of(terrain, edge_margin) and result.azimuths.size == directions
+  }
+
+  // Only bad input is refused.
+  claim succeeds
+    == (terrain.is_valid() and 8 <= directions <= 360 and directions % 8 == 0 and edge_margin >= 0)
+
   if terrain.problem() is some(problem) { fail problem }
   count = DirectionCount.of(directions) else fail :bad_direction_count
   if edge_margin < 0 { fail :bad_edge_margin }
@@ -50,7 +60,10 @@ export fn Horizons.azimuth(self, direction: Int) -> Int? { @azimuths.get(directi
 export fn Horizons.at(self, x: Int, y: Int, direction: Int) -> Horizon? {
   claim (result is not none)
     == (0 <= x < @width and 0 <= y < @height and 0 <= direction < @azimuths.size)
-  claim if result is some(horizon) { horizon == @seen(y * @width + x, direction) }
+  claim if result is some(horizon) {
+    horizon.angle == @angle(y * @width + x, direction)
+      and horizon.is_uncertain == @is_marked(y * @width + x, direction)
+  }
 
   if not (0 <= x < @width and 0 <= y < @height) { return none }
   grid = try @grids.get(direction)
@@ -58,6 +71,25 @@ export fn Horizons.at(self, x: Int, y: Int, direction: Int) -> Horizon? {
 }
 
 // A cell's computed horizon, as claims speak of it.
-pub spec fn Horizons.seen(self, cell: Int, direction: Int) -> Horizon {
-  sweep.unpack(@grids[direction][cell])
+pub spec fn Horizons.angle(self, cell: Int, direction: Int) -> Int {
+  sweep.angle_in(@grids[direction][cell])
+}
+
+pub spec fn Horizons.is_marked(self, cell: Int, direction: Int) -> Bool {
+  sweep.is_marked(@grids[direction][cell])
+}
+
+pub spec fn Horizons.sight(self, terrain: Terrain, cell: Int, direction: Int) -> Sight {
+  sight.from_cell(terrain, cell, compass.step_of(direction, @azimuths.size))
+}
+
+pub spec fn Horizons.are_of(self, terrain: Terrain, edge_margin: Int) -> Bool {
+  terrain.is_valid()
+    and @width == terrain.width
+    and @height == terrain.height
+    and every direction, grid in @grids {
+      every cell, packed in grid {
+        sweep.is_horizon(packed, @sight(terrain, cell, direction), edge_margin)
+      }
+    }
 }

@@ -9,6 +9,12 @@ pub spec fn is_as_steep(a: Point, b: Point, eye: Point) -> Bool {
   (a.height - eye.height) * (eye.at - b.at) >= (b.height - eye.height) * (eye.at - a.at)
 }
 
+// `highest` is a point that no other looks higher than, or none if there are no points.
+pub spec fn is_highest(highest: Point?, points: [Point], eye: Point) -> Bool {
+  peak = highest else return points.is_empty()
+  points.has(peak) and every point in points { is_as_steep(peak, point, eye) }
+}
+
 // `peak` is behind `eye`, and nothing else that's behind it looks higher.
 spec fn is_skyline(peak: Point, passed: [Point], eye: Point) -> Bool {
   peak.at < eye.at and every point in passed { point.at >= eye.at or is_as_steep(peak, point, eye) }
@@ -40,10 +46,7 @@ pub fn Hull.clear(edit self) {
 pub inline fn Hull.advance(edit self, eye: Point) -> Point? {
   proved require every point in @passed { point.at < eye.at }
   claim @passed == old @passed + [eye]
-  claim (result is none) == (old @passed).is_empty()
-  claim if result is some(peak) {
-    (old @passed).has(peak) and every point in old @passed { is_as_steep(peak, point, eye) }
-  }
+  claim is_highest(result, old @passed, eye)
 
   // A corner that looks no higher than the one behind it can't be a later point's skyline either.
   var kept = @corners.size

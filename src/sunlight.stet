@@ -47,16 +47,15 @@ pub fn table_problem(suns: [Sun]) -> Problem? {
 // The minutes that one row of the table gives a cell.
 pub spec fn credit(horizons: Horizons, cell: Int, sun: Sun) -> Int {
   flanks = compass.flanks(horizons.azimuths, sun.azimuth)
-  is_lit = sun.altitude > horizons.seen(cell, flanks.before).angle
-    and sun.altitude > horizons.seen(cell, flanks.after).angle
+  is_lit = sun.altitude > horizons.angle(cell, flanks.before)
+    and sun.altitude > horizons.angle(cell, flanks.after)
   if is_lit { sun.minutes } else { 0 }
 }
 
 pub spec fn is_in_doubt(horizons: Horizons, cell: Int, sun: Sun) -> Bool {
   flanks = compass.flanks(horizons.azimuths, sun.azimuth)
   sun.altitude > 0
-    and (horizons.seen(cell, flanks.before).is_uncertain
-      or horizons.seen(cell, flanks.after).is_uncertain)
+    and (horizons.is_marked(cell, flanks.before) or horizons.is_marked(cell, flanks.after))
 }
 
 // The whole table is applied to this many cells at a time, so that they stay in the cache.

@@ -11,7 +11,7 @@ import ./margin
 import ./sight { Sight }
 import ./terrain { Terrain, max_side, missing }
 
-part proofs/frame
+part proofs/frame, proofs/line
 
 // What a cell sees in one direction.
 pub data Horizon {
@@ -25,9 +25,19 @@ pub data Horizon {
 // A Horizon in two bytes, since one is kept for every cell and direction. The flag is the low bit.
 pub type Packed = u16
 
+// Claims read one by these, which the code doesn't use.
+pub spec fn angle_in(packed: Packed) -> Int { packed / 2 }
+pub spec fn is_marked(packed: Packed) -> Bool { packed % 2 == 1 }
+
+pub spec fn is_horizon(packed: Packed, sight: Sight, edge_margin: Int) -> Bool {
+  sight.has_horizon(angle_in(packed), is_marked(packed), edge_margin)
+}
+
 fn pack(angle: Int, is_uncertain: Bool) -> Packed { u16(2 * angle + Int(is_uncertain)) }
 
 pub fn unpack(packed: Packed) -> Horizon {
+  claim result.angle == angle_in(packed) and result.is_uncertain == is_marked(packed)
+
   Horizon { angle: packed / 2, is_uncertain: packed % 2 == 1 }
 }
 
@@ -36,12 +46,32 @@ pub fn unpack(packed: Packed) -> Horizon {
 pub fn sweep(terrain: Terrain, step: Step, edge_margin: Int) -> List<Packed> {
   require terrain.problem() is none
   claim result.size == terrain.elevations.size
+  claim every cell, packed in result {
+    is_horizon(packed, sight.from_cell(terrain, cell, step), edge_margin)
+  }
 
   // A missing cell is never visited, so it keeps this horizon, which no sun clears.
   var horizons = List.filled(terrain.elevations.size, pack(right_angle, true))
   var hull = Hull.new()
   frame = Frame.new(terrain, step, edge_margin)
-  for line in frame.first_line()..=frame.last_line() {
+  prove every cell in 0..horizons.size {
+    if terrain.elevations[cell] == missing { frame.is_right(horizons, cell) }
+  } by {
+    hole_is_overhead(frame, cell)
+  }
+
+  prove every cell in 0..horizons.size { frame.has_line(frame.line_of(cell)) } by {
+    cell_is_on_a_line(frame, cell)
+  }
+
+  for line in frame.first_line()..frame.last_line() + 1 {
+    invariant horizons.size == terrain.elevations.size
+    invariant every cell in 0..horizons.size {
+      if terrain.elevations[cell] == missing or frame.line_of(cell) < line {
+        frame.is_right(horizons, cell)
+      }
+    }
+
     sweep_line(frame, line, edit hull, edit horizons)
   }
 
@@ -114,6 +144,13 @@ fn Frame.last_line(self) -> Int { (@across.size - 1) * @along.reach }
 
 // Returns the range of positions at which a line is over the map, without its end.
 fn Frame.span(self, line: Int) -> (Int, Int) {
+  proved require @has_line(line)
+  claim @enters_at(line, result.0) and result.1 <= @along.size
+  claim every at in 0..@along.size { (result.0 <= at < result.1) == @is_over_map(line, at) } by {
+    scaling_keeps_order(at, result.0, @across.reach)
+    scaling_keeps_order(at, result.1, @across.reach)
+  }
+
   if @across.reach == 0 { return (0, @along.size) }
 
   enters = (-line).ceil_div(@across.reach)
@@ -122,6 +159,10 @@ fn Frame.span(self, line: Int) -> (Int, Int) {
 }
 
 fn sweep_line(frame: Frame, line: Int, edit hull: Hull, edit horizons: [Packed]) {
+  proved require frame.has_line(line), horizons.size == frame.terrain.elevations.size
+
+  claim frame.has_swept(old horizons, horizons, line, frame.along.size)
+
   Frame { along, across, step_length, margin_paces, .. } = frame
   elevations = frame.terrain.elevations
   parts = along.reach
@@ -133,28 +174,58 @@ fn sweep_line(frame: Frame, line: Int, edit hull: Hull, edit horizons: [Packed])
   var part = place % parts
   var has_gap = false
   hull.clear()
+  spec var lane = place / parts
+  prove every each in 0..horizons.size {
+    if frame.line_of(each) == line { start <= frame.at_of(each) < end }
+  } by {
+    cell_is_on_a_line(frame, each)
+  }
+
   for at in start..end {
+    invariant cell == frame.cell(at, lane) and 0 <= part < parts
+    invariant frame.place(line, at) == lane * parts + part
+    invariant has_gap == any earlier in start..at { frame.under(line, earlier) is none }
+    invariant frame.is_profile(hull.passed, line, start, at)
+    invariant frame.has_swept(old horizons, horizons, line, at)
+
+    proof line_passes(Walk { frame, line, start, at, lane }, part)
     near = elevations[cell]
     far = if part == 0 { near } else { elevations[cell + across.stride] }
     if near == missing or far == missing {
+      prove frame.under(line, at) is none
       has_gap = true
     } else {
       // Heights are multiplied by `parts`, so that they're whole numbers between cells too.
       point = Point { at, height: Int(near) * (parts - part) + Int(far) * part }
+      prove frame.under(line, at) == point.height
+      spec passed = hull.passed
       peak = hull.advance(point)
       if part == 0 {
         is_uncertain = has_gap or at - start < margin_paces
-        horizons[cell] = pack(skyline_angle(peak, point, step_length), is_uncertain)
+        angle = skyline_angle(peak, point, step_length)
+        prove frame.sight(cell).has_horizon(angle, is_uncertain, frame.edge_margin) by {
+          spec walk = Walk { frame, line, start, at, lane }
+          cell_is_on_map(frame, at, lane)
+          mark_is_right(walk)
+          angle_is_right(walk, passed, point, peak, angle)
+        }
+
+        horizons[cell] = pack(angle, is_uncertain)
       }
     }
 
     cell += along.stride
     part += across.reach
-    if part >= parts { (cell, part) = (cell + across.stride, part - parts) }
+    if part >= parts {
+      (cell, part) = (cell + across.stride, part - parts)
+      spec lane += 1
+    }
   }
 }
 
 fn skyline_angle(highest: Point?, eye: Point, step_length: F64) -> Int {
+  claim is_angle_to(result, highest, eye, step_length)
+
   peak = highest else return 0
   if peak.height <= eye.height { return 0 }
 

@@ -69,7 +69,7 @@ proof fn place_is_between(axis: Axis, place: Int, parts: Int) {
 }
 
 // Each pace of a cell's sight line goes back by one position along the cell's line.
-pub proof fn sight_follows_line(frame: Frame, at: Int, lane: Int, pace: Int) {
+proof fn sight_follows_line(frame: Frame, at: Int, lane: Int, pace: Int) {
   require 0 <= at < frame.along.size, 0 <= lane < frame.across.size, pace >= 0
 
   spec sight = frame.sight(frame.cell(at, lane))

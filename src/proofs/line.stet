@@ -1,0 +1,211 @@
+// Shows that what's known after walking part of a line gives the horizon of the cell that's
+// reached.
+
+part of sweep
+
+spec fn Frame.place(self, line: Int, at: Int) -> Int { line + at * @across.reach }
+
+spec fn Frame.is_over_map(self, line: Int, at: Int) -> Bool {
+  0 <= at < @along.size and 0 <= @place(line, at) <= (@across.size - 1) * @along.reach
+}
+
+spec fn Frame.under(self, line: Int, at: Int) -> Int? {
+  opaque
+  @ground(at, @place(line, at))
+}
+
+spec fn Frame.is_right(self, horizons: [Packed], cell: Int) -> Bool {
+  0 <= cell < horizons.size and is_horizon(horizons[cell], @sight(cell), @edge_margin)
+}
+
+// Each cell of the line before `end` has got its horizon, unless it's missing, and none has lost
+// one.
+spec fn Frame.has_swept(self, before: [Packed], after: [Packed], line: Int, end: Int) -> Bool {
+  every cell, elevation in @terrain.elevations {
+    is_passed = @line_of(cell) == line and @at_of(cell) < end and elevation != missing
+    if is_passed or @is_right(before, cell) { @is_right(after, cell) }
+  }
+}
+
+// A line that came onto the map at `start`, and has got as far as the cell at `at` and `lane`.
+spec data Walk { frame: Frame, line: Int, start: Int, at: Int, lane: Int }
+
+spec fn Walk.is_at_center(self) -> Bool {
+  0 <= @start <= @at < @frame.along.size
+    and 0 <= @lane < @frame.across.size
+    and @frame.place(@line, @at) == @lane * @frame.along.reach
+    and @frame.enters_at(@line, @start)
+}
+
+spec fn Frame.enters_at(self, line: Int, start: Int) -> Bool {
+  start >= 0 and @place(line, start) >= 0 and (start == 0 or @place(line, start - 1) < 0)
+}
+
+spec fn Walk.sight(self) -> Sight { @frame.sight(@frame.cell(@at, @lane)) }
+
+// `points` is all the known ground under the line, from `start` up to `end`.
+spec fn Frame.is_profile(self, points: [Point], line: Int, start: Int, end: Int) -> Bool {
+  (every point in points {
+    start <= point.at < end and @under(line, point.at) == point.height
+  })
+    and every at in start..end {
+      @under(line, at) is none or any point in points { point.at == at }
+    }
+}
+
+// The only cell that a line can meet at a position is the one that it's passing.
+proof fn line_passes(walk: Walk, part: Int) {
+  spec frame = walk.frame
+  spec parts = frame.along.reach
+  spec place = frame.place(walk.line, walk.at)
+
+  require frame.is_over_map(walk.line, walk.at),
+    0 <= part < parts,
+    place == walk.lane * parts + part
+
+  claim place / parts == walk.lane and place % parts == part and 0 <= walk.lane < frame.across.size
+  claim every cell in 0..frame.terrain.elevations.size {
+    if frame.line_of(cell) == walk.line and frame.at_of(cell) == walk.at {
+      cell == frame.cell(walk.at, walk.lane) and part == 0
+    }
+  } by {
+    cell_is_on_a_line(frame, cell)
+    scaling_keeps_order(walk.lane, frame.lane_of(cell), parts)
+  }
+
+  division_is_unique(place, parts, walk.lane, part)
+  scaling_keeps_order(walk.lane, frame.across.size - 1, parts)
+}
+
+proof fn pace_is_walked(walk: Walk, pace: Int) {
+  require walk.is_at_center(), pace >= 0
+  claim walk.sight().is_on_map(pace) == (pace <= walk.at - walk.start)
+  claim if pace <= walk.at - walk.start {
+    walk.sight().ground(pace) == walk.frame.under(walk.line, walk.at - pace)
+  }
+
+  sight_follows_line(walk.frame, walk.at, walk.lane, pace)
+  scaling_keeps_order(walk.at - pace, walk.start, walk.frame.across.reach)
+}
+
+proof fn mark_is_right(walk: Walk) {
+  require walk.is_at_center()
+
+  spec sight = walk.sight()
+  spec frame = walk.frame
+  claim sight.crosses_hole()
+    == any at in walk.start..walk.at + 1 { frame.under(walk.line, at) is none }
+  claim sight.ends_within(frame.edge_margin) == (walk.at - walk.start < frame.margin_paces)
+
+  prove every pace in 0..max_side {
+    if sight.is_on_map(pace) {
+      pace <= walk.at - walk.start and sight.ground(pace) == frame.under(walk.line, walk.at - pace)
+    }
+  } by {
+    pace_is_walked(walk, pace)
+  }
+
+  prove every at in walk.start..walk.at + 1 {
+    if frame.under(walk.line, at) is none { sight.crosses_hole() }
+  } by {
+    pace_is_walked(walk, walk.at - at)
+  }
+
+  pace_is_walked(walk, walk.at - walk.start)
+}
+
+proof fn angle_is_right(walk: Walk, passed: [Point], eye: Point, highest: Point?, angle: Int) {
+  require walk.is_at_center(), walk.frame.is_profile(passed, walk.line, walk.start, walk.at)
+  require eye.at == walk.at, walk.frame.under(walk.line, eye.at) == eye.height
+  require hull.is_highest(highest, passed, eye)
+  require is_angle_to(angle, highest, eye, walk.frame.step_length)
+
+  spec sight = walk.sight()
+  claim sight.has_skyline(angle)
+
+  pace_is_walked(walk, 0)
+  if highest is some(peak) {
+    spec distance = eye.at - peak.at
+    pace_is_walked(walk, distance)
+    prove sight.rise(distance) == peak.height - eye.height
+    prove every pace in 1..max_side {
+      if peak.height > eye.height {
+        sight.rise(pace) * distance <= sight.rise(distance) * pace
+      } else {
+        sight.rise(pace) <= 0
+      }
+    } by {
+      pace_is_walked(walk, pace)
+      scaling_keeps_order(sight.rise(distance), 0, pace)
+      scaling_keeps_order(sight.rise(pace), 0, distance)
+      if passed.first_where(each => each.at == eye.at - pace) is some(point) {
+        prove sight.rise(pace) == point.height - eye.height
+        prove hull.is_as_steep(peak, point, eye)
+        prove sight.rise(pace) * distance <= sight.rise(distance) * pace
+      } else {
+        prove sight.rise(pace) == 0
+      }
+    }
+  } else {
+    prove every pace in 1..max_side { sight.rise(pace) == 0 } by { pace_is_walked(walk, pace) }
+  }
+}
+
+spec fn is_angle_to(angle: Int, highest: Point?, eye: Point, step_length: F64) -> Bool {
+  if highest is some(peak) and peak.height > eye.height {
+    peak.height - eye.height <= Int.max_value()
+      and Int.min_value() <= eye.at - peak.at <= Int.max_value()
+      and angles.of_slope(peak.height - eye.height, eye.at - peak.at, step_length) == angle
+  } else {
+    angle == 0
+  }
+}
+
+// Where a cell of the map is in the frame.
+spec fn Frame.at_of(self, cell: Int) -> Int {
+  opaque
+  @along.on_map(if @is_along_rows() { @sight(cell).x } else { @sight(cell).y })
+}
+
+spec fn Frame.lane_of(self, cell: Int) -> Int {
+  opaque
+  @across.on_map(if @is_along_rows() { @sight(cell).y } else { @sight(cell).x })
+}
+
+spec fn Frame.line_of(self, cell: Int) -> Int {
+  opaque
+  @lane_of(cell) * @along.reach - @at_of(cell) * @across.reach
+}
+
+proof fn cell_is_on_a_line(frame: Frame, cell: Int) {
+  require 0 <= cell < frame.terrain.elevations.size
+
+  spec at = frame.at_of(cell)
+  spec lane = frame.lane_of(cell)
+  claim frame.cell(at, lane) == cell and frame.is_over_map(frame.line_of(cell), at)
+  claim frame.place(frame.line_of(cell), at) == lane * frame.along.reach
+  claim frame.has_line(frame.line_of(cell))
+
+  quotient_bound(cell, frame.terrain.width, frame.terrain.height)
+  cell_is_on_map(frame, at, lane)
+  scaling_keeps_order(lane, frame.across.size - 1, frame.along.reach)
+  scaling_keeps_order(at, frame.along.size - 1, frame.across.reach)
+}
+
+spec fn Frame.has_line(self, line: Int) -> Bool {
+  -(@along.size - 1) * @across.reach <= line <= (@across.size - 1) * @along.reach
+}
+
+proof fn hole_is_overhead(frame: Frame, cell: Int) {
+  require frame.terrain.elevations.get(cell) == missing
+  claim frame.sight(cell).has_horizon(9_000, true, frame.edge_margin)
+
+  spec sight = frame.sight(cell)
+  spec parts = frame.step.paces()
+  quotient_bound(cell, frame.terrain.width, frame.terrain.height)
+  scaling_keeps_order(sight.x, frame.terrain.width - 1, parts)
+  scaling_keeps_order(sight.y, frame.terrain.height - 1, parts)
+  index_splits(sight.x, 0, parts)
+  index_splits(sight.y, 0, parts)
+  prove sight.is_on_map(0) and sight.ground(0) is none
+}
