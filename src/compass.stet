@@ -50,38 +50,52 @@ fn Step.azimuth(self) -> Int {
   (angle.to_int() else panic("a step's angle is finite")).floor_mod(full_turn)
 }
 
-// Returns each direction's azimuth, clockwise from north, in rising order.
-pub fn azimuths(count: DirectionCount) -> List<Int> {
-  claim result.size == count and result[0] == 0
+// Azimuths that start at north, and go clockwise for less than a turn. They come from floating
+// point, which a proof can't follow, so this is checked as they're made.
+pub type Azimuths = List<Int>
+  where it.size > 0 and it[0] == 0 and every j in 0..it.size {
+    it[j] < full_turn and every i in 0..j { it[i] < it[j] }
+  }
 
-  // North is set outright, so that `flanks` needn't rely on floating point to find a direction.
-  List.filled_by(count, i => if i == 0 { 0 } else { step_of(i, count).azimuth() })
+// Returns each direction's azimuth.
+pub fn azimuths(count: DirectionCount) -> Azimuths {
+  claim result.size == count
+
+  List.filled_by(count, i => step_of(i, count).azimuth())
+}
+
+// How far it is clockwise from one azimuth to another.
+spec fn turn(from: Int, to: Int) -> Int { (to - from).floor_mod(36_000) }
+
+// Turning from `azimuth` one way or the other, no direction is met before this one.
+pub spec fn is_beside(azimuths: [Int], direction: Int, azimuth: Int) -> Bool {
+  opaque
+  own = azimuths.get(direction) else return false
+  (every other in azimuths { turn(own, azimuth) <= turn(other, azimuth) })
+    or every other in azimuths { turn(azimuth, own) <= turn(azimuth, other) }
 }
 
 // The nearest direction on each side of an azimuth. They're the same if it lies right on one.
 pub data Flanks { before: Size, after: Size }
 
-pub fn flanks(azimuths: [Int], azimuth: Int) -> Flanks {
-  proved require azimuths.size > 0 and azimuths[0] == 0
+pub fn flanks(azimuths: Azimuths, azimuth: Int) -> Flanks {
   claim never panics
   claim result.before < azimuths.size and result.after < azimuths.size
-
-  // `before` is the last direction up to the azimuth, and `after` is the first from it on, or
-  // north.
-  spec wanted = azimuth.floor_mod(36_000)
-  claim azimuths[result.before] <= wanted
-  claim every i in result.before + 1..azimuths.size { azimuths[i] > wanted }
-  claim if azimuths.is_sorted() {
-    if azimuths.all(each => each < wanted) {
-      result.after == 0
-    } else {
-      azimuths[result.after] >= wanted
-        and every each in azimuths { each < wanted or each >= azimuths[result.after] }
-    }
+  claim every direction in 0..azimuths.size {
+    is_beside(azimuths, direction, azimuth)
+      == (direction == result.before or direction == result.after)
   }
 
   bearing = azimuth.floor_mod(full_turn)
   before = azimuths.find_last_where(each => each <= bearing) else panic("north is a direction")
   after = if azimuths[before] == bearing { before } else { (before + 1) % azimuths.size }
+  prove every i, other in azimuths {
+    i == before or turn(azimuths[before], azimuth) < turn(other, azimuth)
+  }
+
+  prove every i, other in azimuths {
+    i == after or turn(azimuth, azimuths[after]) < turn(azimuth, other)
+  }
+
   Flanks { before, after }
 }

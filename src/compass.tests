@@ -20,6 +20,24 @@ test "every compass starts at north and goes once around, clockwise" {
   }
 }
 
+test "in every compass, each azimuth points along its step, and no wide gap is left" {
+  for count in 8..=max_directions by 8 {
+    all = azimuths(count)
+    for direction, azimuth in all {
+      step = step_of(direction, count)
+      (east, north) = (F64(step.east), F64(step.north))
+      radians = (F64(azimuth) / 100.0).to_radians()
+      ahead = east * radians.sin() + north * radians.cos()
+      aside = east * radians.cos() - north * radians.sin()
+      expect aside.abs() <= ahead * 0.005.to_radians().tan()
+
+      // The widest gap is beside an axis, where it's under 4 / pi of an even share.
+      next = all.get(direction + 1) else full_turn
+      expect (next - azimuth) * count <= full_turn * 128 / 100
+    }
+  }
+}
+
 test "an azimuth is flanked by the nearest direction on each side" {
   points = azimuths(8)
   expect flanks(points, 1) == Flanks { before: 0, after: 1 }

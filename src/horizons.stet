@@ -1,7 +1,7 @@
 // The horizons of a whole map, which are swept once and then serve for any day's sun.
 
 import parallel
-import ./compass { DirectionCount }
+import ./compass { Azimuths, DirectionCount }
 import ./problem { Problem }
 import ./sight { Sight }
 import ./sweep { Horizon, Packed }
@@ -12,10 +12,10 @@ import ./terrain { Side, Terrain }
 pub type Horizons {
   pub readonly width: Side,
   pub readonly height: Side,
-  pub readonly azimuths: List<Int>,
+  pub readonly azimuths: Azimuths,
   pub readonly grids: List<List<Packed>>,  // One for each direction.
 }
-  claim DirectionCount.of(@azimuths.size) is not none and @azimuths[0] == 0
+  claim DirectionCount.of(@azimuths.size) is not none
   claim @grids.size == @azimuths.size
   claim every grid in @grids { grid.size == @width * @height }
 

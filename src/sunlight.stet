@@ -2,7 +2,7 @@
 
 import parallel
 import ./angles { full_turn, right_angle }
-import ./compass
+import ./compass { is_beside }
 import ./horizons { Horizons }
 import ./problem { Problem }
 import ./sweep { Packed, unpack }
@@ -44,18 +44,32 @@ pub fn table_problem(suns: [Sun]) -> Problem? {
   none
 }
 
+// The sun is above the cell's horizon in the nearest direction on each side of it.
+pub spec fn is_lit(horizons: Horizons, cell: Int, sun: Sun) -> Bool {
+  opaque
+
+  require 0 <= cell < horizons.width * horizons.height
+
+  every direction in 0..horizons.azimuths.size {
+    if is_beside(horizons.azimuths, direction, sun.azimuth) {
+      sun.altitude > horizons.angle(cell, direction)
+    }
+  }
+}
+
 // The minutes that one row of the table gives a cell.
 pub spec fn credit(horizons: Horizons, cell: Int, sun: Sun) -> Int {
-  flanks = compass.flanks(horizons.azimuths, sun.azimuth)
-  is_lit = sun.altitude > horizons.angle(cell, flanks.before)
-    and sun.altitude > horizons.angle(cell, flanks.after)
-  if is_lit { sun.minutes } else { 0 }
+  if is_lit(horizons, cell, sun) { sun.minutes } else { 0 }
 }
 
 pub spec fn is_in_doubt(horizons: Horizons, cell: Int, sun: Sun) -> Bool {
-  flanks = compass.flanks(horizons.azimuths, sun.azimuth)
-  sun.altitude > 0
-    and (horizons.is_marked(cell, flanks.before) or horizons.is_marked(cell, flanks.after))
+  opaque
+
+  require 0 <= cell < horizons.width * horizons.height
+
+  sun.altitude > 0 and any direction in 0..horizons.azimuths.size {
+    is_beside(horizons.azimuths, direction, sun.azimuth) and horizons.is_marked(cell, direction)
+  }
 }
 
 // The whole table is applied to this many cells at a time, so that they stay in the cache.
@@ -99,6 +113,14 @@ fn fill_tile(
       total == suns[..row].sum(each => credit(horizons, start + i, each))
     }
 
+    invariant every i, mark in uncertain {
+      mark == Int(suns[..row].any(each => is_in_doubt(horizons, start + i, each)))
+    }
+
+    prove every i in 0..minutes.size { flanks_decide(horizons, start + i, sun) } by {
+      only_flanks_matter(horizons, start + i, sun)
+    }
+
     if sun.altitude <= 0 { continue }
 
     flanks = compass.flanks(horizons.azimuths, sun.azimuth)
@@ -106,6 +128,19 @@ fn fill_tile(
     after = horizons.grids[flanks.after][start..end]
     add_sun(u16(sun.altitude), u16(sun.minutes), before, after, edit minutes, edit uncertain)
   }
+}
+
+spec fn flanks_decide(horizons: Horizons, cell: Int, sun: Sun) -> Bool {
+  compass.Flanks { before, after } = compass.flanks(horizons.azimuths, sun.azimuth)
+  highest = max(horizons.angle(cell, before), horizons.angle(cell, after))
+  has_mark = horizons.is_marked(cell, before) or horizons.is_marked(cell, after)
+  is_lit(horizons, cell, sun) == (sun.altitude > highest)
+    and is_in_doubt(horizons, cell, sun) == (sun.altitude > 0 and has_mark)
+}
+
+proof fn only_flanks_matter(horizons: Horizons, cell: Int, sun: Sun) {
+  require 0 <= cell < horizons.width * horizons.height
+  claim flanks_decide(horizons, cell, sun)
 }
 
 simd fn add_sun(

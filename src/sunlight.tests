@@ -1,5 +1,5 @@
 import /sunhours { fill_sunlight }
-import ./samples { Sample, terrain_of }
+import ./samples { Landscape, Sample, terrain_of }
 import ./terrain { missing }
 
 data Day { minutes: List<u16>, uncertain: List<u8> }
@@ -109,6 +109,16 @@ fn expect_plain_day(horizons: Horizons, suns: [Sun]) {
 test "the totals follow from the horizons" (sample: Sample, rows: List<(u8, u8, u8)>) {
   suns = rows.map(((a, b, c)) => sun_at(Int(a) * 141, 9000 - Int(b) * 40, c))
   expect_plain_day(Horizons.new(terrain_of(sample.width, sample.elevations()), 16, 1500), suns)
+}
+
+test "they do so in a fine compass too, for a sun on each direction and just beside it" {
+  elevations = Landscape.rugged.elevations(4 * 3, 10, 2)
+  horizons = Horizons.new(terrain_of(4, elevations), each(64, 360), 1200)
+  for azimuth in horizons.azimuths {
+    for offset in -1..=1 {
+      expect_plain_day(horizons, [sun_at((azimuth + offset).floor_mod(36_000), 3000)])
+    }
+  }
 }
 
 test "a map of several tiles is filled to its last cell" {
