@@ -1,0 +1,127 @@
+// Follows the rules from a map to its grids, through the two calls that a caller makes in turn.
+
+import ./src/compass { Step, is_beside }
+import ./src/horizons { Horizons }
+import ./src/problem { Problem }
+import ./src/sight { Sight }
+import ./src/sunlight { Sun, credit, is_in_doubt }
+import ./src/terrain { Terrain, missing }
+import ./sunhours { fill_sunlight }
+
+// A sight line beside the sun crosses a missing cell, or leaves the map within the margin.
+spec fn lacks_terrain(
+  horizons: Horizons,
+  terrain: Terrain,
+  margin: Int,
+  cell: Int,
+  sun: Sun,
+) -> Bool {
+  require terrain.is_valid()
+
+  any direction in 0..horizons.azimuths.size {
+    sight = horizons.sight(terrain, cell, direction)
+    is_beside(horizons.azimuths, direction, sun.azimuth)
+      and (sight.crosses_hole() or sight.ends_within(margin))
+  }
+}
+
+pub fn sweep_and_fill(
+  terrain: Terrain,
+  directions: Int,
+  margin: Int,
+  suns: [Sun],
+  edit minutes: [u16],
+  edit uncertain: [u8],
+) -> Horizons fails Problem {
+  // A cell is marked exactly when terrain is missing toward a sun that's up.
+  claim if succeeds {
+    every cell, mark in uncertain {
+      mark == Int(
+        suns.any(sun => sun.altitude > 0 and lacks_terrain(result, terrain, margin, cell, sun))
+      )
+    }
+  }
+
+  // A missing cell gets no sun.
+  claim if succeeds {
+    every cell, total in minutes {
+      if terrain.elevations[cell] == missing { total == 0 }
+    }
+  }
+
+  // No cell gets any from a sun that isn't up.
+  claim if succeeds {
+    every total in minutes {
+      total <= suns.sum(sun => if sun.altitude > 0 { sun.minutes } else { 0 })
+    }
+  }
+
+  horizons = Horizons.new(terrain, directions, margin)
+  fill_sunlight(horizons, suns, edit minutes, edit uncertain)
+  prove every cell in 0..minutes.size {
+    every sun in suns { row_follows_map(horizons, terrain, margin, cell, sun) }
+  } by {
+    horizons_carry_map(horizons, terrain, margin, cell, sun)
+  }
+
+  horizons
+}
+
+spec fn row_follows_map(
+  horizons: Horizons,
+  terrain: Terrain,
+  margin: Int,
+  cell: Int,
+  sun: Sun,
+) -> Bool {
+  is_in_doubt(horizons, cell, sun)
+      == (sun.altitude > 0 and lacks_terrain(horizons, terrain, margin, cell, sun))
+    and if terrain.elevations[cell] == missing or sun.altitude <= 0 {
+      credit(horizons, cell, sun) == 0
+    }
+}
+
+proof fn horizons_carry_map(
+  horizons: Horizons,
+  terrain: Terrain,
+  margin: Int,
+  cell: Int,
+  sun: Sun,
+) {
+  require horizons.are_of(terrain, margin),
+    0 <= cell < terrain.elevations.size,
+    sun.altitude <= 9_000
+  claim row_follows_map(horizons, terrain, margin, cell, sun)
+
+  prove terrain.elevation(cell % terrain.width, cell / terrain.width) == terrain.elevations[cell]
+  prove every direction in 0..horizons.azimuths.size {
+    horizons.sight(terrain, cell, direction)
+      .has_horizon(horizons.angle(cell, direction), horizons.is_marked(cell, direction), margin)
+  }
+
+  prove is_beside(
+    horizons.azimuths,
+    compass.flanks(horizons.azimuths, sun.azimuth).before,
+    sun.azimuth,
+  )
+}
+
+// However far off a missing cell is, a sight line that runs straight at it crosses a hole.
+pub proof fn no_hole_ahead_is_overlooked(sight: Sight, steps: Int) {
+  spec terrain = sight.terrain
+  spec x = sight.x + steps * sight.step.east
+  spec y = sight.y - steps * sight.step.north
+
+  require terrain.is_valid(), 0 <= sight.x < terrain.width, 0 <= sight.y < terrain.height
+  require steps >= 0, 0 <= x < terrain.width, 0 <= y < terrain.height
+
+  claim if terrain.elevations[y * terrain.width + x] == missing { sight.crosses_hole() }
+
+  spec parts = sight.step.paces()
+  index_splits(x, 0, parts)
+  index_splits(y, 0, parts)
+  scaling_keeps_order(x, terrain.width - 1, parts)
+  scaling_keeps_order(y, terrain.height - 1, parts)
+  prove sight.column(steps * parts) == x * parts and sight.row(steps * parts) == y * parts
+  prove 0 <= steps * parts < 16_000_000 and sight.is_on_map(steps * parts)
+}
