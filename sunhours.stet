@@ -3,9 +3,10 @@
 // The tool sweeps its map with `Horizons.new`, in src/horizons.stet, and then makes these calls.
 
 import ./src/horizons { Horizons }
-import ./src/patches { Patch, Request, Survey, are_apart, avoids, is_on_map }
+import ./src/patches { Patch, Request, are_apart, avoids, is_on_map, is_site }
 import ./src/problem { Problem }
 import ./src/sunlight { Sun, credit, is_in_doubt, is_valid_table }
+import ./src/survey { Survey }
 
 // Fills two grids of the map's size. `minutes` gets each cell's direct sunlight. A row of the table
 // counts if the sun is above the cell's horizon in the nearest direction on each side of it.
@@ -59,9 +60,19 @@ export fn rank_patches(survey: Survey, request: Request) -> List<Patch> fails Pr
     }
   }
 
+  // Each is level, gets some sun and has no missing cell. It's marked exactly when one of its cells
+  // is uncertain, and its total and its relief are right.
+  claim if succeeds {
+    every patch in result { is_site(patch, survey, request) }
+  }
+
   // No two patches overlap.
   claim if succeeds { are_apart(result, side) }
   claim if succeeds { result.size <= request.count }
+
+  // Only bad input is refused.
+  claim succeeds
+    == (survey.is_valid() and side >= 2 and request.max_relief >= 0 and request.count >= 0)
 
   if survey.terrain.problem() is some(problem) { fail problem }
   cells = survey.terrain.elevations.size

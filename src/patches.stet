@@ -1,17 +1,8 @@
 // Ranks level, sunny patches of ground.
 
 import ./squares { Summary }
-import ./terrain { Terrain, missing }
-
-// All that's known about a map. Each grid has one item for each of the terrain's cells.
-pub data Survey {
-  terrain: Terrain,
-  // These two are what `fill_sunlight` wrote.
-  minutes: [u16],
-  uncertain: [u8],
-  // Anything but 0 excludes a cell.
-  excluded: [u8],
-}
+import ./survey { Strips, Survey }
+import ./terrain { Terrain }
 
 // Which patches are wanted.
 pub data Request {
@@ -68,47 +59,57 @@ pub spec fn are_apart(patches: [Patch], side: Int) -> Bool {
   }
 }
 
-fn Survey.summary_of(self, cell: Int) -> Summary {
-  elevation = @terrain.elevations[cell]
-  Summary {
-    lowest: elevation,
-    highest: elevation,
-    minutes: @minutes[cell],
-    has_uncertain: @uncertain[cell] != 0,
-    has_unusable: elevation == missing or @excluded[cell] != 0,
-  }
+// It would do by itself. It's level, gets some sun and has no missing or excluded cell, and its
+// relief, total and mark are those of its cells.
+pub spec fn is_site(patch: Patch, survey: Survey, request: Request) -> Bool {
+  opaque
+  area = survey.area(patch.x, patch.y, request.side, request.side)
+  is_on_map(patch, request.side, survey.terrain.width, survey.terrain.height)
+    and not area.has_unusable()
+    and (any lowest: i32 { area.spans(lowest, Int(lowest) + patch.relief) })
+    and patch.relief <= request.max_relief
+    and patch.total_minutes == area.minutes()
+    and patch.total_minutes > 0
+    and patch.is_uncertain == area.has_uncertain()
 }
 
 // Returns every square that would do by itself.
 pub fn candidates(survey: Survey, request: Request) -> List<Patch> {
-  claim every patch in result {
-    is_on_map(patch, request.side, survey.terrain.width, survey.terrain.height)
-  }
+  claim every patch: Patch { result.has(patch) == is_site(patch, survey, request) }
 
   Terrain { width, height, .. } = survey.terrain
-  var found = List<Patch>()
-  squares.each_square(
-    width,
-    height,
-    request.side,
-    cell => survey.summary_of(cell),
-    (x, y, square) => {
-      invariant every patch in found { is_on_map(patch, request.side, width, height) }
+  if request.side > min(width, height) { return [] }
 
-      relief = u32(Int(square.highest) - square.lowest)
-      if not square.has_unusable and relief <= request.max_relief and square.minutes > 0 {
-        found.push(Patch {
-          x,
-          y,
-          total_minutes: square.minutes,
-          relief,
-          is_uncertain: square.has_uncertain,
-        })
+  strips = Strips.new(survey, request.side)
+  var found = List<Patch>()
+  for x in 0..width - request.side + 1 {
+    invariant every patch: Patch {
+      found.has(patch) == (is_site(patch, survey, request) and patch.x < x)
+    }
+
+    for y, square in strips.squares_at(x) {
+      invariant every patch: Patch {
+        found.has(patch) == (is_site(patch, survey, request) and (patch.x, patch.y) < (x, y))
       }
-    },
-  )
+
+      if site_at(x, y, square, proof_only(survey), request) is some(patch) { found.push(patch) }
+    }
+  }
 
   found
+}
+
+fn site_at(x: Int, y: Int, square: Summary, survey: ProofOnly<Survey>, request: Request) -> Patch? {
+  proved require 0 <= x <= survey.terrain.width - request.side,
+    0 <= y <= survey.terrain.height - request.side
+  proved require survey.area(x, y, request.side, request.side).has_summary(square)
+  claim every patch: Patch {
+    (result == patch) == (is_site(patch, survey, request) and patch.x == x and patch.y == y)
+  }
+
+  relief = u32(Int(square.highest) - square.lowest)
+  if square.has_unusable or relief > request.max_relief or square.minutes <= 0 { return none }
+  Patch { x, y, total_minutes: square.minutes, relief, is_uncertain: square.has_uncertain }
 }
 
 fn is_better(a: Patch, b: Patch) -> Bool {

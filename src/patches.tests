@@ -1,6 +1,7 @@
 import random
 import /sunhours { rank_patches }
 import ./samples { Sample, terrain_of }
+import ./terrain { missing }
 
 // A map that owns its grids, so that a test can change them.
 data Field {

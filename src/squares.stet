@@ -1,4 +1,5 @@
-// Summarizes every square of a given side in a grid, in time that doesn't depend on the side.
+// Summarizes runs of cells, in time that doesn't depend on their length. Doing that along the rows
+// and then down the columns gives every square in a grid.
 
 // What matters about some cells, to someone who's looking for a site.
 pub data Summary {
@@ -19,26 +20,6 @@ fn Summary.joined(self, other: Summary) -> Summary {
   }
 }
 
-// Calls `visit` with the northwest corner and the summary of each square that fits in the grid.
-// `summary_of` summarizes the cell at an index.
-pub fn each_square(
-  width: Int,
-  height: Int,
-  side: Int,
-  summary_of: fn(Int) -> Summary,
-  visit: fn(Int, Int, Summary),
-) {
-  require side >= 1
-
-  if side > width or side > height { return }
-
-  rows =
-    List.filled_by(height, y => runs(List.filled_by(width, x => summary_of(y * width + x)), side))
-  for x in 0..=width - side {
-    for y, square in runs(List.filled_by(height, y => rows[y][x]), side) { visit(x, y, square) }
-  }
-}
-
 // It says just what the items from `start` up to `end` say between them.
 pub spec fn Summary.sums_up(self, items: [Summary], start: Int, end: Int) -> Bool {
   opaque
@@ -53,7 +34,7 @@ pub spec fn Summary.sums_up(self, items: [Summary], start: Int, end: Int) -> Boo
 
 // Summarizes each run of `length` items, by van Herk's method. If the items are cut into blocks of
 // that length, a run is the tail of one block and the head of the next.
-fn runs(take items: List<Summary>, length: Int) -> List<Summary> {
+pub fn runs(take items: List<Summary>, length: Int) -> List<Summary> {
   require 1 <= length <= items.size
   spec singles = old items
   claim result.size == singles.size - length + 1

@@ -21,22 +21,17 @@ fn plain_square(width: Int, left: Int, top: Int, side: Int) -> Summary {
   }
 }
 
-test "every square is visited once, with the summary of just its cells" {
-  (width, height, side) = (each(1..=10), each(1..=6), each(1..=7))
-  var corners = Set<(Int, Int)>(), visits = 0
-  each_square(
-    width,
-    height,
-    side,
-    index => numbered_cell(index),
-    (x, y, square) => {
-      expect 0 <= x <= width - side and 0 <= y <= height - side
-      expect square == plain_square(width, x, y, side)
-      corners.add((x, y))
-      visits += 1
-    },
-  )
-
-  expect visits == corners.size
-  expect visits == max(width - side + 1, 0) * max(height - side + 1, 0)
+test "runs of runs give every square once, with the summary of just its cells" {
+  (width, height) = (each(1..=10), each(1..=6))
+  for side in 1..=min(width, height) {
+    rows = List.filled_by(
+      height,
+      y => runs(List.filled_by(width, x => numbered_cell(y * width + x)), side),
+    )
+    expect rows.all(row => row.size == width - side + 1)
+    for x in 0..=width - side {
+      expect runs(rows.map(row => row[x]), side)
+        == List.filled_by(height - side + 1, y => plain_square(width, x, y, side))
+    }
+  }
 }

@@ -1,0 +1,170 @@
+// The grids that sites are chosen from, and what they say about a rectangle of cells.
+
+import ./squares { Summary }
+import ./terrain { Terrain, missing }
+
+// All that's known about a map. Each grid has one item for each of the terrain's cells.
+pub data Survey {
+  terrain: Terrain,
+  // These two are what `fill_sunlight` wrote.
+  minutes: [u16],
+  uncertain: [u8],
+  // Anything but 0 excludes a cell.
+  excluded: [u8],
+}
+
+pub spec fn Survey.is_valid(self) -> Bool {
+  cells = @terrain.width * @terrain.height
+  @terrain.is_valid()
+    and @minutes.size == cells
+    and @uncertain.size == cells
+    and @excluded.size == cells
+}
+
+spec fn Survey.minutes_at(self, x: Int, y: Int) -> Int {
+  @minutes.get(y * @terrain.width + x) else 0
+}
+
+spec fn Survey.is_uncertain(self, x: Int, y: Int) -> Bool {
+  @uncertain.get(y * @terrain.width + x) != 0
+}
+
+spec fn Survey.is_unusable(self, x: Int, y: Int) -> Bool {
+  @terrain.elevation(x, y) == missing or @excluded.get(y * @terrain.width + x) != 0
+}
+
+// The cells from column `west` up to `east`, in the rows from `north` up to `south`.
+pub spec data Area { survey: Survey, west: Int, east: Int, north: Int, south: Int }
+
+pub spec fn Survey.area(self, x: Int, y: Int, columns: Int, rows: Int) -> Area {
+  Area { survey: self, west: x, east: x + columns, north: y, south: y + rows }
+}
+
+pub spec fn Area.minutes(self) -> Int { range_list(@north, @south).sum(y => @minutes_in_row(y)) }
+
+spec fn Area.minutes_in_row(self, y: Int) -> Int {
+  range_list(@west, @east).sum(x => @survey.minutes_at(x, y))
+}
+
+pub spec fn Area.has_uncertain(self) -> Bool {
+  any y in @north..@south {
+    any x in @west..@east { @survey.is_uncertain(x, y) }
+  }
+}
+
+// One of its cells is missing or excluded.
+pub spec fn Area.has_unusable(self) -> Bool {
+  any y in @north..@south {
+    any x in @west..@east { @survey.is_unusable(x, y) }
+  }
+}
+
+// These are the elevations of its lowest and its highest cell.
+pub spec fn Area.spans(self, lowest: Int, highest: Int) -> Bool {
+  @has_elevation(lowest) and @has_elevation(highest) and every y in @north..@south {
+    every x in @west..@east { lowest <= @survey.terrain.elevation(x, y) <= highest }
+  }
+}
+
+spec fn Area.has_elevation(self, elevation: Int) -> Bool {
+  any y in @north..@south {
+    any x in @west..@east { @survey.terrain.elevation(x, y) == elevation }
+  }
+}
+
+pub spec fn Area.has_summary(self, summary: Summary) -> Bool {
+  opaque
+  @spans(summary.lowest, summary.highest)
+    and summary.minutes == @minutes()
+    and summary.has_uncertain == @has_uncertain()
+    and summary.has_unusable == @has_unusable()
+}
+
+// Every run of `side` cells in each row. A square is a run of these down a column.
+pub type Strips { pub readonly survey: Survey, pub readonly side: Int, rows: List<List<Summary>> }
+  claim @side >= 1 and @rows.size == @survey.terrain.height
+  claim every y, row in @rows { @survey.has_strips(row, y, @side) }
+
+spec fn Survey.has_strips(self, strips: [Summary], y: Int, side: Int) -> Bool {
+  every x, strip in strips { @area(x, y, side, 1).has_summary(strip) }
+}
+
+pub fn Strips.new(survey: Survey, side: Int) -> Strips {
+  require 1 <= side <= min(survey.terrain.width, survey.terrain.height)
+  claim identical(result.survey, survey) and result.side == side
+
+  Strips {
+    survey,
+    side,
+    rows: List.filled_by(survey.terrain.height, y => survey.strips_in_row(y, side)),
+  }
+}
+
+fn Survey.strips_in_row(self, y: Int, side: Int) -> List<Summary> {
+  claim @has_strips(result, y, side)
+
+  cells = List.filled_by(@terrain.width, x => @summary_of(y * @terrain.width + x))
+  spec singles = cells
+  prove every x, single in singles { @is_summary_of_cell(single, x, y) }
+  strips = squares.runs(cells, side)
+  prove every x, strip in strips { @area(x, y, side, 1).has_summary(strip) } by {
+    cells_make_a_strip(@area(x, y, side, 1), singles, strip)
+  }
+
+  strips
+}
+
+fn Survey.summary_of(self, cell: Int) -> Summary {
+  elevation = @terrain.elevations[cell]
+  Summary {
+    lowest: elevation,
+    highest: elevation,
+    minutes: @minutes[cell],
+    has_uncertain: @uncertain[cell] != 0,
+    has_unusable: elevation == missing or @excluded[cell] != 0,
+  }
+}
+
+// Summarizes each square whose west side is in column x, from north to south.
+pub fn Strips.squares_at(self, x: Int) -> List<Summary> {
+  claim result.size == @survey.terrain.height - @side + 1
+  claim every y, square in result { @survey.area(x, y, @side, @side).has_summary(square) }
+
+  column = List.filled_by(@rows.size, y => @rows[y][x])
+  spec strips = column
+  prove every y, strip in strips { @survey.area(x, y, @side, 1).has_summary(strip) }
+  found = squares.runs(column, @side)
+  prove every y, square in found { @survey.area(x, y, @side, @side).has_summary(square) } by {
+    strips_make_a_square(@survey.area(x, y, @side, @side), strips, square)
+  }
+
+  found
+}
+
+spec fn Survey.is_summary_of_cell(self, summary: Summary, x: Int, y: Int) -> Bool {
+  summary.lowest == @terrain.elevation(x, y)
+    and summary.highest == summary.lowest
+    and summary.minutes == @minutes_at(x, y)
+    and summary.has_uncertain == @is_uncertain(x, y)
+    and summary.has_unusable == @is_unusable(x, y)
+}
+
+proof fn cells_make_a_strip(area: Area, cells: [Summary], strip: Summary) {
+  require area.south == area.north + 1, strip.sums_up(cells, area.west, area.east)
+  require every x, cell in cells { area.survey.is_summary_of_cell(cell, x, area.north) }
+  claim area.has_summary(strip)
+
+  prove strip.minutes == area.minutes_in_row(area.north)
+}
+
+proof fn strips_make_a_square(area: Area, strips: [Summary], square: Summary) {
+  require square.sums_up(strips, area.north, area.south)
+  require every y, strip in strips { Area { ..area, north: y, south: y + 1 }.has_summary(strip) }
+  claim area.has_summary(square)
+
+  prove every y in area.north..area.south { strips[y].minutes == area.minutes_in_row(y) }
+  prove square.minutes == area.minutes()
+  prove square.has_uncertain == area.has_uncertain()
+  prove square.has_unusable == area.has_unusable()
+  prove area.spans(square.lowest, square.highest)
+}
