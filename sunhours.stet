@@ -3,7 +3,7 @@
 // The tool sweeps its map with `Horizons.new`, in src/horizons.stet, and then makes these calls.
 
 import ./src/horizons { Horizons }
-import ./src/patches { Patch, Request, are_apart, avoids, is_on_map, is_site }
+import ./src/patches { Patch, Request, are_apart, are_ranked, avoids, is_on_map, is_site }
 import ./src/problem { Problem }
 import ./src/sunlight { Sun, credit, is_in_doubt, is_valid_table }
 import ./src/survey { Survey }
@@ -70,6 +70,18 @@ export fn rank_patches(survey: Survey, request: Request) -> List<Patch> fails Pr
   claim if succeeds { are_apart(result, side) }
   claim if succeeds { result.size <= request.count }
 
+  // They come best first. A site is left out only if it overlaps a better one that's in the list,
+  // or if the list is full of better ones.
+  claim if succeeds { are_ranked(result) }
+  claim if succeeds {
+    every site: Patch {
+      if is_site(site, survey, request) {
+        patches.is_accounted_for(site, result, side)
+          or patches.is_crowded_out(site, result, request.count)
+      }
+    }
+  }
+
   // Only bad input is refused.
   claim succeeds
     == (survey.is_valid() and side >= 2 and request.max_relief >= 0 and request.count >= 0)
@@ -84,5 +96,10 @@ export fn rank_patches(survey: Survey, request: Request) -> List<Patch> fails Pr
 
   if request.side < 2 or request.max_relief < 0 or request.count < 0 { fail :bad_request }
 
-  patches.choose(patches.candidates(survey, request), survey, request)
+  patches.choose(
+    patches.candidates(survey, request),
+    survey.terrain.width,
+    survey.terrain.height,
+    request,
+  )
 }

@@ -40,23 +40,39 @@ pub spec fn avoids(patch: Patch, side: Int, width: Int, mask: [u8]) -> Bool {
   }
 }
 
-spec fn is_covered(patch: Patch, side: Int, width: Int, mask: [u8]) -> Bool {
-  every y in patch.y..patch.y + side {
-    every x in patch.x..patch.x + side { mark_at(mask, width, x, y) != 0 }
-  }
-}
-
-// Every cell that's marked in `before` is marked in `after`.
-spec fn keeps_marks(before: [u8], after: [u8]) -> Bool {
-  after.size == before.size and every i in 0..before.size { before[i] == 0 or after[i] != 0 }
+spec fn overlap(a: Patch, b: Patch, side: Int) -> Bool {
+  (a.x - b.x).abs() < side and (a.y - b.y).abs() < side
 }
 
 pub spec fn are_apart(patches: [Patch], side: Int) -> Bool {
   every i, a in patches {
-    every j, b in patches {
-      i == j or (a.x - b.x).abs() >= side or (a.y - b.y).abs() >= side
-    }
+    every j, b in patches { i == j or not overlap(a, b, side) }
   }
+}
+
+spec fn ranks_above(a: Patch, b: Patch) -> Bool {
+  if a.total_minutes != b.total_minutes { return a.total_minutes > b.total_minutes }
+  if a.is_uncertain != b.is_uncertain { return not a.is_uncertain }
+  if a.relief != b.relief { return a.relief < b.relief }
+  if a.y != b.y { a.y < b.y } else { a.x < b.x }
+}
+
+pub spec fn are_ranked(patches: [Patch]) -> Bool {
+  every j in 0..patches.size {
+    every i in 0..j { ranks_above(patches[i], patches[j]) }
+  }
+}
+
+// It's in the list, or a better patch that is has some of its ground.
+pub spec fn is_accounted_for(site: Patch, list: [Patch], side: Int) -> Bool {
+  any patch in list {
+    patch == site or (ranks_above(patch, site) and overlap(patch, site, side))
+  }
+}
+
+// The list is full of better patches.
+pub spec fn is_crowded_out(site: Patch, list: [Patch], count: Int) -> Bool {
+  list.size == count and every patch in list { ranks_above(patch, site) }
 }
 
 // It would do by itself. It's level, gets some sun and has no missing or excluded cell, and its
@@ -113,43 +129,48 @@ fn site_at(x: Int, y: Int, square: Summary, survey: ProofOnly<Survey>, request: 
 }
 
 fn is_better(a: Patch, b: Patch) -> Bool {
+  claim result == ranks_above(a, b)
+
   (b.total_minutes, a.is_uncertain, a.relief, a.y, a.x)
     < (a.total_minutes, b.is_uncertain, b.relief, b.y, b.x)
 }
 
-// Takes the best candidates whose ground is free. Excluded ground starts out as taken, so the
-// promises about it don't depend on how the candidates were found.
-pub fn choose(take candidates: List<Patch>, survey: Survey, request: Request) -> List<Patch> {
+// Takes the best candidates whose ground is free.
+pub fn choose(
+  take candidates: List<Patch>,
+  width: Int,
+  height: Int,
+  request: Request,
+) -> List<Patch> {
+  spec sites = old candidates
   proved require request.side >= 1, request.count >= 0
-  claim result.size <= request.count and are_apart(result, request.side)
-  claim every patch in result {
-    (old candidates).has(patch)
-      and avoids(patch, request.side, survey.terrain.width, survey.excluded)
+  proved require every site in candidates { is_on_map(site, request.side, width, height) }
+  claim result.size <= request.count and are_apart(result, request.side) and are_ranked(result)
+  claim every patch in result { sites.has(patch) }
+  claim every site in sites {
+    is_accounted_for(site, result, request.side) or is_crowded_out(site, result, request.count)
   }
 
-  (side, width) = (request.side, survey.terrain.width)
+  side = request.side
   var queue = Heap.of(candidates, is_better)
-  var taken = copy survey.excluded
+  var taken = List.filled(width * height, false)
   var chosen = List<Patch>()
   while chosen.size < request.count {
-    invariant keeps_marks(survey.excluded, taken) and are_apart(chosen, side)
-    invariant every each in queue.items() { (old candidates).has(each) }
-
-    // The chosen patches' ground is taken, which keeps later ones off it.
+    invariant is_heap(queue.items(), is_better)
+    invariant chosen.size <= request.count and are_apart(chosen, side) and are_ranked(chosen)
+    invariant taken.size == width * height and is_ground_of(taken, chosen, side, width)
+    invariant every each in queue.items() { sites.has(each) }
     invariant every each in chosen {
-      (old candidates).has(each)
-        and avoids(each, side, width, survey.excluded)
-        and is_covered(each, side, width, taken)
+      sites.has(each) and is_minimum(each, queue.items(), is_better)
+    }
+
+    invariant every site in sites {
+      queue.items().has(site) or is_accounted_for(site, chosen, side)
     }
 
     patch = queue.pop(is_better) else break
+    proof corners_show_overlap(taken, chosen, patch, side, width, height)
     if is_free(taken, width, patch, side) {
-      prove every other in chosen {
-        (patch.x - other.x).abs() >= side or (patch.y - other.y).abs() >= side
-      } by {
-        free_ground_is_apart(patch, other, side, width, taken)
-      }
-
       occupy(edit taken, width, patch, side)
       chosen.push(patch)
     }
@@ -158,35 +179,98 @@ pub fn choose(take candidates: List<Patch>, survey: Survey, request: Request) ->
   chosen
 }
 
-// If two squares overlapped, some cell would be both free and taken.
-proof fn free_ground_is_apart(a: Patch, b: Patch, side: Int, width: Int, taken: [u8]) {
-  require avoids(a, side, width, taken), is_covered(b, side, width, taken)
-  claim (a.x - b.x).abs() >= side or (a.y - b.y).abs() >= side
+spec fn covers(patch: Patch, side: Int, width: Int, cell: Int) -> Bool {
+  opaque
+  width > 0
+    and patch.x <= cell % width < patch.x + side
+    and patch.y <= cell / width < patch.y + side
 }
 
-fn is_free(taken: [u8], width: Int, patch: Patch, side: Int) -> Bool {
-  claim if result { avoids(patch, side, width, taken) }
+spec fn is_ground_of(taken: [Bool], patches: [Patch], side: Int, width: Int) -> Bool {
+  every cell, is_taken in taken {
+    is_taken == any patch in patches { covers(patch, side, width, cell) }
+  }
+}
 
-  // Squares of one size can't overlap without covering a corner, so this makes refusals quick.
-  for y in [patch.y, patch.y + side - 1] {
-    for x in [patch.x, patch.x + side - 1] {
-      if taken[y * width + x] != 0 { return false }
-    }
+spec fn has_free_corners(taken: [Bool], width: Int, patch: Patch, side: Int) -> Bool {
+  opaque
+  every y in [patch.y, patch.y + side - 1] {
+    every x in [patch.x, patch.x + side - 1] { taken.get(y * width + x) == false }
+  }
+}
+
+// Squares of one size can't overlap without covering a corner.
+proof fn corners_show_overlap(
+  taken: [Bool],
+  chosen: [Patch],
+  patch: Patch,
+  side: Int,
+  width: Int,
+  height: Int,
+) {
+  require side >= 1, is_on_map(patch, side, width, height)
+  require taken.size == width * height, is_ground_of(taken, chosen, side, width)
+  claim has_free_corners(taken, width, patch, side)
+    == every other in chosen { not overlap(other, patch, side) }
+
+  spec east = patch.x + side - 1
+  spec south = patch.y + side - 1
+  cell_is_taken(taken, chosen, patch.x, patch.y, side, width, height)
+  cell_is_taken(taken, chosen, east, patch.y, side, width, height)
+  cell_is_taken(taken, chosen, patch.x, south, side, width, height)
+  cell_is_taken(taken, chosen, east, south, side, width, height)
+}
+
+proof fn cell_is_taken(
+  taken: [Bool],
+  chosen: [Patch],
+  x: Int,
+  y: Int,
+  side: Int,
+  width: Int,
+  height: Int,
+) {
+  require 0 <= x < width, 0 <= y < height
+  require taken.size == width * height, is_ground_of(taken, chosen, side, width)
+  claim 0 <= y * width + x < taken.size
+  claim taken[y * width + x] == any other in chosen {
+    other.x <= x < other.x + side and other.y <= y < other.y + side
   }
 
-  for y in patch.y..patch.y + side {
-    for x in patch.x..patch.x + side {
-      if taken[y * width + x] != 0 { return false }
+  index_splits(y, x, width)
+  scaling_keeps_order(y, height, width)
+}
+
+fn is_free(taken: [Bool], width: Int, patch: Patch, side: Int) -> Bool {
+  claim result == has_free_corners(taken, width, patch, side)
+
+  for y in [patch.y, patch.y + side - 1] {
+    for x in [patch.x, patch.x + side - 1] {
+      if taken[y * width + x] { return false }
     }
   }
 
   true
 }
 
-fn occupy(edit taken: [u8], width: Int, patch: Patch, side: Int) {
-  claim keeps_marks(old taken, taken) and is_covered(patch, side, width, taken)
+fn occupy(edit taken: [Bool], width: Int, patch: Patch, side: Int) {
+  proved require side >= 1, 0 <= patch.x <= width - side, 0 <= patch.y
+  claim every cell, is_taken in taken {
+    is_taken == ((old taken)[cell] or covers(patch, side, width, cell))
+  }
 
   for y in patch.y..patch.y + side {
-    for x in patch.x..patch.x + side { taken[y * width + x] = 1 }
+    invariant every cell, is_taken in taken {
+      is_taken == ((old taken)[cell] or (covers(patch, side, width, cell) and cell / width < y))
+    }
+
+    start = y * width + patch.x
+    prove every cell in 0..taken.size {
+      (start <= cell < start + side) == (covers(patch, side, width, cell) and cell / width == y)
+    } by {
+      scaling_keeps_order(cell / width, y, width)
+    }
+
+    taken[start..start + side].fill(true)
   }
 }
