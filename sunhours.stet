@@ -8,6 +8,9 @@ import ./src/problem { Problem }
 import ./src/sunlight { Sun, credit, is_in_doubt, is_valid_table }
 import ./src/survey { Survey }
 
+// A panic would abort the mapping tool, so every index and sum has to be proved safe.
+must only panic explicitly
+
 // Fills two grids of the map's size. `minutes` gets each cell's direct sunlight. A row of the table
 // counts if the sun is above the cell's horizon in the nearest direction on each side of it.
 // `uncertain` gets 1 if terrain is missing along any of those sight lines while the sun is up, and

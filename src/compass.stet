@@ -61,7 +61,8 @@ pub type Azimuths = List<Int>
 pub fn azimuths(count: DirectionCount) -> Azimuths {
   claim result.size == count
 
-  List.filled_by(count, i => step_of(i, count).azimuth())
+  Azimuths.of(List.filled_by(count, i => step_of(i, count).azimuth()))
+    else panic("the directions go around in order")
 }
 
 // How far it is clockwise from one azimuth to another.

@@ -1,7 +1,11 @@
 // Finds the skyline behind each point of a line, as the line is walked.
 
+// These ranges keep the products in `looks_as_high` within 64 bits.
+pub type Position = Int where 0 <= it < 1 << 24
+pub type Height = Int where -(1 << 37) <= it <= 1 << 37
+
 // A point of the ground under the line.
-pub data Point { at: Int, height: Int }
+pub data Point { at: Position, height: Height }
 
 // Looking back from `eye`, the slope up to `a` is at least the slope up to `b`.
 pub spec fn is_as_steep(a: Point, b: Point, eye: Point) -> Bool {

@@ -14,7 +14,7 @@ pub spec fn is_within(paces: Int, step: Step, cell_size: Int, margin: Int) -> Bo
 
 // Returns the fewest paces that aren't within the margin, or `max_side` if no map has that many.
 pub fn in_paces(step: Step, cell_size: Int, margin: Int) -> Int {
-  require cell_size > 0, margin >= 0
+  proved require cell_size > 0, margin >= 0
   claim every paces in 0..max_side {
     (paces < result) == is_within(paces, step, cell_size, margin)
   }
@@ -45,6 +45,7 @@ pub fn in_paces(step: Step, cell_size: Int, margin: Int) -> Int {
 
 // Returns the square of a product, which may take up to 138 bits here.
 fn squared(a: Int, b: Int) -> Nat {
+  proved require a > Int.min_value(), b >= 0
   claim result.value() == square(a * b)
 
   product = Nat.from_u64(u64(a.abs())).mul(Nat.from_u64(u64(b)))

@@ -2,7 +2,7 @@
 
 import ./squares { Summary }
 import ./survey { Strips, Survey }
-import ./terrain { Terrain }
+import ./terrain { Side, Terrain }
 
 // Which patches are wanted.
 pub data Request {
@@ -91,6 +91,7 @@ pub spec fn is_site(patch: Patch, survey: Survey, request: Request) -> Bool {
 
 // Returns every square that would do by itself.
 pub fn candidates(survey: Survey, request: Request) -> List<Patch> {
+  proved require survey.is_valid(), request.side >= 1
   claim every patch: Patch { result.has(patch) == is_site(patch, survey, request) }
 
   Terrain { width, height, .. } = survey.terrain
@@ -138,8 +139,8 @@ fn is_better(a: Patch, b: Patch) -> Bool {
 // Takes the best candidates whose ground is free.
 pub fn choose(
   take candidates: List<Patch>,
-  width: Int,
-  height: Int,
+  width: Side,
+  height: Side,
   request: Request,
 ) -> List<Patch> {
   spec sites = old candidates
@@ -241,7 +242,15 @@ proof fn cell_is_taken(
   scaling_keeps_order(y, height, width)
 }
 
-fn is_free(taken: [Bool], width: Int, patch: Patch, side: Int) -> Bool {
+spec fn fits(patch: Patch, side: Int, width: Int, grid: [Bool]) -> Bool {
+  side >= 1
+    and 0 <= patch.x <= width - side
+    and 0 <= patch.y
+    and (patch.y + side) * width <= grid.size
+}
+
+fn is_free(taken: [Bool], width: Side, patch: Patch, side: Int) -> Bool {
+  proved require fits(patch, side, width, taken)
   claim result == has_free_corners(taken, width, patch, side)
 
   for y in [patch.y, patch.y + side - 1] {
@@ -253,8 +262,8 @@ fn is_free(taken: [Bool], width: Int, patch: Patch, side: Int) -> Bool {
   true
 }
 
-fn occupy(edit taken: [Bool], width: Int, patch: Patch, side: Int) {
-  proved require side >= 1, 0 <= patch.x <= width - side, 0 <= patch.y
+fn occupy(edit taken: [Bool], width: Side, patch: Patch, side: Int) {
+  proved require fits(patch, side, width, taken)
   claim every cell, is_taken in taken {
     is_taken == ((old taken)[cell] or covers(patch, side, width, cell))
   }

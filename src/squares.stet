@@ -14,7 +14,7 @@ fn Summary.joined(self, other: Summary) -> Summary {
   Summary {
     lowest: min(@lowest, other.lowest),
     highest: max(@highest, other.highest),
-    minutes: @minutes + other.minutes,
+    minutes: @minutes.checked_add(other.minutes) else panic("no memory holds so many cells"),
     has_uncertain: @has_uncertain or other.has_uncertain,
     has_unusable: @has_unusable or other.has_unusable,
   }

@@ -113,6 +113,7 @@ fn fill_tile(
       total == suns[..row].sum(each => credit(horizons, start + i, each))
     }
 
+    invariant every total in minutes { total <= suns[..row].sum(each => each.minutes) }
     invariant every i, mark in uncertain {
       mark == Int(suns[..row].any(each => is_in_doubt(horizons, start + i, each)))
     }
@@ -152,6 +153,7 @@ simd fn add_sun(
   edit uncertain: [u8],
 ) {
   require before.size == minutes.size, after.size == minutes.size, uncertain.size == minutes.size
+  proved require every total in minutes { total + duration <= max_minutes }
 
   for i in 0..minutes.size {
     (a, b) = (unpack(before[i]), unpack(after[i]))

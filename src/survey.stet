@@ -82,15 +82,16 @@ pub spec fn Area.has_summary(self, summary: Summary) -> Bool {
 
 // Every run of `side` cells in each row. A square is a run of these down a column.
 pub type Strips { pub readonly survey: Survey, pub readonly side: Int, rows: List<List<Summary>> }
-  claim @side >= 1 and @rows.size == @survey.terrain.height
+  claim 1 <= @side <= @rows.size and @rows.size == @survey.terrain.height
   claim every y, row in @rows { @survey.has_strips(row, y, @side) }
 
 spec fn Survey.has_strips(self, strips: [Summary], y: Int, side: Int) -> Bool {
-  every x, strip in strips { @area(x, y, side, 1).has_summary(strip) }
+  strips.size == @terrain.width - side + 1
+    and every x, strip in strips { @area(x, y, side, 1).has_summary(strip) }
 }
 
 pub fn Strips.new(survey: Survey, side: Int) -> Strips {
-  require 1 <= side <= min(survey.terrain.width, survey.terrain.height)
+  proved require survey.is_valid(), 1 <= side <= min(survey.terrain.width, survey.terrain.height)
   claim identical(result.survey, survey) and result.side == side
 
   Strips {
@@ -101,6 +102,7 @@ pub fn Strips.new(survey: Survey, side: Int) -> Strips {
 }
 
 fn Survey.strips_in_row(self, y: Int, side: Int) -> List<Summary> {
+  proved require @is_valid(), 0 <= y < @terrain.height, 1 <= side <= @terrain.width
   claim @has_strips(result, y, side)
 
   cells = List.filled_by(@terrain.width, x => @summary_of(y * @terrain.width + x))
@@ -115,6 +117,8 @@ fn Survey.strips_in_row(self, y: Int, side: Int) -> List<Summary> {
 }
 
 fn Survey.summary_of(self, cell: Int) -> Summary {
+  proved require @is_valid(), 0 <= cell < @terrain.elevations.size
+
   elevation = @terrain.elevations[cell]
   Summary {
     lowest: elevation,
@@ -127,6 +131,7 @@ fn Survey.summary_of(self, cell: Int) -> Summary {
 
 // Summarizes each square whose west side is in column x, from north to south.
 pub fn Strips.squares_at(self, x: Int) -> List<Summary> {
+  proved require 0 <= x <= @survey.terrain.width - @side
   claim result.size == @survey.terrain.height - @side + 1
   claim every y, square in result { @survey.area(x, y, @side, @side).has_summary(square) }
 

@@ -5,11 +5,11 @@
 // A cell's horizon is then its neighbor on that hull.
 
 import ./angles { right_angle }
-import ./compass { Step }
+import ./compass { Offset, Step }
 import ./hull { Hull, Point }
 import ./margin
 import ./sight { Sight }
-import ./terrain { Terrain, max_side, missing }
+import ./terrain { Side, Terrain, max_side, missing }
 
 part proofs/frame, proofs/line
 
@@ -33,7 +33,11 @@ pub spec fn is_horizon(packed: Packed, sight: Sight, edge_margin: Int) -> Bool {
   sight.has_horizon(angle_in(packed), is_marked(packed), edge_margin)
 }
 
-fn pack(angle: Int, is_uncertain: Bool) -> Packed { u16(2 * angle + Int(is_uncertain)) }
+fn pack(angle: Int, is_uncertain: Bool) -> Packed {
+  require 0 <= angle <= right_angle
+
+  u16(2 * angle + Int(is_uncertain))
+}
 
 pub fn unpack(packed: Packed) -> Horizon {
   claim result.angle == angle_in(packed) and result.is_uncertain == is_marked(packed)
@@ -44,7 +48,7 @@ pub fn unpack(packed: Packed) -> Horizon {
 // Returns the horizon of each cell, looking along `step`. It's uncertain if the sight line crosses
 // a missing cell, or if its last point on the map is less than `edge_margin` millimeters away.
 pub fn sweep(terrain: Terrain, step: Step, edge_margin: Int) -> List<Packed> {
-  require terrain.problem() is none
+  proved require terrain.is_valid(), edge_margin >= 0
   claim result.size == terrain.elevations.size
   claim every cell, packed in result {
     is_horizon(packed, sight.from_cell(terrain, cell, step), edge_margin)
@@ -80,13 +84,13 @@ pub fn sweep(terrain: Terrain, step: Step, edge_margin: Int) -> List<Packed> {
 
 // One axis of the grid, numbered from the edge that the cells look toward.
 type Axis {
-  size: Int,
-  origin: Int,  // What the first position adds to a cell's index.
-  stride: Int,  // What each later position adds.
-  reach: Int,   // How many positions one Step covers.
+  size: Side,
+  origin: Int,    // What the first position adds to a cell's index.
+  stride: Int,    // What each later position adds.
+  reach: Offset,  // How many positions one Step covers.
 }
 
-fn Axis.new(size: Int, stride: Int, toward: Int) -> Axis {
+fn Axis.new(size: Side, stride: Side, toward: Offset) -> Axis {
   if toward > 0 {
     Axis { size, origin: (size - 1) * stride, stride: -stride, reach: toward }
   } else {
@@ -129,7 +133,7 @@ spec fn are_axes(x: Axis, y: Axis, terrain: Terrain, step: Step) -> Bool {
 }
 
 fn Frame.new(terrain: Terrain, step: Step, edge_margin: Int) -> Frame {
-  proved require terrain.is_valid()
+  proved require terrain.is_valid(), edge_margin >= 0
 
   x = Axis.new(terrain.width, 1, step.east)
   y = Axis.new(terrain.height, terrain.width, -step.north)
