@@ -1,10 +1,10 @@
 // Follows the rules from a map to its grids, through the two calls that a caller makes in turn.
 
-import ./src/compass { Step, is_beside }
+import ./src/compass { Step, DirectionCount, is_beside }
 import ./src/horizons { Horizons }
 import ./src/problem { Problem }
 import ./src/sight { Sight }
-import ./src/sunlight { Sun, credit, is_in_doubt }
+import ./src/sunlight { Sun, credit, is_in_doubt, is_valid_table }
 import ./src/terrain { Terrain, missing }
 import ./sunhours { fill_sunlight }
 
@@ -55,6 +55,14 @@ pub fn sweep_and_fill(
       total <= suns.sum(sun => if sun.altitude > 0 { sun.minutes } else { 0 })
     }
   }
+
+  // Good input gets through both calls.
+  spec cells = terrain.elevations.size
+  spec is_good = terrain.is_valid()
+    and DirectionCount.of(directions) is not none
+    and margin >= 0
+    and is_valid_table(suns)
+  claim if is_good and minutes.size == cells and uncertain.size == cells { succeeds }
 
   horizons = Horizons.new(terrain, directions, margin)
   fill_sunlight(horizons, suns, edit minutes, edit uncertain)

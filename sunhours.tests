@@ -1,7 +1,8 @@
 // Tests the whole library against geometry that can be worked out by hand.
 
 import math { pi }
-import ./src/samples { terrain_of }
+import ./src/samples { Sample, terrain_of }
+import ./src/terrain { Terrain, missing }
 
 const size = 21
 const middle = size / 2
@@ -49,4 +50,56 @@ test "an east-west valley nears its true sun with more directions" {
   // skims that wall for hours, which is where taking the higher of two horizons costs most.
   totals = [8, 32, 64, 128].map(directions => floor_minutes(false, directions))
   expect totals.is_sorted() and totals[2] >= 720 * 90 / 100 and totals[3] >= 720 * 95 / 100
+}
+
+// This ties together what the proofs take as given: each direction's step, its length and its
+// azimuth, and the angle of a slope.
+test "on a tilted plane, each horizon is the plane's slope toward its azimuth" {
+  directions = 8 * each(1..=45)
+  (cell_size, to_east, to_north) = each((10, 0.3, 0.7), (30_000, -0.3, -0.7))
+  elevations = List.filled_by(9, cell => {
+    height = F64(cell_size) * (to_east * F64(cell % 3) - to_north * F64(cell / 3))
+    i32(height.round().to_int() else panic("it's finite"))
+  })
+
+  horizons = Horizons.new(Terrain { width: 3, height: 3, cell_size, elevations }, directions, 0)
+  for direction in 0..directions {
+    azimuth = (F64(horizons.azimuth(direction) else panic("it was swept")) / 100.0).to_radians()
+    slope = max(to_east * azimuth.sin() + to_north * azimuth.cos(), 0.0)
+    horizon = horizons.at(1, 1, direction) else panic("it was swept")
+
+    // The angle is rounded up. Rounding the azimuth moves it by under 0.4 on a plane this steep.
+    expect -0.4 < F64(horizon.angle) - slope.atan().to_degrees() * 100.0 < 1.4
+  }
+}
+
+fn day_on(terrain: Terrain, suns: [Sun]) -> (List<u16>, List<u8>) {
+  cells = terrain.elevations.size
+  var minutes = List.filled(cells, u16(0)), uncertain = List.filled(cells, u8(0))
+  fill_sunlight(Horizons.new(terrain, 64, 0), suns, edit minutes, edit uncertain)
+  (minutes, uncertain)
+}
+
+test "filling in the holes only takes sun away, and only from marked cells" (
+  sample: Sample,
+  hidden: i32,
+  azimuth: u16,
+) {
+  suns = List.filled_by(9, i => Sun {
+    azimuth: (Int(azimuth) + 150 * i) % 36_000,
+    altitude: 1000 * i,
+    minutes: 1 << i,
+  })
+
+  holed = sample.elevations()
+  whole = holed.map(elevation => if elevation == missing { hidden } else { elevation })
+  (minutes, uncertain) = day_on(terrain_of(sample.width, holed), suns)
+  (truth, _) = day_on(terrain_of(sample.width, whole), suns)
+  for cell, elevation in holed {
+    if elevation == missing {
+      expect minutes[cell] == 0 and uncertain[cell] == 1
+    } else {
+      expect truth[cell] == minutes[cell] or (truth[cell] < minutes[cell] and uncertain[cell] == 1)
+    }
+  }
 }

@@ -32,6 +32,8 @@ export fn Horizons.new(terrain: Terrain, directions: Int, edge_margin: Int) -> H
     result.are_of(terrain, edge_margin) and result.azimuths.size == directions
   }
 
+  claim if succeeds { result.azimuths == compass.azimuths(directions) }
+
   // Only bad input is refused.
   claim succeeds
     == (terrain.is_valid() and 8 <= directions <= 360 and directions % 8 == 0 and edge_margin >= 0)
