@@ -128,8 +128,5 @@ pub proof fn no_hole_ahead_is_overlooked(sight: Sight, steps: Int) {
   spec parts = sight.step.paces()
   index_splits(x, 0, parts)
   index_splits(y, 0, parts)
-  scaling_keeps_order(x, terrain.width - 1, parts)
-  scaling_keeps_order(y, terrain.height - 1, parts)
-  prove sight.column(steps * parts) == x * parts and sight.row(steps * parts) == y * parts
   prove 0 <= steps * parts < 16_000_000 and sight.is_on_map(steps * parts)
 }

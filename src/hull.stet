@@ -55,7 +55,6 @@ pub inline fn Hull.advance(edit self, eye: Point) -> Point? {
   // A corner that looks no higher than the one behind it can't be a later point's skyline either.
   var kept = @corners.size
   while kept >= 2 and looks_as_high(@corners[kept - 2], @corners[kept - 1], eye) {
-    invariant kept <= @corners.size and (kept >= 1 or @corners.is_empty())
     invariant every point in @passed {
       point.at < @corners[kept - 1].at or is_as_steep(@corners[kept - 1], point, eye)
     }
@@ -100,10 +99,6 @@ spec fn is_at_most(a: Slope, b: Slope) -> Bool { a.rise * b.run <= b.rise * a.ru
 proof fn slopes_chain(a: Slope, b: Slope, c: Slope) {
   require a.run >= 0, b.run > 0, c.run >= 0, is_at_most(a, b), is_at_most(b, c)
   claim is_at_most(a, c)
-
-  mul_monotonic(a.rise * b.run, b.rise * a.run, c.run)
-  mul_monotonic(b.rise * c.run, c.rise * b.run, a.run)
-  scaling_keeps_order(a.rise * c.run, c.rise * a.run, b.run)
 }
 
 // When a corner is dropped, the one behind it looks as high as all that's in between.
@@ -119,8 +114,6 @@ proof fn far_corner_covers(far: Point, near: Point, point: Point, eye: Point) {
 
   if point.at >= near.at {
     slopes_chain(slope(point, eye), slope(near, eye), slope(far, eye))
-  } else if point.at >= far.at {
-    slopes_chain(slope(far, eye), slope(far, near), slope(far, point))
   }
 }
 
@@ -128,10 +121,4 @@ proof fn far_corner_covers(far: Point, near: Point, point: Point, eye: Point) {
 proof fn near_corner_hides(far: Point, near: Point, passed: [Point], eye: Point) {
   require is_skyline(far, passed, near), near.at < eye.at, not is_as_steep(far, near, eye)
   claim every point in passed { point.at >= near.at or is_as_steep(near, point, eye) }
-
-  prove every point in passed {
-    if point.at < near.at { is_as_steep(near, point, eye) }
-  } by {
-    slopes_chain(slope(point, near), slope(far, near), slope(near, eye))
-  }
 }

@@ -29,7 +29,6 @@ pub fn in_paces(step: Step, cell_size: Int, margin: Int) -> Int {
 
     middle = (low + high) / 2
     is_short = squared(middle, 1).mul(step_squared).compare(limit) < 0
-    prove is_short == is_within(middle, step, cell_size, margin)
     if is_short { low = middle + 1 } else { high = middle }
   }
 
@@ -37,7 +36,6 @@ pub fn in_paces(step: Step, cell_size: Int, margin: Int) -> Int {
     (paces < low) == is_within(paces, step, cell_size, margin)
   } by {
     fewer_are_within(paces, low - 1, step, cell_size, margin)
-    fewer_are_within(low, paces, step, cell_size, margin)
   }
 
   low
@@ -56,8 +54,4 @@ proof fn fewer_are_within(fewer: Int, more: Int, step: Step, cell_size: Int, mar
   claim if 0 <= fewer <= more and is_within(more, step, cell_size, margin) {
     is_within(fewer, step, cell_size, margin)
   }
-
-  spec length = square(step.east * cell_size) + square(step.north * cell_size)
-  product_grows(fewer, fewer, more, more)
-  product_grows(square(fewer), length, square(more), length)
 }

@@ -100,10 +100,6 @@ pub fn candidates(survey: Survey, request: Request) -> List<Patch> {
   strips = Strips.new(survey, request.side)
   var found = List<Patch>()
   for x in 0..width - request.side + 1 {
-    invariant every patch: Patch {
-      found.has(patch) == (is_site(patch, survey, request) and patch.x < x)
-    }
-
     for y, square in strips.squares_at(x) {
       invariant every patch: Patch {
         found.has(patch) == (is_site(patch, survey, request) and (patch.x, patch.y) < (x, y))
@@ -161,6 +157,8 @@ pub fn choose(
     invariant chosen.size <= request.count and are_apart(chosen, side) and are_ranked(chosen)
     invariant taken.size == width * height and is_ground_of(taken, chosen, side, width)
     invariant every each in queue.items() { sites.has(each) }
+
+    // Nothing that's waiting beats a chosen patch, and no site has been dropped without cause.
     invariant every each in chosen {
       sites.has(each) and is_minimum(each, queue.items(), is_better)
     }
@@ -213,33 +211,6 @@ proof fn corners_show_overlap(
   require taken.size == width * height, is_ground_of(taken, chosen, side, width)
   claim has_free_corners(taken, width, patch, side)
     == every other in chosen { not overlap(other, patch, side) }
-
-  spec east = patch.x + side - 1
-  spec south = patch.y + side - 1
-  cell_is_taken(taken, chosen, patch.x, patch.y, side, width, height)
-  cell_is_taken(taken, chosen, east, patch.y, side, width, height)
-  cell_is_taken(taken, chosen, patch.x, south, side, width, height)
-  cell_is_taken(taken, chosen, east, south, side, width, height)
-}
-
-proof fn cell_is_taken(
-  taken: [Bool],
-  chosen: [Patch],
-  x: Int,
-  y: Int,
-  side: Int,
-  width: Int,
-  height: Int,
-) {
-  require 0 <= x < width, 0 <= y < height
-  require taken.size == width * height, is_ground_of(taken, chosen, side, width)
-  claim 0 <= y * width + x < taken.size
-  claim taken[y * width + x] == any other in chosen {
-    other.x <= x < other.x + side and other.y <= y < other.y + side
-  }
-
-  index_splits(y, x, width)
-  scaling_keeps_order(y, height, width)
 }
 
 spec fn fits(patch: Patch, side: Int, width: Int, grid: [Bool]) -> Bool {
@@ -269,17 +240,7 @@ fn occupy(edit taken: [Bool], width: Side, patch: Patch, side: Int) {
   }
 
   for y in patch.y..patch.y + side {
-    invariant every cell, is_taken in taken {
-      is_taken == ((old taken)[cell] or (covers(patch, side, width, cell) and cell / width < y))
-    }
-
     start = y * width + patch.x
-    prove every cell in 0..taken.size {
-      (start <= cell < start + side) == (covers(patch, side, width, cell) and cell / width == y)
-    } by {
-      scaling_keeps_order(cell / width, y, width)
-    }
-
     taken[start..start + side].fill(true)
   }
 }

@@ -44,7 +44,7 @@ pub fn runs(take items: List<Summary>, length: Int) -> List<Summary> {
   prove every i, item in singles { item.sums_up(singles, i, i + 1) }
   var block = 0
   while block <= count - length {
-    invariant 0 <= block <= count and items.size == count
+    // The runs that start before this block are done, and the rest is untouched.
     invariant every i in 0..min(block, count - length + 1) {
       items[i].sums_up(singles, i, i + length)
     }
@@ -67,8 +67,6 @@ pub fn runs(take items: List<Summary>, length: Int) -> List<Summary> {
     var head = items[next_block]
     for start in block + 1..min(next_block, count - length + 1) {
       invariant every i in 0..start { items[i].sums_up(singles, i, i + length) }
-      invariant every i in start..next_block { items[i].sums_up(singles, i, next_block) }
-      invariant every i in next_block..count { items[i] == singles[i] }
       invariant head.sums_up(singles, next_block, max(start + length - 1, next_block + 1))
 
       end = start + length

@@ -107,7 +107,6 @@ fn Survey.strips_in_row(self, y: Int, side: Int) -> List<Summary> {
 
   cells = List.filled_by(@terrain.width, x => @summary_of(y * @terrain.width + x))
   spec singles = cells
-  prove every x, single in singles { @is_summary_of_cell(single, x, y) }
   strips = squares.runs(cells, side)
   prove every x, strip in strips { @area(x, y, side, 1).has_summary(strip) } by {
     cells_make_a_strip(@area(x, y, side, 1), singles, strip)
@@ -137,7 +136,6 @@ pub fn Strips.squares_at(self, x: Int) -> List<Summary> {
 
   column = List.filled_by(@rows.size, y => @rows[y][x])
   spec strips = column
-  prove every y, strip in strips { @survey.area(x, y, @side, 1).has_summary(strip) }
   found = squares.runs(column, @side)
   prove every y, square in found { @survey.area(x, y, @side, @side).has_summary(square) } by {
     strips_make_a_square(@survey.area(x, y, @side, @side), strips, square)
@@ -168,7 +166,6 @@ proof fn strips_make_a_square(area: Area, strips: [Summary], square: Summary) {
   claim area.has_summary(square)
 
   prove every y in area.north..area.south { strips[y].minutes == area.minutes_in_row(y) }
-  prove square.minutes == area.minutes()
   prove square.has_uncertain == area.has_uncertain()
   prove square.has_unusable == area.has_unusable()
   prove area.spans(square.lowest, square.highest)

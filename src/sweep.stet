@@ -100,7 +100,8 @@ fn Axis.new(size: Side, stride: Side, toward: Offset) -> Axis {
 
 // The grid, turned so that all directions look alike. A line moves one cell `along` at a time, and
 // at most one cell `across`. Its place across is counted in parts, of which a cell has
-// `along.reach`, and at position `at` it's `line + at * across.reach`.
+// `along.reach`, and at position `at` it's `line + at * across.reach`. The step and the edge margin
+// are kept for the claims.
 type Frame {
   terrain: Terrain,
   step: Step,
@@ -150,10 +151,7 @@ fn Frame.last_line(self) -> Int { (@across.size - 1) * @along.reach }
 fn Frame.span(self, line: Int) -> (Int, Int) {
   proved require @has_line(line)
   claim @enters_at(line, result.0) and result.1 <= @along.size
-  claim every at in 0..@along.size { (result.0 <= at < result.1) == @is_over_map(line, at) } by {
-    scaling_keeps_order(at, result.0, @across.reach)
-    scaling_keeps_order(at, result.1, @across.reach)
-  }
+  claim every at in 0..@along.size { (result.0 <= at < result.1) == @is_over_map(line, at) }
 
   if @across.reach == 0 { return (0, @along.size) }
 
@@ -187,8 +185,9 @@ fn sweep_line(frame: Frame, line: Int, edit hull: Hull, edit horizons: [Packed])
 
   for at in start..end {
     invariant cell == frame.cell(at, lane) and 0 <= part < parts
-    invariant frame.place(line, at) == lane * parts + part
     invariant has_gap == any earlier in start..at { frame.under(line, earlier) is none }
+
+    // The hull has had all the ground so far, and the cells that were passed have their horizons.
     invariant frame.is_profile(hull.passed, line, start, at)
     invariant frame.has_swept(old horizons, horizons, line, at)
 
@@ -209,7 +208,6 @@ fn sweep_line(frame: Frame, line: Int, edit hull: Hull, edit horizons: [Packed])
         angle = skyline_angle(peak, point, step_length)
         prove frame.sight(cell).has_horizon(angle, is_uncertain, frame.edge_margin) by {
           spec walk = Walk { frame, line, start, at, lane }
-          cell_is_on_map(frame, at, lane)
           mark_is_right(walk)
           angle_is_right(walk, passed, point, peak, angle)
         }

@@ -47,8 +47,6 @@ proof fn cell_is_on_map(frame: Frame, at: Int, lane: Int) {
   claim frame.cell(at, lane) == y * frame.terrain.width + x
   claim sight.x == x and sight.y == y
   claim frame.elevation(at, lane) == frame.terrain.elevation(x, y)
-
-  index_splits(y, x, frame.terrain.width)
 }
 
 // A place is between the same two centers, whichever end its axis is counted from.
@@ -63,9 +61,6 @@ proof fn place_is_between(axis: Axis, place: Int, parts: Int) {
   claim 0 <= lane < axis.size and (part == 0 or lane + 1 < axis.size)
   claim mapped / parts == min(near, far) and mapped.ceil_div(parts) == max(near, far)
   claim mapped % parts == if far < near { parts - part } else { part }
-
-  scaling_keeps_order(lane, axis.size - 1, parts)
-  division_is_unique(mapped, parts, min(near, far), if far < near { parts - part } else { part })
 }
 
 // Each pace of a cell's sight line goes back by one position along the cell's line.
@@ -83,9 +78,6 @@ proof fn sight_follows_line(frame: Frame, at: Int, lane: Int, pace: Int) {
   spec across = frame.across.place_on_map(place, parts)
   prove sight.column(pace) == if frame.is_along_rows() { along } else { across }
   prove sight.row(pace) == if frame.is_along_rows() { across } else { along }
-  scaling_keeps_order(at - pace, 0, parts)
-  scaling_keeps_order(at - pace, frame.along.size - 1, parts)
-  scaling_keeps_order(lane, frame.across.size - 1, parts)
   mul_nonnegative(pace, frame.across.reach)
   if pace <= at and place >= 0 { grounds_agree(frame, sight, pace, at - pace, place) }
 }

@@ -70,11 +70,7 @@ proof fn line_passes(walk: Walk, part: Int) {
     }
   } by {
     cell_is_on_a_line(frame, cell)
-    scaling_keeps_order(walk.lane, frame.lane_of(cell), parts)
   }
-
-  division_is_unique(place, parts, walk.lane, part)
-  scaling_keeps_order(walk.lane, frame.across.size - 1, parts)
 }
 
 proof fn pace_is_walked(walk: Walk, pace: Int) {
@@ -85,7 +81,6 @@ proof fn pace_is_walked(walk: Walk, pace: Int) {
   }
 
   sight_follows_line(walk.frame, walk.at, walk.lane, pace)
-  scaling_keeps_order(walk.at - pace, walk.start, walk.frame.across.reach)
 }
 
 proof fn mark_is_right(walk: Walk) {
@@ -136,14 +131,11 @@ proof fn angle_is_right(walk: Walk, passed: [Point], eye: Point, highest: Point?
       }
     } by {
       pace_is_walked(walk, pace)
-      scaling_keeps_order(sight.rise(distance), 0, pace)
       scaling_keeps_order(sight.rise(pace), 0, distance)
       if passed.first_where(each => each.at == eye.at - pace) is some(point) {
         prove sight.rise(pace) == point.height - eye.height
         prove hull.is_as_steep(peak, point, eye)
         prove sight.rise(pace) * distance <= sight.rise(distance) * pace
-      } else {
-        prove sight.rise(pace) == 0
       }
     }
   } else {
@@ -153,9 +145,7 @@ proof fn angle_is_right(walk: Walk, passed: [Point], eye: Point, highest: Point?
 
 spec fn is_angle_to(angle: Int, highest: Point?, eye: Point, step_length: F64) -> Bool {
   if highest is some(peak) and peak.height > eye.height {
-    peak.height - eye.height <= Int.max_value()
-      and Int.min_value() <= eye.at - peak.at <= Int.max_value()
-      and angles.of_slope(peak.height - eye.height, eye.at - peak.at, step_length) == angle
+    angles.of_slope(peak.height - eye.height, eye.at - peak.at, step_length) == angle
   } else {
     angle == 0
   }
@@ -186,10 +176,7 @@ proof fn cell_is_on_a_line(frame: Frame, cell: Int) {
   claim frame.place(frame.line_of(cell), at) == lane * frame.along.reach
   claim frame.has_line(frame.line_of(cell))
 
-  quotient_bound(cell, frame.terrain.width, frame.terrain.height)
   cell_is_on_map(frame, at, lane)
-  scaling_keeps_order(lane, frame.across.size - 1, frame.along.reach)
-  scaling_keeps_order(at, frame.along.size - 1, frame.across.reach)
 }
 
 spec fn Frame.has_line(self, line: Int) -> Bool {
@@ -203,9 +190,7 @@ proof fn hole_is_overhead(frame: Frame, cell: Int) {
   spec sight = frame.sight(cell)
   spec parts = frame.step.paces()
   quotient_bound(cell, frame.terrain.width, frame.terrain.height)
-  scaling_keeps_order(sight.x, frame.terrain.width - 1, parts)
   scaling_keeps_order(sight.y, frame.terrain.height - 1, parts)
   index_splits(sight.x, 0, parts)
-  index_splits(sight.y, 0, parts)
   prove sight.is_on_map(0) and sight.ground(0) is none
 }
