@@ -16,19 +16,23 @@
 4. Suggested patches never overlap each other.
 5. A suggested patch never covers an excluded cell.
 6. Suggested patches are level, and the sunniest comes first.
+7. A missing cell gets no sun, and is in no suggested patch.
+8. A suggested patch is marked exactly when one of its cells is uncertain.
 
 ## Other rules that a user would notice
 - A sight line starts on the ground at a cell's center. Where it passes between two centers, the
   ground slopes evenly from one to the other. The Earth's curve and refraction are ignored.
+- For a sight line, the map ends at its outermost centers. So a cell on the edge sees nothing in any
+  direction that leans outward, and with a margin of 0 it isn't marked for that.
 - A horizon is never below level, so a sun at or below level gives no minutes, even on a summit.
 - A horizon is rounded up to a hundredth of a degree, and a sun that's exactly on it doesn't count.
 - A sun that's exactly in a swept direction is compared with that horizon alone.
-- A missing cell hides no sun and gets none. A hole marks a sight line even from behind a ridge.
+- A missing cell hides no sun. A hole marks a sight line even from behind a ridge.
 - Only the sight lines beside a sun that's up can make a cell's minutes uncertain.
 - A table's minutes may add up to 65,535, which is what a cell of the output holds. A map's side may
   be 16,000,000 cells, which keeps the sweep's arithmetic exact.
 - A patch is a square of at least 2 x 2 cells. It's level if its highest cell is within the caller's
-  limit of its lowest. One that has a missing cell, or no sun at all, is never suggested.
+  limit of its lowest. One that has no sun at all is never suggested.
 - Patches are ranked by their cells' total minutes. A tie goes to one that's certain, then to the
   flattest, and then to the first in the grid.
 - Each patch is the best that's left after the earlier ones, so the list may not be the most that

@@ -39,19 +39,36 @@ all cores, unless you call `sunhours_limit_threads`.
 
 ## What's proved, and what's tested
 Proved, for every call that returns:
-- A cell gets exactly the minutes in which the sun is above its computed horizon, in the direction
-  on each side of the sun. It never gets more minutes than the table contains.
-- A cell is marked uncertain exactly when one of those horizons is, while the sun is up.
-- `fill_sunlight` refuses only a bad table or a grid of the wrong size, and then writes nothing.
-- Suggested patches are on the map, never overlap each other or an excluded cell, and are no more
-  than were asked for.
+- **Horizons.** One is uncertain exactly when its sight line crosses a missing cell, or leaves the
+  map within the margin. Its angle comes from the steepest known ground on that line, and is 0 if
+  none rises. A sight line is read once in each column or row that it crosses, as src/sight.stet
+  defines it, and nothing is claimed of the ground between two lines.
+- **Minutes.** A cell gets exactly the minutes in which the sun is above its computed horizon, in
+  the nearest direction on each side of the sun. It never gets more than the table contains, or any
+  from a sun that isn't up. A missing cell gets none.
+- **Marks.** A cell is marked uncertain exactly when one of those sight lines is, while the sun is
+  up. proved.stet follows this from the map through both calls.
+- **Patches** are on the map, are level, get some sun, and never overlap each other, an excluded
+  cell or a missing one. Each has the right total and relief, and is marked exactly when one of its
+  cells is. That's by the grids that you pass, since nothing checks that they came from this map.
+- **Ranking.** Patches come best first, and are no more than were asked for. A square that would do
+  is left out only if it overlaps a better one in the list, or if the list is full of better ones.
+- **Refusals.** Sweeping, totaling and ranking each refuse bad input and nothing else, and
+  `fill_sunlight` then writes nothing.
+
+It's also proved that no index is out of range and no sum overflows, except as below.
+
+Checked at run time, where a failure would abort the process:
+- The directions' azimuths start at north and go around in order. All 45 compasses are tested.
+- A slope's angle comes out between level and overhead.
+- A square's minutes fit in 64 bits, as they do unless it has over 10^14 cells.
 
 Only tested:
-- The horizons themselves, and which of them are uncertain. They're compared with a plain version
-  that looks out from each cell, and with valleys whose sun can be worked out by hand.
-- That the directions go around in order, so that the two which are chosen are the nearest.
-- That patches are level, come best first, have the right totals and marks, and that none is passed
-  over. They're compared with a plain version that searches every square.
-- The C interface, and a map of real size, by test/hosts.sh.
+- Which way each direction runs (`step_of`), and the floating point that gives its azimuth, its
+  step's length and a slope's angle, rounded up. The proofs take those as given. They're checked
+  against tangents, tilted planes in every compass, and valleys whose sun is worked out by hand.
+- Which `sunhours_Problem` a refusal gives, and what `sunhours_Horizons_azimuth` returns.
+- The C interface, and a map of real size, by test/hosts.sh. Time and memory were only measured.
 
-Indexes and sums that aren't proved safe are checked at run time.
+Horizons, minutes and patches are also compared with plain versions. For horizons, that covers every
+direction of every compass, maps of up to 100 x 100, and cells of up to a kilometer.
