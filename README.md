@@ -41,8 +41,8 @@ all cores, unless you call `sunhours_limit_threads`.
 Proved, for every call that returns:
 - **Horizons.** One is uncertain exactly when its sight line crosses a missing cell, or leaves the
   map within the margin. Its angle comes from the steepest known ground on that line, and is 0 if
-  none rises. A sight line is read once in each column or row that it crosses, as src/sight.stet
-  defines it, and nothing is claimed of the ground between two lines.
+  none rises. A sight line is read once in each column that it crosses, or in each row if it crosses
+  more of those (src/sight.stet). Nothing is claimed of the ground between two lines.
 - **Minutes.** A cell gets exactly the minutes in which the sun is above its computed horizon, in
   the nearest direction on each side of the sun. It never gets more than the table contains, or any
   from a sun that isn't up. A missing cell gets none.

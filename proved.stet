@@ -1,6 +1,6 @@
 // Follows the rules from a map to its grids, through the two calls that a caller makes in turn.
 
-import ./src/compass { Step, DirectionCount, is_beside }
+import ./src/compass { DirectionCount, is_beside }
 import ./src/horizons { Horizons }
 import ./src/problem { Problem }
 import ./src/sight { Sight }
