@@ -103,3 +103,15 @@ test "filling in the holes only takes sun away, and only from marked cells" (
     }
   }
 }
+
+test "a hole on the map's edge marks a cell that looks at the sun across it" {
+  // From the northwest cell, a sun at 124° is straight across the hole.
+  corner: List<i32> = [0, 0, 0, 0, 0, missing]
+  (_, inland) = day_on(terrain_of(3, corner), [Sun { azimuth: 12_400, altitude: 100, minutes: 1 }])
+
+  // This cell is on the edge too, and the sun is a little south of its missing neighbor's center.
+  row: List<i32> = [0, missing]
+  (_, on_edge) = day_on(terrain_of(2, row), [Sun { azimuth: 10_000, altitude: 100, minutes: 1 }])
+
+  expect (inland[0], on_edge[0]) == (1, 1)
+}
