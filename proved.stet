@@ -1,9 +1,9 @@
 // Follows the rules from a map to its grids, through the two calls that a caller makes in turn.
 
-import ./src/compass { DirectionCount, is_beside }
+import ./src/compass { DirectionCount, Step, is_beside }
 import ./src/horizons { Horizons }
 import ./src/problem { Problem }
-import ./src/sight { Sight }
+import ./src/sight
 import ./src/sunlight { Sun, credit, is_in_doubt, is_valid_table }
 import ./src/terrain { Terrain, missing }
 import ./sunhours { fill_sunlight }
@@ -114,19 +114,20 @@ proof fn horizons_carry_map(
   )
 }
 
-// However far off a missing cell is, a sight line that runs straight at it crosses a hole.
-pub proof fn no_hole_ahead_is_overlooked(sight: Sight, steps: Int) {
-  spec terrain = sight.terrain
-  spec x = sight.x + steps * sight.step.east
-  spec y = sight.y - steps * sight.step.north
+// The straight line from a cell's center along `step` goes through the square of the cell that's
+// `east` columns and `north` rows away. Touching a corner doesn't count.
+spec fn goes_through(step: Step, east: Int, north: Int) -> Bool {
+  is_ahead = east * step.east >= 0 and north * step.north >= 0
+  aside = east * step.north - north * step.east
+  is_ahead and 2 * aside.abs() < step.east.abs() + step.north.abs()
+}
 
-  require terrain.is_valid(), 0 <= sight.x < terrain.width, 0 <= sight.y < terrain.height
-  require steps >= 0, 0 <= x < terrain.width, 0 <= y < terrain.height
+// Wherever a missing cell is, a sight line that goes through any part of it crosses a hole.
+pub proof fn no_hole_is_overlooked(terrain: Terrain, cell: Int, step: Step, hole: Int) {
+  require terrain.is_valid(), 0 <= cell < terrain.elevations.size
+  require terrain.elevations.get(hole) == missing
 
-  claim if terrain.elevations[y * terrain.width + x] == missing { sight.crosses_hole() }
-
-  spec parts = sight.step.paces()
-  index_splits(x, 0, parts)
-  index_splits(y, 0, parts)
-  prove 0 <= steps * parts < 16_000_000 and sight.is_on_map(steps * parts)
+  spec east = hole % terrain.width - cell % terrain.width
+  spec north = cell / terrain.width - hole / terrain.width
+  claim if goes_through(step, east, north) { sight.from_cell(terrain, cell, step).crosses_hole() }
 }
