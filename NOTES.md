@@ -22,8 +22,10 @@
 ## Other rules that a user would notice
 - A sight line starts on the ground at a cell's center. Where it passes between two centers, the
   ground slopes evenly from one to the other. The Earth's curve and refraction are ignored.
-- For a sight line, the map ends at its outermost centers. So a cell on the edge sees nothing in any
-  direction that leans outward, and with a margin of 0 it isn't marked for that.
+- For heights and the margin, the map ends at its outermost centers. So a cell on the edge sees no
+  ground in any direction that leans outward, and with a margin of 0 it isn't marked for that.
+- A hole marks every sight line that goes through its square, even outside those centers. It also
+  marks one that passes between its center and a neighbor's, or as closely outside the map.
 - A horizon is never below level, so a sun at or below level gives no minutes, even on a summit.
 - A horizon is rounded up to a hundredth of a degree, and a sun that's exactly on it doesn't count.
 - A sun that's exactly in a swept direction is compared with that horizon alone.

@@ -129,5 +129,14 @@ pub proof fn no_hole_is_overlooked(terrain: Terrain, cell: Int, step: Step, hole
 
   spec east = hole % terrain.width - cell % terrain.width
   spec north = cell / terrain.width - hole / terrain.width
-  claim if goes_through(step, east, north) { sight.from_cell(terrain, cell, step).crosses_hole() }
+  spec line = sight.from_cell(terrain, cell, step)
+  claim if goes_through(step, east, north) { line.crosses_hole() }
+
+  quotient_bound(cell, terrain.width, terrain.height)
+  quotient_bound(hole, terrain.width, terrain.height)
+  spec pace = if step.east.abs() >= step.north.abs() { east.abs() } else { north.abs() }
+  if goes_through(step, east, north) {
+    prove line.passes(pace, hole % terrain.width, hole / terrain.width)
+    prove line.passes_hole(pace)
+  }
 }

@@ -38,9 +38,24 @@ pub spec fn Sight.ground(self, pace: Int) -> Int? {
   first * parts + (second - first) * (column % parts + row % parts)
 }
 
+// A pace ends less than a cell from the center in column x and row y. That can be so when it has
+// just left the map, too.
+pub spec fn Sight.passes(self, pace: Int, x: Int, y: Int) -> Bool {
+  opaque
+  parts = @step.paces()
+  (x * parts - @column(pace)).abs() < parts and (y * parts - @row(pace)).abs() < parts
+}
+
+pub spec fn Sight.passes_hole(self, pace: Int) -> Bool {
+  opaque
+  any y in 0..@terrain.height {
+    any x in 0..@terrain.width { @passes(pace, x, y) and @terrain.elevation(x, y) == missing }
+  }
+}
+
 // This counts the cell's own ground too.
 pub spec fn Sight.crosses_hole(self) -> Bool {
-  any pace in 0..max_side { @is_on_map(pace) and @ground(pace) is none }
+  any pace in 0..max_side { @passes_hole(pace) }
 }
 
 pub spec fn Sight.ends_within(self, margin: Int) -> Bool {

@@ -160,6 +160,28 @@ fn Frame.span(self, line: Int) -> (Int, Int) {
   (max(enters, 0), min(leaves, @along.size))
 }
 
+// A slanting line runs just outside the outermost centers before it comes onto the map at `start`,
+// and there it can cross a missing cell too.
+fn Frame.skirts_hole(self, line: Int, start: Int) -> Bool {
+  proved require @has_line(line), @enters_at(line, start)
+  claim result == any at in 0..start { @is_by_hole(line, at) }
+
+  prove every at in 0..start {
+    @is_by_hole(line, at) == (@place(line, at) > -@along.reach and @elevation(at, 0) == missing)
+  } by {
+    hole_is_on_edge(self, line, start, at)
+  }
+
+  for at in reverse 0..start {
+    if line + at * @across.reach <= -@along.reach { break }
+    if @terrain.elevations[@along.origin + at * @along.stride + @across.origin] == missing {
+      return true
+    }
+  }
+
+  false
+}
+
 fn sweep_line(frame: Frame, line: Int, edit hull: Hull, edit horizons: [Packed]) {
   proved require frame.has_line(line), horizons.size == frame.terrain.elevations.size
 
@@ -174,7 +196,7 @@ fn sweep_line(frame: Frame, line: Int, edit hull: Hull, edit horizons: [Packed])
   // The line passes `part` parts beyond the center of `cell`.
   var cell = along.origin + start * along.stride + across.origin + place / parts * across.stride
   var part = place % parts
-  var has_gap = false
+  var has_gap = frame.skirts_hole(line, start)
   hull.clear()
   spec var lane = place / parts
   prove every each in 0..horizons.size {
@@ -185,13 +207,14 @@ fn sweep_line(frame: Frame, line: Int, edit hull: Hull, edit horizons: [Packed])
 
   for at in start..end {
     invariant cell == frame.cell(at, lane) and 0 <= part < parts
-    invariant has_gap == any earlier in start..at { frame.under(line, earlier) is none }
+    invariant has_gap == any earlier in 0..at { frame.is_by_hole(line, earlier) }
 
     // The hull has had all the ground so far, and the cells that were passed have their horizons.
     invariant frame.is_profile(hull.passed, line, start, at)
     invariant frame.has_swept(old horizons, horizons, line, at)
 
     proof line_passes(Walk { frame, line, start, at, lane }, part)
+    proof hole_is_under(frame, line, at)
     near = elevations[cell]
     far = if part == 0 { near } else { elevations[cell + across.stride] }
     if near == missing or far == missing {

@@ -53,6 +53,11 @@ test "the steepest cliff and the faintest rise both have an angle" {
   expect unpack(sweep(wide, east, 0)[0]).angle == 1
 }
 
+fn elevation_at(terrain: Terrain, x: Int, y: Int) -> i32? {
+  if not (0 <= x < terrain.width and 0 <= y < terrain.height) { return none }
+  terrain.elevations[y * terrain.width + x]
+}
+
 // The plain version walks out from one cell, and looks at all the ground on the way.
 fn plain_horizon(terrain: Terrain, x: Int, y: Int, step: Step, edge_margin: Int) -> Horizon {
   eye = terrain.elevations[y * terrain.width + x]
@@ -63,17 +68,16 @@ fn plain_horizon(terrain: Terrain, x: Int, y: Int, step: Step, edge_margin: Int)
   for k in 1..max(terrain.width, terrain.height) {
     (dx, dy) = (k * step.east, -k * step.north)
     (fine_x, fine_y) = (x * parts + dx, y * parts + dy)
-    if not 0 <= fine_x <= (terrain.width - 1) * parts { break }
-    if not 0 <= fine_y <= (terrain.height - 1) * parts { break }
+    first = elevation_at(terrain, fine_x.floor_div(parts), fine_y.floor_div(parts))
+    second = elevation_at(terrain, fine_x.ceil_div(parts), fine_y.ceil_div(parts))
+    if first is none and second is none { break }
+    if first == missing or second == missing { is_uncertain = true }
+    a = first else continue
+    b = second else continue
 
     run = F64(dx * dx + dy * dy).sqrt() * F64(terrain.cell_size)
     farthest = run / F64(parts)
-    a = terrain.elevations[fine_y / parts * terrain.width + fine_x / parts]
-    b = terrain.elevations[fine_y.ceil_div(parts) * terrain.width + fine_x.ceil_div(parts)]
-    if a == missing or b == missing {
-      is_uncertain = true
-      continue
-    }
+    if a == missing or b == missing { continue }
 
     rise = (Int(a) - eye) * parts + (Int(b) - a) * (fine_x % parts + fine_y % parts)
     steepest = max(steepest, F64(rise) / run)

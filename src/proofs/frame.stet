@@ -82,6 +82,40 @@ proof fn sight_follows_line(frame: Frame, at: Int, lane: Int, pace: Int) {
   if pace <= at and place >= 0 { grounds_agree(frame, sight, pace, at - pace, place) }
 }
 
+// It passes the cells at that position which are less than a cell from the line.
+proof fn sight_passes_cell(
+  frame: Frame,
+  at: Int,
+  lane: Int,
+  pace: Int,
+  other_at: Int,
+  other_lane: Int,
+) {
+  require 0 <= at < frame.along.size, 0 <= lane < frame.across.size
+  require 0 <= other_at < frame.along.size, 0 <= other_lane < frame.across.size
+
+  spec sight = frame.sight(frame.cell(at, lane))
+  spec parts = frame.along.reach
+  spec place = lane * parts - pace * frame.across.reach
+  spec along = frame.along.on_map(other_at)
+  spec across = frame.across.on_map(other_lane)
+  spec x = if frame.is_along_rows() { along } else { across }
+  spec y = if frame.is_along_rows() { across } else { along }
+  claim sight.passes(pace, x, y)
+    == (other_at == at - pace and (other_lane * parts - place).abs() < parts)
+  claim frame.elevation(other_at, other_lane) == frame.terrain.elevation(x, y)
+
+  cell_is_on_map(frame, at, lane)
+  cell_is_on_map(frame, other_at, other_lane)
+  spec east = (x * parts - sight.column(pace)).abs()
+  spec south = (y * parts - sight.row(pace)).abs()
+  spec ahead = ((other_at - at + pace) * parts).abs()
+  spec aside = (other_lane * parts - place).abs()
+  prove east == if frame.is_along_rows() { ahead } else { aside }
+  prove south == if frame.is_along_rows() { aside } else { ahead }
+  prove (ahead < parts) == (other_at == at - pace)
+}
+
 proof fn grounds_agree(frame: Frame, sight: Sight, pace: Int, at: Int, place: Int) {
   spec parts = frame.along.reach
   spec along = frame.along.place_on_map(at * parts, parts)

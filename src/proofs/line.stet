@@ -14,6 +14,36 @@ spec fn Frame.under(self, line: Int, at: Int) -> Int? {
   @ground(at, @place(line, at))
 }
 
+// The line is less than a cell from the center of a missing one.
+spec fn Frame.is_by_hole(self, line: Int, at: Int) -> Bool {
+  opaque
+  any lane in 0..@across.size {
+    (lane * @along.reach - @place(line, at)).abs() < @along.reach
+      and @elevation(at, lane) == missing
+  }
+}
+
+proof fn hole_is_under(frame: Frame, line: Int, at: Int) {
+  require frame.is_over_map(line, at)
+  claim frame.is_by_hole(line, at) == (frame.under(line, at) is none)
+
+  spec parts = frame.along.reach
+  spec place = frame.place(line, at)
+  place_is_between(frame.across, place, parts)
+  prove every lane in 0..frame.across.size {
+    ((lane * parts - place).abs() < parts)
+      == (lane == place / parts or (place % parts != 0 and lane == place / parts + 1))
+  }
+}
+
+proof fn hole_is_on_edge(frame: Frame, line: Int, start: Int, at: Int) {
+  require frame.enters_at(line, start), 0 <= at < start
+  claim frame.is_by_hole(line, at)
+    == (frame.place(line, at) > -frame.along.reach and frame.elevation(at, 0) == missing)
+
+  prove frame.place(line, at) < 0
+}
+
 spec fn Frame.is_right(self, horizons: [Packed], cell: Int) -> Bool {
   0 <= cell < horizons.size and is_horizon(horizons[cell], @sight(cell), @edge_margin)
 }
@@ -83,27 +113,64 @@ proof fn pace_is_walked(walk: Walk, pace: Int) {
   sight_follows_line(walk.frame, walk.at, walk.lane, pace)
 }
 
+proof fn hole_is_passed(walk: Walk, pace: Int) {
+  require walk.is_at_center(), pace >= 0
+
+  spec sight = walk.sight()
+  spec frame = walk.frame
+  spec at = walk.at - pace
+  claim sight.passes_hole(pace) == (at >= 0 and frame.is_by_hole(walk.line, at))
+
+  prove frame.place(walk.line, at) == walk.lane * frame.along.reach - pace * frame.across.reach
+  prove every y in 0..frame.terrain.height {
+    every x in 0..frame.terrain.width {
+      if sight.passes(pace, x, y) and frame.terrain.elevation(x, y) == missing {
+        at >= 0 and frame.is_by_hole(walk.line, at)
+      }
+    }
+  } by {
+    spec other_at = frame.along.on_map(if frame.is_along_rows() { x } else { y })
+    spec other_lane = frame.across.on_map(if frame.is_along_rows() { y } else { x })
+    sight_passes_cell(frame, walk.at, walk.lane, pace, other_at, other_lane)
+  }
+
+  prove every lane in 0..frame.across.size {
+    if at >= 0
+        and (lane * frame.along.reach - frame.place(walk.line, at)).abs() < frame.along.reach
+        and frame.elevation(at, lane) == missing {
+      sight.passes_hole(pace)
+    }
+  } by {
+    sight_passes_cell(frame, walk.at, walk.lane, pace, at, lane)
+  }
+}
+
 proof fn mark_is_right(walk: Walk) {
   require walk.is_at_center()
 
   spec sight = walk.sight()
   spec frame = walk.frame
-  claim sight.crosses_hole()
-    == any at in walk.start..walk.at + 1 { frame.under(walk.line, at) is none }
+  claim sight.crosses_hole() == any at in 0..walk.at + 1 { frame.is_by_hole(walk.line, at) }
   claim sight.ends_within(frame.edge_margin) == (walk.at - walk.start < frame.margin_paces)
 
   prove every pace in 0..max_side {
-    if sight.is_on_map(pace) {
-      pace <= walk.at - walk.start and sight.ground(pace) == frame.under(walk.line, walk.at - pace)
+    if sight.passes_hole(pace) {
+      pace <= walk.at and frame.is_by_hole(walk.line, walk.at - pace)
     }
   } by {
-    pace_is_walked(walk, pace)
+    hole_is_passed(walk, pace)
   }
 
-  prove every at in walk.start..walk.at + 1 {
-    if frame.under(walk.line, at) is none { sight.crosses_hole() }
+  prove every at in 0..walk.at + 1 {
+    if frame.is_by_hole(walk.line, at) { sight.crosses_hole() }
   } by {
-    pace_is_walked(walk, walk.at - at)
+    hole_is_passed(walk, walk.at - at)
+  }
+
+  prove every pace in 0..max_side {
+    if sight.is_on_map(pace) { pace <= walk.at - walk.start }
+  } by {
+    pace_is_walked(walk, pace)
   }
 
   pace_is_walked(walk, walk.at - walk.start)
@@ -188,9 +255,6 @@ proof fn hole_is_overhead(frame: Frame, cell: Int) {
   claim frame.sight(cell).has_horizon(9_000, true, frame.edge_margin)
 
   spec sight = frame.sight(cell)
-  spec parts = frame.step.paces()
   quotient_bound(cell, frame.terrain.width, frame.terrain.height)
-  scaling_keeps_order(sight.y, frame.terrain.height - 1, parts)
-  index_splits(sight.x, 0, parts)
-  prove sight.is_on_map(0) and sight.ground(0) is none
+  prove sight.passes(0, sight.x, sight.y) and sight.passes_hole(0)
 }
