@@ -115,3 +115,15 @@ test "a hole on the map's edge marks a cell that looks at the sun across it" {
 
   expect (inland[0], on_edge[0]) == (1, 1)
 }
+
+test "the sun doesn't shine through a wall or a tower that it meets at a slant" {
+  // Toward 129°, the top of this wall is 6.36 m from the northwest cell, and so 25.3° up.
+  wall = List.filled_by(8 * 8, cell => i32(if cell / 8 == 4 { 3000 } else { 0 }))
+  (by_wall, _) = day_on(terrain_of(8, wall), [Sun { azimuth: 12_900, altitude: 2200, minutes: 1 }])
+
+  // Toward 124°, the line reaches the last row halfway up the tower's side, which is 70° up.
+  tower: List<i32> = [0, 0, 0, 0, 0, 10_000]
+  (by_tower, _) = day_on(terrain_of(3, tower), [Sun { azimuth: 12_400, altitude: 100, minutes: 1 }])
+
+  expect [by_wall[0], by_tower[0]] == [0, 0]
+}
