@@ -171,3 +171,55 @@ test "a horizon that's certain is the same whatever the holes hide" (sample: Sam
     }
   }
 }
+
+// A cell's center, as it lies from the start of a sight line. The first two are multiplied by the
+// step's length in cells, so that they're whole numbers.
+data Center { ahead: Int, aside: Int, rise: Int }
+
+// This knows nothing of paces. It tries every center on the map, and the slope from it to each
+// neighbor, and returns the angle of the steepest ground that the line meets.
+fn true_skyline(terrain: Terrain, eye_x: Int, eye_y: Int, step: Step) -> F64 {
+  eye = terrain.elevations[eye_y * terrain.width + eye_x]
+  centers = List.filled_by(terrain.elevations.size, cell => {
+    (dx, dy) = (cell % terrain.width - eye_x, eye_y - cell / terrain.width)
+    Center {
+      ahead: dx * step.east + dy * step.north,
+      aside: dx * step.north - dy * step.east,
+      rise: Int(terrain.elevations[cell]) - eye,
+    }
+  })
+
+  var steepest = 0.0
+  for cell, a in centers {
+    if terrain.elevations[cell] == missing { continue }
+    if a.aside == 0 and a.ahead > 0 { steepest = max(steepest, F64(a.rise) / F64(a.ahead)) }
+
+    (x, y) = (cell % terrain.width, cell / terrain.width)
+    for (next_x, next_y) in [(x + 1, y), (x, y + 1)] {
+      if (elevation_at(terrain, next_x, next_y) else missing) == missing { continue }
+      b = centers[next_y * terrain.width + next_x]
+      ahead = a.ahead * b.aside.abs() + b.ahead * a.aside.abs()
+      rise = a.rise * b.aside.abs() + b.rise * a.aside.abs()
+      if a.aside * b.aside < 0 and ahead > 0 { steepest = max(steepest, F64(rise) / F64(ahead)) }
+    }
+  }
+
+  cells_per_step = F64(step.east).hypot(F64(step.north))
+  (steepest * cells_per_step / F64(terrain.cell_size)).atan().to_degrees() * 100.0
+}
+
+test "a horizon is the steepest ground wherever its line goes over or between centers" (
+  sample: Sample,
+  count: DirectionCount,
+) {
+  elevations = sample.elevations()
+  terrain = terrain_of(sample.width, elevations)
+  step = compass.step_of(Int(sample.seed) % count, count)
+  for cell, packed in sweep(terrain, step, 0) {
+    if elevations[cell] == missing { continue }
+
+    // The angle is rounded up, and the floating point may differ in its last digits.
+    truth = true_skyline(terrain, cell % sample.width, cell / sample.width, step)
+    expect truth - 1e-9 <= F64(unpack(packed).angle) < truth + 1.0 + 1e-9
+  }
+}
