@@ -20,8 +20,9 @@
 8. A suggested patch is marked exactly when one of its cells is uncertain.
 
 ## Other rules that a user would notice
-- A sight line starts on the ground at a cell's center. Where it passes between two centers, the
-  ground slopes evenly from one to the other. The Earth's curve and refraction are ignored.
+- A sight line starts on the ground at a cell's center. Where it passes between two neighbors in a
+  row or a column, the ground slopes evenly from one center to the other. The Earth's curve and
+  refraction are ignored.
 - For heights and the margin, the map ends at its outermost centers. So a cell on the edge sees no
   ground in any direction that leans outward, and with a margin of 0 it isn't marked for that.
 - A hole marks every sight line that goes through its square, even outside those centers. It also

@@ -33,7 +33,7 @@ the wall for all of its 720 minutes, 32 directions credit 596 of them, 64 credit
 684. A spire or a hole that lies wholly between two sight lines isn't seen.
 
 **Time and memory.** Horizons take two bytes for each cell and direction. On four cores, a map of
-2,500 x 2,500 cells is swept in about 3.5 s with 32 directions (400 MB), or 9 s with 64 (800 MB).
+2,500 x 2,500 cells is swept in about 3 s with 32 directions (450 MB), or 10 s with 64 (850 MB).
 Totaling a day and ranking the best 20 patches then take about 0.3 s each. Sweeping and totaling use
 all cores, unless you call `sunhours_limit_threads`.
 
@@ -41,8 +41,8 @@ all cores, unless you call `sunhours_limit_threads`.
 Proved, for every call that returns:
 - **Horizons.** One is uncertain exactly when its sight line crosses a missing cell, or leaves the
   map within the margin. Its angle comes from the steepest known ground on that line, and is 0 if
-  none rises. A sight line is read once in each column that it crosses, or in each row if it crosses
-  more of those (src/sight.stet). Nothing is claimed of the ground between two lines.
+  none rises. A sight line is read in each column and each row that it crosses (src/sight.stet).
+  Nothing is claimed of the ground between two lines.
 - **Minutes.** A cell gets exactly the minutes in which the sun is above its computed horizon, in
   the nearest direction on each side of the sun. It never gets more than the table contains, or any
   from a sun that isn't up. A missing cell gets none.

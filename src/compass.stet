@@ -22,6 +22,9 @@ pub fn Step.paces(self) -> Int {
   max(@east.abs(), @north.abs())
 }
 
+// How many rows a step crosses, or how many columns if it crosses fewer of those.
+pub fn Step.cross_paces(self) -> Int { min(@east.abs(), @north.abs()) }
+
 // In millimeters.
 pub fn Step.length(self, cell_size: Int) -> F64 {
   F64(@east * @east + @north * @north).sqrt() * F64(cell_size)

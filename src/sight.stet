@@ -6,32 +6,33 @@ import ./compass { Step }
 import ./margin { is_within }
 import ./terrain { Terrain, max_side, missing }
 
-// The line from the center of the cell in column x and row y, along a step. No map has room for
-// `max_side` paces of it.
-pub spec data Sight { terrain: Terrain, x: Int, y: Int, step: Step }
+// The line from the center of the cell in column x and row y, along a step. It's read `paces` times
+// in each step, which is once in every column or once in every row. No map has room for `max_side`
+// paces of it.
+pub spec data Sight { terrain: Terrain, x: Int, y: Int, step: Step, paces: Int } where paces >= 1
 
 pub spec fn from_cell(terrain: Terrain, cell: Int, step: Step) -> Sight {
   require terrain.width > 0
 
-  Sight { terrain, x: cell % terrain.width, y: cell / terrain.width, step }
+  Sight { terrain, x: cell % terrain.width, y: cell / terrain.width, step, paces: step.paces() }
 }
 
 // Where it is after some paces. This and the next are multiplied by the paces in a step, as
 // heights are below, so that they're whole numbers.
-pub spec fn Sight.column(self, pace: Int) -> Int { @x * @step.paces() + pace * @step.east }
-pub spec fn Sight.row(self, pace: Int) -> Int { @y * @step.paces() - pace * @step.north }
+pub spec fn Sight.column(self, pace: Int) -> Int { @x * @paces + pace * @step.east }
+pub spec fn Sight.row(self, pace: Int) -> Int { @y * @paces - pace * @step.north }
 
 pub spec fn Sight.is_on_map(self, pace: Int) -> Bool {
   opaque
-  0 <= @column(pace) <= (@terrain.width - 1) * @step.paces()
-    and 0 <= @row(pace) <= (@terrain.height - 1) * @step.paces()
+  0 <= @column(pace) <= (@terrain.width - 1) * @paces
+    and 0 <= @row(pace) <= (@terrain.height - 1) * @paces
 }
 
 // A pace ends on a center, or on the even slope between two. This is the height there, or none if
 // either is missing.
 pub spec fn Sight.ground(self, pace: Int) -> Int? {
   opaque
-  (column, row, parts) = (@column(pace), @row(pace), @step.paces())
+  (column, row, parts) = (@column(pace), @row(pace), @paces)
   first = @terrain.elevation(column / parts, row / parts)
   second = @terrain.elevation(column.ceil_div(parts), row.ceil_div(parts))
   if first == missing or second == missing { return none }
@@ -42,8 +43,7 @@ pub spec fn Sight.ground(self, pace: Int) -> Int? {
 // just left the map, too.
 pub spec fn Sight.passes(self, pace: Int, x: Int, y: Int) -> Bool {
   opaque
-  parts = @step.paces()
-  (x * parts - @column(pace)).abs() < parts and (y * parts - @row(pace)).abs() < parts
+  (x * @paces - @column(pace)).abs() < @paces and (y * @paces - @row(pace)).abs() < @paces
 }
 
 pub spec fn Sight.passes_hole(self, pace: Int) -> Bool {
@@ -76,6 +76,7 @@ pub spec fn Sight.rise(self, pace: Int) -> Int {
 // `angle` is that of the steepest ground along the line, or 0 if none of it rises.
 // - `of_slope` and `length` use floating point, and are only tested.
 pub spec fn Sight.has_skyline(self, angle: Int) -> Bool {
+  opaque
   if every pace in 1..max_side { @rise(pace) <= 0 } { return angle == 0 }
 
   any peak in 1..max_side {
@@ -85,9 +86,26 @@ pub spec fn Sight.has_skyline(self, angle: Int) -> Bool {
   }
 }
 
+// `angle` is the higher of the skylines in the columns and in the rows. If a step crosses just one
+// of either, it does so on a center, which is read already.
+pub spec fn Sight.has_whole_skyline(self, angle: Int) -> Bool {
+  fewer = min(@step.east.abs(), @step.north.abs())
+  if fewer < 2 { return @has_skyline(angle) }
+
+  crosswise = Sight { ..self, paces: fewer }
+  any lower in 0..=angle {
+    (@has_skyline(angle) and crosswise.has_skyline(lower))
+      or (@has_skyline(lower) and crosswise.has_skyline(angle))
+  }
+}
+
 // A missing cell's horizon is overhead, so that no sun clears it.
 pub spec fn Sight.has_horizon(self, angle: Int, is_uncertain: Bool, margin: Int) -> Bool {
   opaque
   is_uncertain == (@crosses_hole() or @ends_within(margin))
-    and if @terrain.elevation(@x, @y) == missing { angle == 9_000 } else { @has_skyline(angle) }
+    and if @terrain.elevation(@x, @y) == missing {
+      angle == 9_000
+    } else {
+      @has_whole_skyline(angle)
+    }
 }

@@ -3,6 +3,9 @@
 // Parallel lines are drawn so that each cell's center lies on one. A line is walked away from the
 // edge that its cells look toward, keeping the upper convex hull of the ground that it has passed.
 // A cell's horizon is then its neighbor on that hull.
+//
+// One pass reads the ground where the lines cross columns, or else where they cross rows. A crest
+// can lie on either, so most slanting directions take a pass of each kind.
 
 import ./angles { right_angle }
 import ./compass { Offset, Step }
@@ -54,10 +57,40 @@ pub fn sweep(terrain: Terrain, step: Step, edge_margin: Int) -> List<Packed> {
     is_horizon(packed, sight.from_cell(terrain, cell, step), edge_margin)
   }
 
+  frame = Frame.new(terrain, step, step.paces(), edge_margin)
+  first = sweep_frame(frame)
+  if step.cross_paces() < 2 { return first }
+
+  // The first pass has been beside every cell that this one reads, so its marks stand.
+  crosswise = Frame.new(terrain, step, step.cross_paces(), 0)
+  second = sweep_frame(crosswise)
+  horizons = List.filled_by(first.size, cell => raised(first[cell], second[cell]))
+  prove every cell, packed in horizons {
+    is_horizon(packed, sight.from_cell(terrain, cell, step), edge_margin)
+  } by {
+    passes_make_horizon(frame, crosswise, cell, first[cell], second[cell], packed)
+  }
+
+  horizons
+}
+
+// Keeps a horizon's mark, and takes the other's angle if that's higher.
+fn raised(packed: Packed, other: Packed) -> Packed {
+  proved require angle_in(packed) <= right_angle, angle_in(other) <= right_angle
+
+  horizon = unpack(packed)
+  pack(max(horizon.angle, unpack(other).angle), horizon.is_uncertain)
+}
+
+// Makes one pass over the map.
+fn sweep_frame(frame: Frame) -> List<Packed> {
+  spec terrain = frame.terrain
+  claim result.size == terrain.elevations.size
+  claim every cell in 0..result.size { frame.is_right(result, cell) }
+
   // A missing cell is never visited, so it keeps this horizon, which no sun clears.
-  var horizons = List.filled(terrain.elevations.size, pack(right_angle, true))
+  var horizons = List.filled(frame.terrain.elevations.size, pack(right_angle, true))
   var hull = Hull.new()
-  frame = Frame.new(terrain, step, edge_margin)
   prove every cell in 0..horizons.size {
     if terrain.elevations[cell] == missing { frame.is_right(horizons, cell) }
   } by {
@@ -98,10 +131,9 @@ fn Axis.new(size: Side, stride: Side, toward: Offset) -> Axis {
   }
 }
 
-// The grid, turned so that all directions look alike. A line moves one cell `along` at a time, and
-// at most one cell `across`. Its place across is counted in parts, of which a cell has
-// `along.reach`, and at position `at` it's `line + at * across.reach`. The step and the edge margin
-// are kept for the claims.
+// The grid, turned so that all directions look alike. A line moves one cell `along` at a time. Its
+// place `across` is counted in parts, of which a cell has `along.reach`, and at position `at` it's
+// `line + at * across.reach`. The step and the edge margin are kept for the claims.
 type Frame {
   terrain: Terrain,
   step: Step,
@@ -112,8 +144,8 @@ type Frame {
   margin_paces: Int,
 }
   claim @terrain.is_valid()
-  claim @along.reach == @step.paces() and 0 <= @across.reach <= @along.reach
-  claim if @step.east.abs() >= @step.north.abs() {
+  claim @along.reach >= 1 and @across.reach >= 0
+  claim if @step.east.abs() == @along.reach {
     are_axes(@along, @across, @terrain, @step)
   } else {
     are_axes(@across, @along, @terrain, @step)
@@ -133,12 +165,15 @@ spec fn are_axes(x: Axis, y: Axis, terrain: Terrain, step: Step) -> Bool {
   x.is_from(terrain.width, 1, step.east) and y.is_from(terrain.height, terrain.width, -step.north)
 }
 
-fn Frame.new(terrain: Terrain, step: Step, edge_margin: Int) -> Frame {
+// Runs along the axis on which a step has that many paces.
+fn Frame.new(terrain: Terrain, step: Step, paces: Int, edge_margin: Int) -> Frame {
   proved require terrain.is_valid(), edge_margin >= 0
+  proved require paces >= 1, paces == step.east.abs() or paces == step.north.abs()
+  claim result.is_of(terrain, step, paces) and result.edge_margin == edge_margin
 
   x = Axis.new(terrain.width, 1, step.east)
   y = Axis.new(terrain.height, terrain.width, -step.north)
-  (along, across) = if x.reach >= y.reach { (x, y) } else { (y, x) }
+  (along, across) = if x.reach == paces { (x, y) } else { (y, x) }
   step_length = step.length(terrain.cell_size)
   margin_paces = margin.in_paces(step, terrain.cell_size, edge_margin)
   Frame { terrain, step, edge_margin, along, across, step_length, margin_paces }
@@ -196,6 +231,8 @@ fn sweep_line(frame: Frame, line: Int, edit hull: Hull, edit horizons: [Packed])
   // The line passes `part` parts beyond the center of `cell`.
   var cell = along.origin + start * along.stride + across.origin + place / parts * across.stride
   var part = place % parts
+  cell_stride = along.stride + across.reach / parts * across.stride
+  part_stride = across.reach % parts
   var has_gap = frame.skirts_hole(line, start)
   hull.clear()
   spec var lane = place / parts
@@ -229,7 +266,7 @@ fn sweep_line(frame: Frame, line: Int, edit hull: Hull, edit horizons: [Packed])
       if part == 0 {
         is_uncertain = has_gap or at - start < margin_paces
         angle = skyline_angle(peak, point, step_length)
-        prove frame.sight(cell).has_horizon(angle, is_uncertain, frame.edge_margin) by {
+        prove frame.finds(cell, angle, is_uncertain) by {
           spec walk = Walk { frame, line, start, at, lane }
           mark_is_right(walk)
           angle_is_right(walk, passed, point, peak, angle)
@@ -239,8 +276,9 @@ fn sweep_line(frame: Frame, line: Int, edit hull: Hull, edit horizons: [Packed])
       }
     }
 
-    cell += along.stride
-    part += across.reach
+    cell += cell_stride
+    part += part_stride
+    spec lane += across.reach / parts
     if part >= parts {
       (cell, part) = (cell + across.stride, part - parts)
       spec lane += 1

@@ -58,29 +58,31 @@ fn elevation_at(terrain: Terrain, x: Int, y: Int) -> i32? {
   terrain.elevations[y * terrain.width + x]
 }
 
-// The plain version walks out from one cell, and looks at all the ground on the way.
+// The plain version walks out from one cell, and looks at the ground in each column and each row.
 fn plain_horizon(terrain: Terrain, x: Int, y: Int, step: Step, edge_margin: Int) -> Horizon {
   eye = terrain.elevations[y * terrain.width + x]
   if eye == missing { return Horizon { angle: 9000, is_uncertain: true } }
 
-  parts = max(step.east.abs(), step.north.abs())
   var steepest = 0.0, farthest = 0.0, is_uncertain = false
-  for k in 1..max(terrain.width, terrain.height) {
-    (dx, dy) = (k * step.east, -k * step.north)
-    (fine_x, fine_y) = (x * parts + dx, y * parts + dy)
-    first = elevation_at(terrain, fine_x.floor_div(parts), fine_y.floor_div(parts))
-    second = elevation_at(terrain, fine_x.ceil_div(parts), fine_y.ceil_div(parts))
-    if first is none and second is none { break }
-    if first == missing or second == missing { is_uncertain = true }
-    a = first else continue
-    b = second else continue
+  for parts in [step.east.abs(), step.north.abs()] {
+    if parts == 0 { continue }
+    for k in 1..max(terrain.width, terrain.height) {
+      (dx, dy) = (k * step.east, -k * step.north)
+      (fine_x, fine_y) = (x * parts + dx, y * parts + dy)
+      first = elevation_at(terrain, fine_x.floor_div(parts), fine_y.floor_div(parts))
+      second = elevation_at(terrain, fine_x.ceil_div(parts), fine_y.ceil_div(parts))
+      if first is none and second is none { break }
+      if first == missing or second == missing { is_uncertain = true }
+      a = first else continue
+      b = second else continue
 
-    run = F64(dx * dx + dy * dy).sqrt() * F64(terrain.cell_size)
-    farthest = run / F64(parts)
-    if a == missing or b == missing { continue }
+      run = F64(dx * dx + dy * dy).sqrt() * F64(terrain.cell_size)
+      if parts == step.paces() { farthest = run / F64(parts) }
+      if a == missing or b == missing { continue }
 
-    rise = (Int(a) - eye) * parts + (Int(b) - a) * (fine_x % parts + fine_y % parts)
-    steepest = max(steepest, F64(rise) / run)
+      rise = (Int(a) - eye) * parts + (Int(b) - a) * (fine_x % parts + fine_y % parts)
+      steepest = max(steepest, F64(rise) / run)
+    }
   }
 
   angle = (steepest.atan().to_degrees() * 100.0).ceil().to_int() else panic("it's finite")

@@ -12,7 +12,7 @@ spec fn Axis.place_on_map(self, place: Int, parts: Int) -> Int {
   if @stride < 0 { (@size - 1) * parts - place } else { place }
 }
 
-spec fn Frame.is_along_rows(self) -> Bool { @step.east.abs() >= @step.north.abs() }
+spec fn Frame.is_along_rows(self) -> Bool { @step.east.abs() == @along.reach }
 
 // The index of the cell that's `at` positions along, and `lane` positions across.
 spec fn Frame.cell(self, at: Int, lane: Int) -> Int {
@@ -23,7 +23,9 @@ spec fn Frame.elevation(self, at: Int, lane: Int) -> Int {
   @terrain.elevations.get(@cell(at, lane)) else missing
 }
 
-spec fn Frame.sight(self, cell: Int) -> Sight { sight.from_cell(@terrain, cell, @step) }
+spec fn Frame.sight(self, cell: Int) -> Sight {
+  Sight { ..sight.from_cell(@terrain, cell, @step), paces: @along.reach }
+}
 
 // The ground that's `at` positions along, and `place` parts across.
 spec fn Frame.ground(self, at: Int, place: Int) -> Int? {
@@ -121,7 +123,7 @@ proof fn grounds_agree(frame: Frame, sight: Sight, pace: Int, at: Int, place: In
   spec along = frame.along.place_on_map(at * parts, parts)
   spec across = frame.across.place_on_map(place, parts)
 
-  require identical(sight.terrain, frame.terrain), sight.step == frame.step
+  require identical(sight.terrain, frame.terrain), sight.step == frame.step, sight.paces == parts
   require 0 <= at < frame.along.size, 0 <= place <= (frame.across.size - 1) * parts
   require sight.column(pace) == if frame.is_along_rows() { along } else { across }
   require sight.row(pace) == if frame.is_along_rows() { across } else { along }

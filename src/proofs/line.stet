@@ -44,8 +44,21 @@ proof fn hole_is_on_edge(frame: Frame, line: Int, start: Int, at: Int) {
   prove frame.place(line, at) < 0
 }
 
+// This is what a cell's sight line shows at this frame's paces.
+spec fn Frame.finds(self, cell: Int, angle: Int, is_uncertain: Bool) -> Bool {
+  opaque
+  line = @sight(cell)
+  is_uncertain == (line.crosses_hole() or line.ends_within(@edge_margin))
+    and angle <= 9_000
+    and if @terrain.elevation(line.x, line.y) == missing {
+      angle == 9_000
+    } else {
+      line.has_skyline(angle)
+    }
+}
+
 spec fn Frame.is_right(self, horizons: [Packed], cell: Int) -> Bool {
-  0 <= cell < horizons.size and is_horizon(horizons[cell], @sight(cell), @edge_margin)
+  0 <= cell < horizons.size and @finds(cell, angle_in(horizons[cell]), is_marked(horizons[cell]))
 }
 
 // Each cell of the line before `end` has got its horizon, unless it's missing, and none has lost
@@ -252,9 +265,33 @@ spec fn Frame.has_line(self, line: Int) -> Bool {
 
 proof fn hole_is_overhead(frame: Frame, cell: Int) {
   require frame.terrain.elevations.get(cell) == missing
-  claim frame.sight(cell).has_horizon(9_000, true, frame.edge_margin)
+  claim frame.finds(cell, 9_000, true)
 
   spec sight = frame.sight(cell)
   quotient_bound(cell, frame.terrain.width, frame.terrain.height)
   prove sight.passes(0, sight.x, sight.y) and sight.passes_hole(0)
+}
+
+spec fn Frame.is_of(self, terrain: Terrain, step: Step, paces: Int) -> Bool {
+  identical(@terrain, terrain) and @step == step and @along.reach == paces
+}
+
+proof fn passes_make_horizon(
+  frame: Frame,
+  crosswise: Frame,
+  cell: Int,
+  first: Packed,
+  second: Packed,
+  both: Packed,
+) {
+  spec step = frame.step
+
+  require frame.along.reach == step.paces(), step.cross_paces() >= 2
+  require crosswise.is_of(frame.terrain, step, step.cross_paces())
+  require frame.finds(cell, angle_in(first), is_marked(first))
+  require crosswise.finds(cell, angle_in(second), is_marked(second))
+  require angle_in(both) == max(angle_in(first), angle_in(second))
+  require is_marked(both) == is_marked(first)
+
+  claim is_horizon(both, sight.from_cell(frame.terrain, cell, step), frame.edge_margin)
 }
