@@ -102,7 +102,6 @@ fn sweep_frame(frame: Frame) -> List<Packed> {
   }
 
   for line in frame.first_line()..frame.last_line() + 1 {
-    invariant horizons.size == terrain.elevations.size
     invariant every cell in 0..horizons.size {
       if terrain.elevations[cell] == missing or frame.line_of(cell) < line {
         frame.is_right(horizons, cell)

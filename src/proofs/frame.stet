@@ -80,7 +80,6 @@ proof fn sight_follows_line(frame: Frame, at: Int, lane: Int, pace: Int) {
   spec across = frame.across.place_on_map(place, parts)
   prove sight.column(pace) == if frame.is_along_rows() { along } else { across }
   prove sight.row(pace) == if frame.is_along_rows() { across } else { along }
-  mul_nonnegative(pace, frame.across.reach)
   if pace <= at and place >= 0 { grounds_agree(frame, sight, pace, at - pace, place) }
 }
 
@@ -108,14 +107,12 @@ proof fn sight_passes_cell(
   claim frame.elevation(other_at, other_lane) == frame.terrain.elevation(x, y)
 
   cell_is_on_map(frame, at, lane)
-  cell_is_on_map(frame, other_at, other_lane)
   spec east = (x * parts - sight.column(pace)).abs()
   spec south = (y * parts - sight.row(pace)).abs()
   spec ahead = ((other_at - at + pace) * parts).abs()
   spec aside = (other_lane * parts - place).abs()
   prove east == if frame.is_along_rows() { ahead } else { aside }
   prove south == if frame.is_along_rows() { aside } else { ahead }
-  prove (ahead < parts) == (other_at == at - pace)
 }
 
 proof fn grounds_agree(frame: Frame, sight: Sight, pace: Int, at: Int, place: Int) {
@@ -137,7 +134,6 @@ proof fn grounds_agree(frame: Frame, sight: Sight, pace: Int, at: Int, place: In
   place_is_between(frame.across, place, parts)
   cell_is_on_map(frame, at, lane)
   spec far_lane = if part == 0 { lane } else { lane + 1 }
-  cell_is_on_map(frame, at, far_lane)
 
   spec column = sight.column(pace)
   spec row = sight.row(pace)

@@ -26,22 +26,12 @@ spec fn Frame.is_by_hole(self, line: Int, at: Int) -> Bool {
 proof fn hole_is_under(frame: Frame, line: Int, at: Int) {
   require frame.is_over_map(line, at)
   claim frame.is_by_hole(line, at) == (frame.under(line, at) is none)
-
-  spec parts = frame.along.reach
-  spec place = frame.place(line, at)
-  place_is_between(frame.across, place, parts)
-  prove every lane in 0..frame.across.size {
-    ((lane * parts - place).abs() < parts)
-      == (lane == place / parts or (place % parts != 0 and lane == place / parts + 1))
-  }
 }
 
 proof fn hole_is_on_edge(frame: Frame, line: Int, start: Int, at: Int) {
   require frame.enters_at(line, start), 0 <= at < start
   claim frame.is_by_hole(line, at)
     == (frame.place(line, at) > -frame.along.reach and frame.elevation(at, 0) == missing)
-
-  prove frame.place(line, at) < 0
 }
 
 // This is what a cell's sight line shows at this frame's paces.
@@ -134,7 +124,6 @@ proof fn hole_is_passed(walk: Walk, pace: Int) {
   spec at = walk.at - pace
   claim sight.passes_hole(pace) == (at >= 0 and frame.is_by_hole(walk.line, at))
 
-  prove frame.place(walk.line, at) == walk.lane * frame.along.reach - pace * frame.across.reach
   prove every y in 0..frame.terrain.height {
     every x in 0..frame.terrain.width {
       if sight.passes(pace, x, y) and frame.terrain.elevation(x, y) == missing {
@@ -166,6 +155,7 @@ proof fn mark_is_right(walk: Walk) {
   claim sight.crosses_hole() == any at in 0..walk.at + 1 { frame.is_by_hole(walk.line, at) }
   claim sight.ends_within(frame.edge_margin) == (walk.at - walk.start < frame.margin_paces)
 
+  // A hole that the cell looks past is one that the line has walked by, and the other way around.
   prove every pace in 0..max_side {
     if sight.passes_hole(pace) {
       pace <= walk.at and frame.is_by_hole(walk.line, walk.at - pace)
@@ -268,7 +258,6 @@ proof fn hole_is_overhead(frame: Frame, cell: Int) {
   claim frame.finds(cell, 9_000, true)
 
   spec sight = frame.sight(cell)
-  quotient_bound(cell, frame.terrain.width, frame.terrain.height)
   prove sight.passes(0, sight.x, sight.y) and sight.passes_hole(0)
 }
 
