@@ -4,6 +4,14 @@
 - **Is the land beyond the map's edge "missing terrain"?** Every sight line leaves the map, so that
   would make every result uncertain, while ignoring it makes the map's edge look like the best
   site. So the caller gives a margin, and a sight line that leaves the map within it is uncertain.
+  Should a margin of 0 be refused? With it, a valley floor that gets 328 minutes is given 600 in the
+  map's last row, unmarked.
+- **Should a hole between two sight lines mark a cell?** It doesn't, even if the sun passes right
+  over it. With 64 directions, a hole 300 m wide can go unmarked from 3 km away. Marking the whole
+  wedge between two lines would catch it, but would take another kind of sweep and mark more cells.
+- **Is a diagonal row of cells that touch only at their corners a wall?** Not a whole one. A line
+  that goes between two of them sees it at as little as half its height, and one exactly through
+  the corner sees neither it nor a row of holes. A wall that's two cells thick has no such gaps.
 - **Which horizon holds between two swept directions?** The higher of the two. That tends to
   understate the sun, which seems the cheaper mistake for a crew that has to dry a load.
 - **May an uncertain patch be suggested?** Yes, with a mark, since one hole in a far ridge could

@@ -22,27 +22,31 @@ hosts/c/demo.c. The header, dist/c/sunhours.h, describes every field and every r
 - Grids are in rows from north to south, each from west to east, and cells are square.
 - Lengths are in millimeters. Turn your map's no-data value into `sunhours_missing`.
 - Angles are in hundredths of a degree, and azimuths run clockwise from the grid's north.
-- An uncertain cell may get less sun than it's credited with. A cell is uncertain if it looks toward
-  the sun across a missing cell, or over an edge of the map that's within the margin that you give.
+- An uncertain cell may get less sun than it's credited with. A cell is uncertain if a swept sight
+  line beside the sun crosses a missing cell, or leaves the map within the margin that you give.
+- Give a margin above 0 unless the land beyond the map is open. Otherwise a valley can seem sunniest
+  where it runs off the map, with no mark.
 - Bad input is refused with a `sunhours_Problem`. Running out of memory, or passing an output grid
   that overlaps another argument, aborts the process unless the call is inside `sunhours_TRY`.
 
 **How many directions?** Any multiple of 8 up to 360, and 64 is a good start. Between two directions
 the higher horizon holds, so too few understate the sun. In an east-west valley where the sun skims
 the wall for all of its 720 minutes, 32 directions credit 596 of them, 64 credit 652 and 128 credit
-684. A spire or a hole that lies wholly between two sight lines isn't seen.
+684. But a peak or a hole that lies wholly between two sight lines takes no sun and leaves no mark.
+With 64 directions, the lines are up to 125 m apart for each kilometer from the cell.
 
 **Time and memory.** Horizons take two bytes for each cell and direction. On four cores, a map of
 2,500 x 2,500 cells is swept in about 3 s with 32 directions (450 MB), or 10 s with 64 (850 MB).
-Totaling a day and ranking the best 20 patches then take about 0.3 s each. Sweeping and totaling use
-all cores, unless you call `sunhours_limit_threads`.
+The time grows with the square of the directions, to 40 s with 128 and 5 minutes with 360.
+Totaling a day and ranking the best 20 patches then take about 0.3 s each, and ranking needs about
+300 MB more. Sweeping and totaling use all cores, unless you call `sunhours_limit_threads`.
 
 ## What's proved, and what's tested
 Proved, for every call that returns:
-- **Horizons.** One is uncertain exactly when its sight line crosses a missing cell, or leaves the
-  map within the margin. Its angle comes from the steepest known ground on that line, and is 0 if
-  none rises. A sight line is read in each column and each row that it crosses (src/sight.stet).
-  Nothing is claimed of the ground between two lines.
+- **Horizons.** One is uncertain exactly when its sight line passes a missing cell, or leaves the
+  map within the margin. Going through any part of a missing cell counts, as do some near misses
+  (NOTES.md). Its angle comes from the steepest known ground in any column or row that the line
+  crosses, and is 0 if none rises. Nothing is claimed of the ground between two lines.
 - **Minutes.** A cell gets exactly the minutes in which the sun is above its computed horizon, in
   the nearest direction on each side of the sun. It never gets more than the table contains, or any
   from a sun that isn't up. A missing cell gets none.
@@ -71,4 +75,5 @@ Only tested:
 - The C interface, and a map of real size, by test/hosts.sh. Time and memory were only measured.
 
 Horizons, minutes and patches are also compared with plain versions. For horizons, that covers every
-direction of every compass, maps of up to 100 x 100, and cells of up to a kilometer.
+direction of every compass, maps of up to 100 x 100, and cells of up to a kilometer. On small
+maps, horizons are also compared with every slope between two centers that their lines meet.
