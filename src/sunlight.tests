@@ -108,7 +108,12 @@ fn expect_plain_day(horizons: Horizons, suns: [Sun]) {
 
 test "the totals follow from the horizons" (sample: Sample, rows: List<(u8, u8, u8)>) {
   suns = rows.map(((a, b, c)) => sun_at(Int(a) * 141, 9000 - Int(b) * 40, c))
-  expect_plain_day(Horizons.new(terrain_of(sample.width, sample.elevations()), 16, 1500), suns)
+  horizons = Horizons.new(terrain_of(sample.width, sample.elevations()), 16, 1500)
+  if suns.sum(sun => sun.minutes) > 65_535 {
+    expect day_of(horizons, suns) fails :too_many_minutes
+  } else {
+    expect_plain_day(horizons, suns)
+  }
 }
 
 test "they do so in a fine compass too, for a sun on each direction and just beside it" {
