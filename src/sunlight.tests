@@ -90,6 +90,11 @@ fn plain_flanks(horizons: Horizons, azimuth: Int) -> List<Int> {
 }
 
 fn expect_plain_day(horizons: Horizons, suns: [Sun]) {
+  if suns.sum(sun => sun.minutes) > 65_535 {
+    expect day_of(horizons, suns) fails :too_many_minutes
+    return
+  }
+
   day = day_of(horizons, suns)
   for cell in 0..day.minutes.size {
     var minutes = 0, is_uncertain = false
@@ -108,12 +113,12 @@ fn expect_plain_day(horizons: Horizons, suns: [Sun]) {
 
 test "the totals follow from the horizons" (sample: Sample, rows: List<(u8, u8, u8)>) {
   suns = rows.map(((a, b, c)) => sun_at(Int(a) * 141, 9000 - Int(b) * 40, c))
-  horizons = Horizons.new(terrain_of(sample.width, sample.elevations()), 16, 1500)
-  if suns.sum(sun => sun.minutes) > 65_535 {
-    expect day_of(horizons, suns) fails :too_many_minutes
-  } else {
-    expect_plain_day(horizons, suns)
-  }
+  expect_plain_day(Horizons.new(terrain_of(sample.width, sample.elevations()), 16, 1500), suns)
+}
+
+test "many short rows may add up to the limit, and no further" {
+  suns = List.filled(284, sun_at(0, 9000, 230)) + [sun_at(0, 9000, each(215, 216))]
+  expect_plain_day(swept(1, [0]), suns)
 }
 
 test "they do so in a fine compass too, for a sun on each direction and just beside it" {
