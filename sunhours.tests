@@ -127,3 +127,53 @@ test "the sun doesn't shine through a wall or a tower that it meets at a slant" 
 
   expect [by_wall[0], by_tower[0]] == [0, 0]
 }
+
+// Level ground on a square map, with holes in these columns and rows.
+fn level_ground(side: Int, holes: [(Int, Int)]) -> List<i32> {
+  List.filled_by(side * side, cell => if holes.has((cell % side, cell / side)) {
+    missing
+  } else {
+    0
+  })
+}
+
+fn square_map(elevations: [i32]) -> Terrain {
+  side = elevations.size.isqrt()
+  Terrain { width: side, height: side, cell_size: 10_000, elevations }
+}
+
+// Returns the minutes and the marks that an hour of one sun gives.
+fn hour_on(horizons: Horizons, azimuth: Int, altitude: Int = 3000) -> (List<u16>, List<u8>) {
+  cells = horizons.width * horizons.height
+  var minutes = List.filled(cells, u16(0)), uncertain = List.filled(cells, u8(0))
+  fill_sunlight(horizons, [Sun { azimuth, altitude, minutes: 60 }], edit minutes, edit uncertain)
+  (minutes, uncertain)
+}
+
+fn hour_at(horizons: Horizons, x: Int, y: Int, azimuth: Int, altitude: Int = 3000) -> (u16, u8) {
+  (minutes, uncertain) = hour_on(horizons, azimuth, altitude)
+  (minutes[y * horizons.width + x], uncertain[y * horizons.width + x])
+}
+
+fn horizon_toward(horizons: Horizons, x: Int, y: Int, azimuth: Int) -> (u16, Bool) {
+  direction = horizons.azimuths.find(azimuth) else panic("it was swept")
+  horizon = horizons.at(x, y, direction) else panic("it's on the map")
+  (horizon.angle, horizon.is_uncertain)
+}
+
+test "a sight line doesn't slip through a diagonal row of holes" {
+  horizons = Horizons.new(square_map(level_ground(4, [(3, 0), (2, 1), (1, 2), (0, 3)])), 8, 0)
+  for at in [0, 1] {
+    expect hour_at(horizons, at, at, 13_500) == (60, 1)
+    expect horizon_toward(horizons, at, at, 13_500) == (0, true)
+  }
+
+  expect hour_at(horizons, 2, 2, 13_500) == (60, 0)
+}
+
+test "a hole's corner marks a line that touches it, even on the map's outline" {
+  horizons = Horizons.new(square_map(level_ground(2, [(1, 0)])), 8, 0)
+  known = [(0, 0), (0, 1), (1, 1)]
+  expect known.map(((x, y)) => hour_at(horizons, x, y, 13_500)) == [(60, 1), (60, 0), (60, 0)]
+  expect known.map(((x, y)) => hour_at(horizons, x, y, 4500)) == [(60, 1), (60, 1), (60, 1)]
+}
