@@ -114,28 +114,57 @@ proof fn horizons_carry_map(
   )
 }
 
-// The straight line from a cell's center along `step` goes through the square of the cell that's
-// `east` columns and `north` rows away. Touching a corner doesn't count.
-spec fn goes_through(step: Step, east: Int, north: Int) -> Bool {
-  is_ahead = east * step.east >= 0 and north * step.north >= 0
-  aside = east * step.north - north * step.east
-  is_ahead and 2 * aside.abs() < step.east.abs() + step.north.abs()
+// The way from a cell's center to another point, in any unit.
+spec data Way { east: Int, north: Int }
+
+spec fn along(step: Step) -> Way { Way { east: step.east, north: step.north } }
+
+// This one is in cells.
+spec fn way_to(terrain: Terrain, cell: Int, other: Int) -> Way {
+  require terrain.width > 0
+
+  Way {
+    east: other % terrain.width - cell % terrain.width,
+    north: cell / terrain.width - other / terrain.width,
+  }
 }
 
-// Wherever a missing cell is, a sight line that goes through any part of it crosses a hole.
+// How far a point is to the right of the line that goes this way, times this way's length.
+spec fn Way.aside(self, point: Way) -> Int { point.east * @north - point.north * @east }
+
+spec fn Way.leads_toward(self, point: Way) -> Bool {
+  point.east * @east >= 0 and point.north * @north >= 0
+}
+
+// The straight line that goes this way touches the square around a center, if only at a corner.
+spec fn Way.touches(self, center: Way) -> Bool {
+  @leads_toward(center) and 2 * @aside(center).abs() <= @east.abs() + @north.abs()
+}
+
+// It passes between that center and a neighbor's, or as closely outside the map.
+spec fn Way.goes_close_by(self, center: Way) -> Bool {
+  @leads_toward(center) and @aside(center).abs() < max(@east.abs(), @north.abs())
+}
+
+// Wherever a missing cell is, a sight line that touches any part of it crosses a hole.
 pub proof fn no_hole_is_overlooked(terrain: Terrain, cell: Int, step: Step, hole: Int) {
   require terrain.is_valid(), 0 <= cell < terrain.elevations.size
   require terrain.elevations.get(hole) == missing
 
-  spec east = hole % terrain.width - cell % terrain.width
-  spec north = cell / terrain.width - hole / terrain.width
+  spec center = way_to(terrain, cell, hole)
   spec line = sight.from_cell(terrain, cell, step)
-  claim if goes_through(step, east, north) { line.crosses_hole() }
+  spec is_near = along(step).touches(center) or along(step).goes_close_by(center)
+  claim if is_near { line.crosses_hole() }
 
   quotient_bound(cell, terrain.width, terrain.height)
   quotient_bound(hole, terrain.width, terrain.height)
-  spec pace = if step.east.abs() >= step.north.abs() { east.abs() } else { north.abs() }
-  if goes_through(step, east, north) {
+  spec pace = if step.east.abs() >= step.north.abs() {
+    center.east.abs()
+  } else {
+    center.north.abs()
+  }
+
+  if is_near {
     prove line.passes(pace, hole % terrain.width, hole / terrain.width)
     prove line.passes_hole(pace)
   }

@@ -1,6 +1,6 @@
 import random
 import ./compass { DirectionCount, max_directions }
-import ./samples { Landscape, Sample, terrain_of }
+import ./samples { Landscape, Sample, SmallSide, terrain_of }
 
 const east = Step { east: 1, north: 0 }
 const west = Step { east: -1, north: 0 }
@@ -223,5 +223,38 @@ test "a horizon is the steepest ground wherever its line goes over or between ce
     // The angle is rounded up, and the floating point may differ in its last digits.
     truth = true_skyline(terrain, cell % sample.width, cell / sample.width, step)
     expect truth - 1e-9 <= F64(unpack(packed).angle) < truth + 1.0 + 1e-9
+  }
+}
+
+// This knows nothing of paces either. A line touches a square if the square has a corner on each
+// side of it, or one right on it. Places are in half cells, so that a corner's is whole.
+fn touches_square(step: Step, dx: Int, dy: Int) -> Bool {
+  corners = [(-1, -1), (-1, 1), (1, -1), (1, 1)].map(((i, j)) => (2 * dx + i, 2 * dy + j))
+  sides = corners.map(((x, y)) => x * step.north - y * step.east)
+  dx * step.east + dy * step.north >= 0 and sides.any(s => s <= 0) and sides.any(s => s >= 0)
+}
+
+fn passes_next_to_center(step: Step, dx: Int, dy: Int) -> Bool {
+  dx * step.east + dy * step.north > 0 and [(-1, 0), (1, 0), (0, -1), (0, 1)].any(((i, j)) => {
+    (dx * step.north - dy * step.east) * ((dx + i) * step.north - (dy + j) * step.east) < 0
+  })
+}
+
+test "a line is uncertain just if it touches a hole, or goes between its center and the next" (
+  width: SmallSide,
+  height: SmallSide,
+  count: DirectionCount,
+  seed: u32,
+) {
+  elevations = Landscape.gentle.elevations(width * height, 15, seed)
+  holes = List.filled_by(elevations.size, cell => cell).filter(cell => elevations[cell] == missing)
+  for direction in 0..count {
+    step = compass.step_of(direction, count)
+    for cell, is_uncertain in marks_of(width, elevations, step) {
+      expect is_uncertain == holes.any(hole => {
+        (dx, dy) = (hole % width - cell % width, cell / width - hole / width)
+        touches_square(step, dx, dy) or passes_next_to_center(step, dx, dy)
+      })
+    }
   }
 }
