@@ -11,7 +11,7 @@
   wedge between two lines would catch it, but would take another kind of sweep and mark more cells.
 - **Is a diagonal row of cells that touch only at their corners a wall?** Not a whole one. A line
   that goes between two of them sees it at as little as half its height, and one exactly through
-  the corner sees neither it nor a row of holes. A wall that's two cells thick has no such gaps.
+  the corner doesn't see it. A wall that's two cells thick has no such gaps.
 - **Which horizon holds between two swept directions?** The higher of the two. That tends to
   understate the sun, which seems the cheaper mistake for a crew that has to dry a load.
 - **May an uncertain patch be suggested?** Yes, with a mark, since one hole in a far ridge could
@@ -33,8 +33,9 @@
   refraction are ignored.
 - For heights and the margin, the map ends at its outermost centers. So a cell on the edge sees no
   ground in any direction that leans outward, and with a margin of 0 it isn't marked for that.
-- A hole marks every sight line that goes through its square, even outside those centers. It also
-  marks one that passes between its center and a neighbor's, or as closely outside the map.
+- A hole marks every sight line that touches its square, even at just a corner, and even on the
+  map's outline. It also marks one that passes between its center and a neighbor's, or as closely
+  outside the map.
 - A horizon is never below level, so a sun at or below level gives no minutes, even on a summit.
 - A horizon is rounded up to a hundredth of a degree, and a sun that's exactly on it doesn't count.
 - A sun that's exactly in a swept direction is compared with that horizon alone.

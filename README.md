@@ -23,7 +23,7 @@ hosts/c/demo.c. The header, dist/c/sunhours.h, describes every field and every r
 - Lengths are in millimeters. Turn your map's no-data value into `sunhours_missing`.
 - Angles are in hundredths of a degree, and azimuths run clockwise from the grid's north.
 - An uncertain cell may get less sun than it's credited with. A cell is uncertain if a swept sight
-  line beside the sun crosses a missing cell, or leaves the map within the margin that you give.
+  line beside the sun touches a missing cell, or leaves the map within the margin that you give.
 - Give a margin above 0 unless the land beyond the map is open. Otherwise a valley can seem sunniest
   where it runs off the map, with no mark.
 - Bad input is refused with a `sunhours_Problem`. Running out of memory, or passing an output grid
@@ -44,7 +44,7 @@ Totaling a day and ranking the best 20 patches then take about 0.3 s each, and r
 ## What's proved, and what's tested
 Proved, for every call that returns:
 - **Horizons.** One is uncertain exactly when its sight line passes a missing cell, or leaves the
-  map within the margin. Going through any part of a missing cell counts, as do some near misses
+  map within the margin. Touching a missing cell counts, even at a corner, as do some near misses
   (NOTES.md). Its angle comes from the steepest known ground in any column or row that the line
   crosses, and is 0 if none rises. Nothing is claimed of the ground between two lines.
 - **Minutes.** A cell gets exactly the minutes in which the sun is above its computed horizon, in

@@ -158,14 +158,27 @@ pub proof fn no_hole_is_overlooked(terrain: Terrain, cell: Int, step: Step, hole
 
   quotient_bound(cell, terrain.width, terrain.height)
   quotient_bound(hole, terrain.width, terrain.height)
-  spec pace = if step.east.abs() >= step.north.abs() {
-    center.east.abs()
-  } else {
-    center.north.abs()
-  }
+  spec columns = center.east.abs()
+  spec rows = center.north.abs()
 
-  if is_near {
+  if along(step).goes_close_by(center) {
+    spec pace = if step.east.abs() >= step.north.abs() { columns } else { rows }
     prove line.passes(pace, hole % terrain.width, hole / terrain.width)
     prove line.passes_hole(pace)
+  } else if is_near {
+    only_a_diagonal_grazes(along(step), center)
+    prove line.grazes(min(columns, rows), hole % terrain.width, hole / terrain.width)
+    prove line.passes_hole(min(columns, rows))
   }
+}
+
+proof fn only_a_diagonal_grazes(way: Way, center: Way) {
+  require way.east != 0 or way.north != 0, way.touches(center), not way.goes_close_by(center)
+
+  spec size = way.east.abs()
+  spec excess = center.east.abs() - center.north.abs()
+  claim way.north.abs() == size and excess.abs() == 1
+
+  prove way.north.abs() == size and way.aside(center).abs() == size
+  prove way.aside(center).abs() == excess.abs() * size
 }

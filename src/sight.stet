@@ -46,10 +46,21 @@ pub spec fn Sight.passes(self, pace: Int, x: Int, y: Int) -> Bool {
   (x * @paces - @column(pace)).abs() < @paces and (y * @paces - @row(pace)).abs() < @paces
 }
 
+// A diagonal line goes through a corner on its way to the next pace. There it touches the cell
+// that's one column on, and the one that's one row on.
+pub spec fn Sight.grazes(self, pace: Int, x: Int, y: Int) -> Bool {
+  opaque
+  @step.east.abs() == @step.north.abs()
+    and ((x * @paces == @column(pace + 1) and y * @paces == @row(pace))
+      or (x * @paces == @column(pace) and y * @paces == @row(pace + 1)))
+}
+
 pub spec fn Sight.passes_hole(self, pace: Int) -> Bool {
   opaque
   any y in 0..@terrain.height {
-    any x in 0..@terrain.width { @passes(pace, x, y) and @terrain.elevation(x, y) == missing }
+    any x in 0..@terrain.width {
+      (@passes(pace, x, y) or @grazes(pace, x, y)) and @terrain.elevation(x, y) == missing
+    }
   }
 }
 

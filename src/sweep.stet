@@ -20,7 +20,7 @@ part proofs/frame, proofs/line
 pub data Horizon {
   // How far the skyline is above level, in hundredths of a degree, rounded up.
   angle: u16,
-  // The sight line crosses a missing cell, or leaves the map within the edge margin. So the true
+  // The sight line touches a missing cell, or leaves the map within the edge margin. So the true
   // skyline may be higher.
   is_uncertain: Bool,
 }
@@ -48,7 +48,7 @@ pub fn unpack(packed: Packed) -> Horizon {
   Horizon { angle: packed / 2, is_uncertain: packed % 2 == 1 }
 }
 
-// Returns the horizon of each cell, looking along `step`. It's uncertain if the sight line crosses
+// Returns the horizon of each cell, looking along `step`. It's uncertain if the sight line touches
 // a missing cell, or if its last point on the map is less than `edge_margin` millimeters away.
 pub fn sweep(terrain: Terrain, step: Step, edge_margin: Int) -> List<Packed> {
   proved require terrain.is_valid(), edge_margin >= 0
@@ -216,6 +216,16 @@ fn Frame.skirts_hole(self, line: Int, start: Int) -> Bool {
   false
 }
 
+// A diagonal line leaves a cell by a corner, where it touches two of that cell's neighbors.
+fn Frame.grazes_hole(self, cell: Int, at: Int, lane: Int) -> Bool {
+  proved require 0 <= at < @along.size, 0 <= lane < @across.size, cell == @cell(at, lane)
+  claim result == @has_hole_at_corner(at, lane)
+
+  @along.reach == @across.reach
+    and ((at > 0 and @terrain.elevations[cell - @along.stride] == missing)
+      or (lane > 0 and @terrain.elevations[cell - @across.stride] == missing))
+}
+
 fn sweep_line(frame: Frame, line: Int, edit hull: Hull, edit horizons: [Packed]) {
   proved require frame.has_line(line), horizons.size == frame.terrain.elevations.size
 
@@ -227,14 +237,14 @@ fn sweep_line(frame: Frame, line: Int, edit hull: Hull, edit horizons: [Packed])
   (start, end) = frame.span(line)
   place = line + start * across.reach
 
-  // The line passes `part` parts beyond the center of `cell`.
-  var cell = along.origin + start * along.stride + across.origin + place / parts * across.stride
-  var part = place % parts
-  cell_stride = along.stride + across.reach / parts * across.stride
+  // The line passes `part` parts beyond the center of `cell`, which is `lane` cells across.
+  var lane = place / parts, part = place % parts
+  var cell = along.origin + start * along.stride + across.origin + lane * across.stride
+  lane_stride = across.reach / parts
+  cell_stride = along.stride + lane_stride * across.stride
   part_stride = across.reach % parts
   var has_gap = frame.skirts_hole(line, start)
   hull.clear()
-  spec var lane = place / parts
   prove every each in 0..horizons.size {
     if frame.line_of(each) == line { start <= frame.at_of(each) < end }
   } by {
@@ -263,6 +273,7 @@ fn sweep_line(frame: Frame, line: Int, edit hull: Hull, edit horizons: [Packed])
       spec passed = hull.passed
       peak = hull.advance(point)
       if part == 0 {
+        has_gap = has_gap or frame.grazes_hole(cell, at, lane)
         is_uncertain = has_gap or at - start < margin_paces
         angle = skyline_angle(peak, point, step_length)
         prove frame.finds(cell, angle, is_uncertain) by {
@@ -276,11 +287,10 @@ fn sweep_line(frame: Frame, line: Int, edit hull: Hull, edit horizons: [Packed])
     }
 
     cell += cell_stride
+    lane += lane_stride
     part += part_stride
-    spec lane += across.reach / parts
     if part >= parts {
-      (cell, part) = (cell + across.stride, part - parts)
-      spec lane += 1
+      (cell, lane, part) = (cell + across.stride, lane + 1, part - parts)
     }
   }
 }

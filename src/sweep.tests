@@ -85,6 +85,17 @@ fn plain_horizon(terrain: Terrain, x: Int, y: Int, step: Step, edge_margin: Int)
     }
   }
 
+  // A diagonal line goes through corners, and touches the cell on each side of every one.
+  if step.east.abs() == step.north.abs() {
+    for k in 0..max(terrain.width, terrain.height) {
+      (from_x, from_y) = (x + k * step.east, y - k * step.north)
+      if elevation_at(terrain, from_x + step.east, from_y) == missing
+          or elevation_at(terrain, from_x, from_y - step.north) == missing {
+        is_uncertain = true
+      }
+    }
+  }
+
   angle = (steepest.atan().to_degrees() * 100.0).ceil().to_int() else panic("it's finite")
   Horizon { angle: u16(angle), is_uncertain: is_uncertain or farthest < F64(edge_margin) }
 }

@@ -83,7 +83,8 @@ proof fn sight_follows_line(frame: Frame, at: Int, lane: Int, pace: Int) {
   if pace <= at and place >= 0 { grounds_agree(frame, sight, pace, at - pace, place) }
 }
 
-// It passes the cells at that position which are less than a cell from the line.
+// It passes the cells at that position which are less than a cell from the line. If it's diagonal,
+// it grazes the cells that are one position or one lane nearer the edge.
 proof fn sight_passes_cell(
   frame: Frame,
   at: Int,
@@ -104,6 +105,10 @@ proof fn sight_passes_cell(
   spec y = if frame.is_along_rows() { across } else { along }
   claim sight.passes(pace, x, y)
     == (other_at == at - pace and (other_lane * parts - place).abs() < parts)
+  claim sight.grazes(pace, x, y)
+    == (parts == frame.across.reach
+      and ((other_at == at - pace - 1 and other_lane == lane - pace)
+        or (other_at == at - pace and other_lane == lane - pace - 1)))
   claim frame.elevation(other_at, other_lane) == frame.terrain.elevation(x, y)
 
   cell_is_on_map(frame, at, lane)

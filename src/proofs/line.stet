@@ -14,18 +14,32 @@ spec fn Frame.under(self, line: Int, at: Int) -> Int? {
   @ground(at, @place(line, at))
 }
 
-// The line is less than a cell from the center of a missing one.
+spec fn Frame.has_hole_at_corner(self, at: Int, lane: Int) -> Bool {
+  @along.reach == @across.reach
+    and ((at > 0 and @elevation(at - 1, lane) == missing)
+      or (lane > 0 and @elevation(at, lane - 1) == missing))
+}
+
+// The line is less than a cell from the center of a missing one, or goes on to touch one's corner.
 spec fn Frame.is_by_hole(self, line: Int, at: Int) -> Bool {
   opaque
-  any lane in 0..@across.size {
-    (lane * @along.reach - @place(line, at)).abs() < @along.reach
-      and @elevation(at, lane) == missing
-  }
+  any lane in 0..@across.size { @is_by_hole_in(line, at, lane) }
+}
+
+spec fn Frame.is_by_hole_in(self, line: Int, at: Int, lane: Int) -> Bool {
+  aside = lane * @along.reach - @place(line, at)
+  (aside.abs() < @along.reach and @elevation(at, lane) == missing)
+    or (aside == 0 and @has_hole_at_corner(at, lane))
 }
 
 proof fn hole_is_under(frame: Frame, line: Int, at: Int) {
   require frame.is_over_map(line, at)
-  claim frame.is_by_hole(line, at) == (frame.under(line, at) is none)
+
+  spec place = frame.place(line, at)
+  spec parts = frame.along.reach
+  claim frame.is_by_hole(line, at)
+    == (frame.under(line, at) is none
+      or (place % parts == 0 and frame.has_hole_at_corner(at, place / parts)))
 }
 
 proof fn hole_is_on_edge(frame: Frame, line: Int, start: Int, at: Int) {
@@ -126,7 +140,8 @@ proof fn hole_is_passed(walk: Walk, pace: Int) {
 
   prove every y in 0..frame.terrain.height {
     every x in 0..frame.terrain.width {
-      if sight.passes(pace, x, y) and frame.terrain.elevation(x, y) == missing {
+      if (sight.passes(pace, x, y) or sight.grazes(pace, x, y))
+          and frame.terrain.elevation(x, y) == missing {
         at >= 0 and frame.is_by_hole(walk.line, at)
       }
     }
@@ -134,16 +149,24 @@ proof fn hole_is_passed(walk: Walk, pace: Int) {
     spec other_at = frame.along.on_map(if frame.is_along_rows() { x } else { y })
     spec other_lane = frame.across.on_map(if frame.is_along_rows() { y } else { x })
     sight_passes_cell(frame, walk.at, walk.lane, pace, other_at, other_lane)
+    if sight.passes(pace, x, y) or other_at < at {
+      prove frame.is_by_hole_in(walk.line, at, other_lane)
+    } else {
+      prove frame.is_by_hole_in(walk.line, at, other_lane + 1)
+    }
   }
 
   prove every lane in 0..frame.across.size {
-    if at >= 0
-        and (lane * frame.along.reach - frame.place(walk.line, at)).abs() < frame.along.reach
-        and frame.elevation(at, lane) == missing {
-      sight.passes_hole(pace)
-    }
+    if at >= 0 and frame.is_by_hole_in(walk.line, at, lane) { sight.passes_hole(pace) }
   } by {
     sight_passes_cell(frame, walk.at, walk.lane, pace, at, lane)
+    if at > 0 {
+      sight_passes_cell(frame, walk.at, walk.lane, pace, at - 1, lane)
+    }
+
+    if lane > 0 {
+      sight_passes_cell(frame, walk.at, walk.lane, pace, at, lane - 1)
+    }
   }
 }
 
