@@ -177,3 +177,50 @@ test "a hole's corner marks a line that touches it, even on the map's outline" {
   expect known.map(((x, y)) => hour_at(horizons, x, y, 13_500)) == [(60, 1), (60, 0), (60, 0)]
   expect known.map(((x, y)) => hour_at(horizons, x, y, 4500)) == [(60, 1), (60, 1), (60, 1)]
 }
+
+// From (20, 0), this hole is between the sight lines at 172.87° and 180°, and touches neither.
+fn far_hole() -> List<i32> { level_ground(41, [(22, 40)]) }
+
+test "a hole between two sight lines marks the cell, but neither horizon" {
+  horizons = Horizons.new(square_map(far_hole()), 64, 0)
+  expect hour_at(horizons, 20, 0, 17_714) == (60, 1)
+  for azimuth in [17_287, 18_000] {
+    expect horizon_toward(horizons, 20, 0, azimuth) == (0, false)
+  }
+}
+
+test "it does so for any sun that's up between those lines, and for no other" {
+  horizons = Horizons.new(square_map(far_hole()), 64, 0)
+  for azimuth in [17_288, 17_999] { expect hour_at(horizons, 20, 0, azimuth) == (60, 1) }
+  for azimuth in [17_287, 18_000, 18_001] { expect hour_at(horizons, 20, 0, azimuth) == (60, 0) }
+  expect hour_at(horizons, 20, 0, 17_714, altitude: 0) == (0, 0)
+}
+
+test "it does so between the last direction and north" {
+  horizons = Horizons.new(square_map(level_ground(41, [(18, 0)])), 64, 0)
+  expect hour_at(horizons, 20, 40, 35_714) == (60, 1)
+  for azimuth in [36_000, 0] { expect hour_at(horizons, 20, 40, azimuth) == (60, 0) }
+}
+
+test "it does so from behind a ridge" {
+  var elevations = far_hole()
+  elevations[10 * 41..11 * 41].fill(100_000)
+  horizons = Horizons.new(square_map(elevations), 64, 0)
+  expect hour_at(horizons, 20, 0, 17_714) == (0, 1)
+  expect horizon_toward(horizons, 20, 0, 18_000) == (4500, false)
+}
+
+test "a patch whose sun passes over a hole is marked, and so loses a tie" {
+  elevations = far_hole()
+  terrain = square_map(elevations)
+  (minutes, uncertain) = hour_on(Horizons.new(terrain, 64, 0), 17_714)
+  excluded = List.filled_by(
+    41 * 41,
+    cell => u8(if cell / 41 < 2 and cell % 41 is 20 | 21 | 30 | 31 { 0 } else { 1 }),
+  )
+  request = Request { side: 2, max_relief: 0, count: 5 }
+  expect rank_patches(Survey { terrain, minutes, uncertain, excluded }, request) == [
+    Patch { x: 30, y: 0, total_minutes: 240, relief: 0, is_uncertain: false },
+    Patch { x: 20, y: 0, total_minutes: 240, relief: 0, is_uncertain: true },
+  ]
+}
