@@ -1,6 +1,6 @@
 // Follows the rules from a map to its grids, through the two calls that a caller makes in turn.
 
-import ./src/compass { DirectionCount, Step, is_beside }
+import ./src/compass { DirectionCount, Step, is_beside, is_in_wedge }
 import ./src/horizons { Horizons }
 import ./src/problem { Problem }
 import ./src/sight
@@ -25,6 +25,34 @@ spec fn lacks_terrain(
   }
 }
 
+// A proof can't turn an azimuth into a straight line. So this allows any line between the two
+// directions that the sun stands between, or else the line of the one that it stands on.
+spec fn may_point_at(horizons: Horizons, way: Way, sun: Sun) -> Bool {
+  count = horizons.azimuths.size
+  any direction in 0..count {
+    own = along(compass.step_of(direction, count))
+    next = along(compass.step_after(direction, count))
+    if is_in_wedge(horizons.azimuths, direction, sun.azimuth) {
+      own.aside(way) > 0 and next.aside(way) < 0
+    } else {
+      horizons.azimuths[direction] == sun.azimuth % 36_000 and way == own
+    }
+  }
+}
+
+// The straight line from the cell toward the sun touches a missing cell, or may do.
+spec fn looks_across_hole(horizons: Horizons, terrain: Terrain, cell: Int, sun: Sun) -> Bool {
+  opaque
+
+  require terrain.is_valid()
+
+  any way: Way {
+    may_point_at(horizons, way, sun) and any hole, elevation in terrain.elevations {
+      elevation == missing and way.touches(way_to(terrain, cell, hole))
+    }
+  }
+}
+
 pub fn sweep_and_fill(
   terrain: Terrain,
   directions: Int,
@@ -39,6 +67,15 @@ pub fn sweep_and_fill(
       mark == Int(
         suns.any(sun => sun.altitude > 0 and lacks_terrain(result, terrain, margin, cell, sun))
       )
+    }
+  }
+
+  // No cell that looks at the sun across a hole is left unmarked.
+  claim if succeeds {
+    every cell, mark in uncertain {
+      every sun in suns {
+        if sun.altitude > 0 and looks_across_hole(result, terrain, cell, sun) { mark == 1 }
+      }
     }
   }
 

@@ -1,6 +1,8 @@
 // Tests the whole library against geometry that can be worked out by hand.
 
 import math { pi }
+import random
+import ./src/compass { DirectionCount }
 import ./src/samples { Sample, terrain_of }
 import ./src/terrain { Terrain, missing }
 
@@ -223,4 +225,50 @@ test "a patch whose sun passes over a hole is marked, and so loses a tie" {
     Patch { x: 30, y: 0, total_minutes: 240, relief: 0, is_uncertain: false },
     Patch { x: 20, y: 0, total_minutes: 240, relief: 0, is_uncertain: true },
   ]
+}
+
+// The straight line from a cell's center toward an azimuth goes through the square of the cell
+// that's `east` columns and `north` rows away. It's there while it's in both that column and row.
+fn goes_through(azimuth: Int, east: Int, north: Int) -> Bool {
+  radians = (F64(azimuth) / 100.0).to_radians()
+  var enters = 0.0, leaves = F64.infinity()
+  for (offset, speed) in [(east, radians.sin()), (north, radians.cos())] {
+    (a, b) = ((F64(offset) - 0.5) / speed, (F64(offset) + 0.5) / speed)
+    (enters, leaves) = (max(enters, min(a, b)), min(leaves, max(a, b)))
+  }
+
+  enters < leaves
+}
+
+type MapSide = Int where 2 <= it <= 30
+
+test "a cell whose line to the sun goes through a hole is marked, and so is its patch" (
+  width: MapSide,
+  height: MapSide,
+  count: DirectionCount,
+  seed: u32,
+) {
+  var rng = random.new(seed)
+  holes = List.filled_by(1 + rng.below(3), _ => rng.below(width * height))
+  elevations = List.filled_by(width * height, cell => if holes.has(cell) { missing } else { 0 })
+  terrain = terrain_of(width, elevations)
+  excluded = List.filled(width * height, u8(0))
+
+  // A coarse compass has the widest gaps.
+  horizons = Horizons.new(terrain, if seed % 4 == 0 { count } else { 8 + count % 32 }, 0)
+  for _ in 0..8 {
+    azimuth = rng.below(36_001)
+    (minutes, uncertain) = hour_on(horizons, azimuth, 1 + rng.below(9000))
+    request = Request { side: 2, max_relief: 0, count: width * height }
+    sites = rank_patches(Survey { terrain, minutes, uncertain, excluded }, request)
+    for cell, mark in uncertain {
+      (x, y) = (cell % width, cell / width)
+      if holes.any(hole => goes_through(azimuth, hole % width - x, y - hole / width)) {
+        expect mark == 1
+        expect sites.all(
+          site => site.is_uncertain or not (0 <= x - site.x < 2 and 0 <= y - site.y < 2)
+        )
+      }
+    }
+  }
 }

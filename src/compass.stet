@@ -48,6 +48,13 @@ pub fn step_of(direction: Size, count: DirectionCount) -> Step {
   Step { east: east / common, north: north / common }
 }
 
+// The step of the next direction clockwise. The ground between the two is this direction's wedge.
+pub fn step_after(direction: Size, count: DirectionCount) -> Step {
+  require direction < count
+
+  step_of((direction + 1) % count, count)
+}
+
 fn Step.azimuth(self) -> Int {
   angle = angles.from_radians(F64(@east).atan2(F64(@north))).round()
   (angle.to_int() else panic("a step's angle is finite")).floor_mod(full_turn)
@@ -77,6 +84,13 @@ pub spec fn is_beside(azimuths: [Int], direction: Int, azimuth: Int) -> Bool {
   own = azimuths.get(direction) else return false
   (every other in azimuths { turn(own, azimuth) <= turn(other, azimuth) })
     or every other in azimuths { turn(azimuth, own) <= turn(azimuth, other) }
+}
+
+// An azimuth is past this direction, and short of the next.
+pub spec fn is_in_wedge(azimuths: [Int], direction: Int, azimuth: Int) -> Bool {
+  opaque
+  own = azimuths.get(direction) else return false
+  own < azimuth.floor_mod(36_000) < (azimuths.get(direction + 1) else 36_000)
 }
 
 // The nearest direction on each side of an azimuth. They're the same if it lies right on one.
