@@ -6,9 +6,6 @@
   site. So the caller gives a margin, and a sight line that leaves the map within it is uncertain.
   Should a margin of 0 be refused? With it, a valley floor that gets 328 minutes is given 600 in the
   map's last row, unmarked.
-- **Should a hole between two sight lines mark a cell?** It doesn't, even if the sun passes right
-  over it. With 64 directions, a hole 300 m wide can go unmarked from 3 km away. Marking the whole
-  wedge between two lines would catch it, but would take another kind of sweep and mark more cells.
 - **Is a diagonal row of cells that touch only at their corners a wall?** Not a whole one. A line
   that goes between two of them sees it at as little as half its height, and one exactly through
   the corner doesn't see it. A wall that's two cells thick has no such gaps.
@@ -26,6 +23,9 @@
 6. Suggested patches are level, and the sunniest comes first.
 7. A missing cell gets no sun, and is in no suggested patch.
 8. A suggested patch is marked exactly when one of its cells is uncertain.
+9. If the straight line from a cell toward a sun that's up goes through a missing cell, the cell is
+   marked, and so is any suggested patch that has it.
+10. A cell is marked only for a reason that the rules give.
 
 ## Other rules that a user would notice
 - A sight line starts on the ground at a cell's center. Where it passes between two neighbors in a
@@ -38,9 +38,9 @@
   outside the map.
 - A horizon is never below level, so a sun at or below level gives no minutes, even on a summit.
 - A horizon is rounded up to a hundredth of a degree, and a sun that's exactly on it doesn't count.
-- A sun that's exactly in a swept direction is compared with that horizon alone.
-- A missing cell hides no sun. A hole marks a sight line even from behind a ridge.
-- Only the sight lines beside a sun that's up can make a cell's minutes uncertain.
+- A sun whose azimuth is exactly a swept direction's is taken to stand on that one line, for both
+  its minutes and its mark, though that azimuth is rounded to a hundredth of a degree.
+- A missing cell hides no sun. A hole marks a sight line or a cell even from behind a ridge.
 - A table's minutes may add up to 65,535, which is what a cell of the output holds. A map's side may
   be 16,000,000 cells, which keeps the sweep's arithmetic exact.
 - A patch is a square of at least 2 x 2 cells. It's level if its highest cell is within the caller's

@@ -22,8 +22,11 @@ hosts/c/demo.c. The header, dist/c/sunhours.h, describes every field and every r
 - Grids are in rows from north to south, each from west to east, and cells are square.
 - Lengths are in millimeters. Turn your map's no-data value into `sunhours_missing`.
 - Angles are in hundredths of a degree, and azimuths run clockwise from the grid's north.
-- An uncertain cell may get less sun than it's credited with. A cell is uncertain if a swept sight
-  line beside the sun touches a missing cell, or leaves the map within the margin that you give.
+- An uncertain cell may get less sun than it's credited with. A cell is uncertain if, while the sun
+  is up, a swept sight line beside it touches a missing cell or leaves the map within the margin
+  that you give. It's also uncertain if the sun stands between two sight lines, and the center of a
+  missing cell lies between them at any distance. So one hole can mark much of a map.
+- A horizon that you read speaks only of its own line, and may be certain though its cell isn't.
 - Give a margin above 0 unless the land beyond the map is open. Otherwise a valley can seem sunniest
   where it runs off the map, with no mark.
 - Bad input is refused with a `sunhours_Problem`. Running out of memory, or passing an output grid
@@ -32,7 +35,7 @@ hosts/c/demo.c. The header, dist/c/sunhours.h, describes every field and every r
 **How many directions?** Any multiple of 8 up to 360, and 64 is a good start. Between two directions
 the higher horizon holds, so too few understate the sun. In an east-west valley where the sun skims
 the wall for all of its 720 minutes, 32 directions credit 596 of them, 64 credit 652 and 128 credit
-684. But a peak or a hole that lies wholly between two sight lines takes no sun and leaves no mark.
+684. But a peak that lies wholly between two sight lines takes no sun and leaves no mark.
 With 64 directions, the lines are up to 125 m apart for each kilometer from the cell.
 
 **Time and memory.** Horizons take two bytes for each cell and direction. On four cores, a map of
@@ -46,12 +49,14 @@ Proved, for every call that returns:
 - **Horizons.** One is uncertain exactly when its sight line passes a missing cell, or leaves the
   map within the margin. Touching a missing cell counts, even at a corner, as do some near misses
   (NOTES.md). Its angle comes from the steepest known ground in any column or row that the line
-  crosses, and is 0 if none rises. Nothing is claimed of the ground between two lines.
+  crosses, and is 0 if none rises. Nothing is claimed of the heights between two lines.
 - **Minutes.** A cell gets exactly the minutes in which the sun is above its computed horizon, in
   the nearest direction on each side of the sun. It never gets more than the table contains, or any
   from a sun that isn't up. A missing cell gets none.
-- **Marks.** A cell is marked uncertain exactly when one of those sight lines is, while the sun is
-  up. proved.stet follows this from the map through both calls.
+- **Marks.** A cell is marked exactly when, while the sun is up, one of those sight lines is
+  uncertain or a missing cell's center lies between them. So it's marked if any straight line
+  between the two touches a missing cell. proved.stet follows this from the map through both calls.
+  That the sun's own line lies between them rests on the azimuths, which are only tested.
 - **Patches** are on the map, are level, get some sun, and never overlap each other, an excluded
   cell or a missing one. Each has the right total and relief, and is marked exactly when one of its
   cells is. That's by the grids that you pass, since nothing checks that they came from this map.
@@ -76,4 +81,5 @@ Only tested:
 
 Horizons, minutes and patches are also compared with plain versions. For horizons, that covers every
 direction of every compass, maps of up to 100 x 100, and cells of up to a kilometer. On small
-maps, horizons are also compared with every slope between two centers that their lines meet.
+maps, horizons are also compared with every slope between two centers that their lines meet, and
+marks with the line that each sun's azimuth gives.

@@ -6,9 +6,11 @@ import ./src/problem { Problem }
 import ./src/sight
 import ./src/sunlight { Sun, credit, is_in_doubt, is_valid_table }
 import ./src/terrain { Terrain, missing }
+import ./src/way { Way, along, hole_is_in_wedge_or_on_its_side, only_a_diagonal_grazes, way_to }
 import ./sunhours { fill_sunlight }
 
-// A sight line beside the sun crosses a missing cell, or leaves the map within the margin.
+// A sight line beside the sun crosses a missing cell, or leaves the map within the margin. Or the
+// sun stands between two of them, and so does a missing cell's center.
 spec fn lacks_terrain(
   horizons: Horizons,
   terrain: Terrain,
@@ -20,23 +22,28 @@ spec fn lacks_terrain(
 
   any direction in 0..horizons.azimuths.size {
     sight = horizons.sight(terrain, cell, direction)
-    is_beside(horizons.azimuths, direction, sun.azimuth)
-      and (sight.crosses_hole() or sight.ends_within(margin))
+    next = compass.step_after(direction, horizons.azimuths.size)
+    (is_beside(horizons.azimuths, direction, sun.azimuth)
+        and (sight.crosses_hole() or sight.ends_within(margin)))
+      or (is_in_wedge(horizons.azimuths, direction, sun.azimuth) and sight.has_hole_in_wedge(next))
   }
 }
 
 // A proof can't turn an azimuth into a straight line. So this allows any line between the two
 // directions that the sun stands between, or else the line of the one that it stands on.
 spec fn may_point_at(horizons: Horizons, way: Way, sun: Sun) -> Bool {
-  count = horizons.azimuths.size
-  any direction in 0..count {
-    own = along(compass.step_of(direction, count))
-    next = along(compass.step_after(direction, count))
-    if is_in_wedge(horizons.azimuths, direction, sun.azimuth) {
-      own.aside(way) > 0 and next.aside(way) < 0
-    } else {
-      horizons.azimuths[direction] == sun.azimuth % 36_000 and way == own
-    }
+  any direction in 0..horizons.azimuths.size { may_point_by(horizons, direction, way, sun) }
+}
+
+spec fn may_point_by(horizons: Horizons, direction: Int, way: Way, sun: Sun) -> Bool {
+  require 0 <= direction < horizons.azimuths.size
+
+  own = along(compass.step_of(direction, horizons.azimuths.size))
+  next = along(compass.step_after(direction, horizons.azimuths.size))
+  if is_in_wedge(horizons.azimuths, direction, sun.azimuth) {
+    own.aside(way) > 0 and next.aside(way) < 0
+  } else {
+    horizons.azimuths[direction] == sun.azimuth % 36_000 and way == own
   }
 }
 
@@ -109,6 +116,16 @@ pub fn sweep_and_fill(
     horizons_carry_map(horizons, terrain, margin, cell, sun)
   }
 
+  prove every cell in 0..minutes.size {
+    every sun in suns {
+      if looks_across_hole(horizons, terrain, cell, sun) {
+        lacks_terrain(horizons, terrain, margin, cell, sun)
+      }
+    }
+  } by {
+    rules_cover_sun(horizons, terrain, margin, cell, sun)
+  }
+
   horizons
 }
 
@@ -140,47 +157,25 @@ proof fn horizons_carry_map(
 
   prove terrain.elevation(cell % terrain.width, cell / terrain.width) == terrain.elevations[cell]
   prove every direction in 0..horizons.azimuths.size {
+    horizons.sight(terrain, cell, direction).has_wedge(
+      compass.step_after(direction, horizons.azimuths.size),
+      horizons.is_wedge_marked(cell, direction),
+    )
+  }
+
+  prove every direction in 0..horizons.azimuths.size {
     horizons.sight(terrain, cell, direction)
       .has_horizon(horizons.angle(cell, direction), horizons.is_marked(cell, direction), margin)
   }
 
-  prove is_beside(
-    horizons.azimuths,
-    compass.flanks(horizons.azimuths, sun.azimuth).before,
-    sun.azimuth,
-  )
-}
-
-// The way from a cell's center to another point, in any unit.
-spec data Way { east: Int, north: Int }
-
-spec fn along(step: Step) -> Way { Way { east: step.east, north: step.north } }
-
-// This one is in cells.
-spec fn way_to(terrain: Terrain, cell: Int, other: Int) -> Way {
-  require terrain.width > 0
-
-  Way {
-    east: other % terrain.width - cell % terrain.width,
-    north: cell / terrain.width - other / terrain.width,
+  spec before = compass.flanks(horizons.azimuths, sun.azimuth).before
+  prove is_beside(horizons.azimuths, before, sun.azimuth)
+  if terrain.elevations[cell] == missing {
+    prove horizons.is_marked(cell, before)
+        and lacks_terrain(horizons, terrain, margin, cell, sun) by {
+      no_hole_is_overlooked(terrain, cell, compass.step_of(before, horizons.azimuths.size), cell)
+    }
   }
-}
-
-// How far a point is to the right of the line that goes this way, times this way's length.
-spec fn Way.aside(self, point: Way) -> Int { point.east * @north - point.north * @east }
-
-spec fn Way.leads_toward(self, point: Way) -> Bool {
-  point.east * @east >= 0 and point.north * @north >= 0
-}
-
-// The straight line that goes this way touches the square around a center, if only at a corner.
-spec fn Way.touches(self, center: Way) -> Bool {
-  @leads_toward(center) and 2 * @aside(center).abs() <= @east.abs() + @north.abs()
-}
-
-// It passes between that center and a neighbor's, or as closely outside the map.
-spec fn Way.goes_close_by(self, center: Way) -> Bool {
-  @leads_toward(center) and @aside(center).abs() < max(@east.abs(), @north.abs())
 }
 
 // Wherever a missing cell is, a sight line that touches any part of it crosses a hole.
@@ -209,13 +204,39 @@ pub proof fn no_hole_is_overlooked(terrain: Terrain, cell: Int, step: Step, hole
   }
 }
 
-proof fn only_a_diagonal_grazes(way: Way, center: Way) {
-  require way.east != 0 or way.north != 0, way.touches(center), not way.goes_close_by(center)
+proof fn rules_cover_sun(horizons: Horizons, terrain: Terrain, margin: Int, cell: Int, sun: Sun) {
+  require terrain.is_valid(), 0 <= cell < terrain.elevations.size, 0 <= sun.azimuth <= 36_000
+  claim if looks_across_hole(horizons, terrain, cell, sun) {
+    lacks_terrain(horizons, terrain, margin, cell, sun)
+  }
 
-  spec size = way.east.abs()
-  spec excess = center.east.abs() - center.north.abs()
-  claim way.north.abs() == size and excess.abs() == 1
+  spec count = horizons.azimuths.size
+  prove every way: Way {
+    every hole, elevation in terrain.elevations {
+      every direction in 0..count {
+        if elevation == missing
+            and way.touches(way_to(terrain, cell, hole))
+            and may_point_by(horizons, direction, way, sun) {
+          lacks_terrain(horizons, terrain, margin, cell, sun)
+        }
+      }
+    }
+  } by {
+    spec step = compass.step_of(direction, count)
+    spec next = compass.step_after(direction, count)
+    no_hole_is_overlooked(terrain, cell, step, hole)
+    if is_in_wedge(horizons.azimuths, direction, sun.azimuth) {
+      compass.steps_go_clockwise(direction, count)
+      hole_is_in_wedge_or_on_its_side(along(step), along(next), way, way_to(terrain, cell, hole))
+      no_hole_is_overlooked(terrain, cell, next, hole)
+      prove if along(step).aside(way_to(terrain, cell, hole)) > 0
+          and along(next).aside(way_to(terrain, cell, hole)) < 0 {
+        sight.from_cell(terrain, cell, step).has_hole_in_wedge(next)
+      }
 
-  prove way.north.abs() == size and way.aside(center).abs() == size
-  prove way.aside(center).abs() == excess.abs() * size
+      compass.wedge_has_flanks(horizons.azimuths, direction, sun.azimuth)
+    } else {
+      prove is_beside(horizons.azimuths, direction, sun.azimuth)
+    }
+  }
 }

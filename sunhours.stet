@@ -13,8 +13,8 @@ must only panic explicitly
 
 // Fills two grids of the map's size. `minutes` gets each cell's direct sunlight. A row of the table
 // counts if the sun is above the cell's horizon in the nearest direction on each side of it.
-// `uncertain` gets 1 if terrain is missing along any of those sight lines while the sun is up, and
-// otherwise 0.
+// `uncertain` gets 1 if terrain is missing along or between those sight lines while the sun is up,
+// and otherwise 0.
 export fn fill_sunlight(horizons: Horizons, suns: [Sun], edit minutes: [u16], edit uncertain: [u8])
     fails Problem {
   // A cell gets exactly the minutes in which the sun is above its horizon.
@@ -27,7 +27,8 @@ export fn fill_sunlight(horizons: Horizons, suns: [Sun], edit minutes: [u16], ed
     every total in minutes { total <= suns.sum(sun => sun.minutes) }
   }
 
-  // It's marked exactly when it looks at the sun along an uncertain sight line.
+  // It's marked exactly when it looks at the sun along an uncertain sight line, or through a
+  // wedge that has a hole.
   claim if succeeds {
     every cell, mark in uncertain {
       mark == Int(suns.any(sun => is_in_doubt(horizons, cell, sun)))

@@ -34,6 +34,15 @@ pub fn Step.length(self, cell_size: Int) -> F64 {
 pub fn step_of(direction: Size, count: DirectionCount) -> Step {
   require direction < count
 
+  Step { east, north } = step_to_rim(direction, count)
+  common = east.gcd(north)
+  Step { east: east / common, north: north / common }
+}
+
+// This one may pass other centers on its way.
+fn step_to_rim(direction: Size, count: DirectionCount) -> Step {
+  require direction < count
+
   radius = count / 8
   from_corner = (direction + radius) % count  // This counts from the square's northwest corner.
   along = from_corner % (2 * radius) - radius
@@ -44,8 +53,7 @@ pub fn step_of(direction: Size, count: DirectionCount) -> Step {
     else => (-radius, along)
   }
 
-  common = radius.gcd(along)
-  Step { east: east / common, north: north / common }
+  Step { east, north }
 }
 
 // The step of the next direction clockwise. The ground between the two is this direction's wedge.
@@ -53,6 +61,46 @@ pub fn step_after(direction: Size, count: DirectionCount) -> Step {
   require direction < count
 
   step_of((direction + 1) % count, count)
+}
+
+// `next` is clockwise from this step, and no axis lies between them.
+pub spec fn Step.is_just_before(self, next: Step) -> Bool {
+  next.east * @north > next.north * @east and @east * next.east >= 0 and @north * next.north >= 0
+}
+
+pub proof fn steps_go_clockwise(direction: Size, count: DirectionCount) {
+  require direction < count
+  claim step_of(direction, count).is_just_before(step_after(direction, count))
+
+  spec step = step_to_rim(direction, count)
+  spec next = step_to_rim((direction + 1) % count, count)
+  prove step.is_just_before(next) by {
+    spec radius = count / 8
+    spec from_corner = (direction + radius) % count
+    prove ((direction + 1) % count + radius) % count
+      == if from_corner + 1 == count { 0 } else { from_corner + 1 }
+    prove next.east * step.north - next.north * step.east == radius by {
+      cases from_corner / (2 * radius)
+    }
+  }
+
+  order_is_kept(
+    step_of(direction, count),
+    step,
+    step.east.gcd(step.north),
+    step_after(direction, count),
+    next,
+    next.east.gcd(next.north),
+  )
+}
+
+proof fn order_is_kept(a: Step, long_a: Step, m: Int, b: Step, long_b: Step, n: Int) {
+  require m > 0, long_a.east == a.east * m, long_a.north == a.north * m
+  require n > 0, long_b.east == b.east * n, long_b.north == b.north * n
+  require long_a.is_just_before(long_b)
+  claim a.is_just_before(b)
+
+  scaling_keeps_order(b.east * a.north, b.north * a.east, m * n)
 }
 
 fn Step.azimuth(self) -> Int {
@@ -104,6 +152,13 @@ pub fn flanks(azimuths: Azimuths, azimuth: Int) -> Flanks {
       == (direction == result.before or direction == result.after)
   }
 
+  claim every direction in 0..azimuths.size {
+    if azimuths.size > 1 {
+      is_in_wedge(azimuths, direction, azimuth)
+        == (direction == result.before and direction != result.after)
+    }
+  }
+
   bearing = azimuth.floor_mod(full_turn)
   before = azimuths.find_last_where(each => each <= bearing) else panic("north is a direction")
   after = if azimuths[before] == bearing { before } else { (before + 1) % azimuths.size }
@@ -116,4 +171,13 @@ pub fn flanks(azimuths: Azimuths, azimuth: Int) -> Flanks {
   }
 
   Flanks { before, after }
+}
+
+pub proof fn wedge_has_flanks(azimuths: Azimuths, direction: Int, azimuth: Int) {
+  require azimuths.size > 1, is_in_wedge(azimuths, direction, azimuth)
+  claim is_beside(azimuths, direction, azimuth)
+  claim is_beside(azimuths, (direction + 1) % azimuths.size, azimuth)
+
+  prove flanks(azimuths, azimuth).before == direction
+  prove flanks(azimuths, azimuth).after == (direction + 1) % azimuths.size
 }

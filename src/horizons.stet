@@ -27,7 +27,7 @@ pub type Horizons {
 // terrain. Pass the distance at which a ridge could still matter, or 0 if the map has them all.
 export fn Horizons.new(terrain: Terrain, directions: Int, edge_margin: Int) -> Horizons
     fails Problem {
-  // Every cell's horizon in every direction is what its sight line shows.
+  // Every cell's horizon in every direction is what its sight line and its wedge show.
   claim if succeeds {
     result.are_of(terrain, edge_margin) and result.azimuths.size == directions
   }
@@ -48,7 +48,12 @@ export fn Horizons.new(terrain: Terrain, directions: Int, edge_margin: Int) -> H
     azimuths: compass.azimuths(count),
     grids: parallel.filled_by(
       count,
-      i => sweep.sweep(terrain, compass.step_of(i, count), edge_margin),
+      i => sweep.sweep(
+        terrain,
+        compass.step_of(i, count),
+        compass.step_after(i, count),
+        edge_margin,
+      ),
     ),
   }
 }
@@ -81,6 +86,10 @@ pub spec fn Horizons.is_marked(self, cell: Int, direction: Int) -> Bool {
   sweep.is_marked(@grids[direction][cell])
 }
 
+pub spec fn Horizons.is_wedge_marked(self, cell: Int, direction: Int) -> Bool {
+  sweep.is_wedge_marked(@grids[direction][cell])
+}
+
 pub spec fn Horizons.sight(self, terrain: Terrain, cell: Int, direction: Int) -> Sight {
   sight.from_cell(terrain, cell, compass.step_of(direction, @azimuths.size))
 }
@@ -91,7 +100,8 @@ pub spec fn Horizons.are_of(self, terrain: Terrain, edge_margin: Int) -> Bool {
     and @height == terrain.height
     and every direction, grid in @grids {
       every cell, packed in grid {
-        sweep.is_horizon(packed, @sight(terrain, cell, direction), edge_margin)
+        next = compass.step_after(direction, @azimuths.size)
+        sweep.is_horizon(packed, @sight(terrain, cell, direction), next, edge_margin)
       }
     }
 }

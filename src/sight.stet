@@ -69,6 +69,32 @@ pub spec fn Sight.crosses_hole(self) -> Bool {
   any pace in 0..max_side { @passes_hole(pace) }
 }
 
+// The center of a missing cell is in the wedge between this line and the one along `next`.
+pub spec fn Sight.has_hole_in_wedge(self, next: Step) -> Bool {
+  opaque
+
+  require @terrain.width > 0
+
+  any hole, elevation in @terrain.elevations {
+    (x, y) = (hole % @terrain.width, hole / @terrain.width)
+    elevation == missing
+      and rightward(@step, x, y) > rightward(@step, @x, @y)
+      and rightward(next, x, y) < rightward(next, @x, @y)
+  }
+}
+
+// Of two centers, the one that's farther to the right as you look along `step` has more of this.
+pub spec fn rightward(step: Step, x: Int, y: Int) -> Int { x * step.north + y * step.east }
+
+// A missing cell is marked in any case, so its wedge isn't looked at.
+pub spec fn Sight.has_wedge(self, next: Step, has_hole: Bool) -> Bool {
+  opaque
+
+  require @terrain.width > 0
+
+  has_hole == (@terrain.elevation(@x, @y) != missing and @has_hole_in_wedge(next))
+}
+
 pub spec fn Sight.ends_within(self, margin: Int) -> Bool {
   every pace in 0..max_side {
     if @is_on_map(pace) { is_within(pace, @step, @terrain.cell_size, margin) }

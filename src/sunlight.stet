@@ -2,10 +2,10 @@
 
 import parallel
 import ./angles { full_turn, right_angle }
-import ./compass { is_beside }
+import ./compass { is_beside, is_in_wedge }
 import ./horizons { Horizons }
 import ./problem { Problem }
-import ./sweep { Packed, unpack }
+import ./sweep { Packed }
 
 // The most that a cell of the minutes grid can hold.
 export const max_minutes = 65_535
@@ -68,7 +68,9 @@ pub spec fn is_in_doubt(horizons: Horizons, cell: Int, sun: Sun) -> Bool {
   require 0 <= cell < horizons.width * horizons.height
 
   sun.altitude > 0 and any direction in 0..horizons.azimuths.size {
-    is_beside(horizons.azimuths, direction, sun.azimuth) and horizons.is_marked(cell, direction)
+    (is_beside(horizons.azimuths, direction, sun.azimuth) and horizons.is_marked(cell, direction))
+      or (is_in_wedge(horizons.azimuths, direction, sun.azimuth)
+        and horizons.is_wedge_marked(cell, direction))
   }
 }
 
@@ -127,14 +129,25 @@ fn fill_tile(
     flanks = compass.flanks(horizons.azimuths, sun.azimuth)
     before = horizons.grids[flanks.before][start..end]
     after = horizons.grids[flanks.after][start..end]
-    add_sun(u16(sun.altitude), u16(sun.minutes), before, after, edit minutes, edit uncertain)
+    is_between = flanks.before != flanks.after
+    add_sun(
+      u16(sun.altitude),
+      u16(sun.minutes),
+      is_between,
+      before,
+      after,
+      edit minutes,
+      edit uncertain,
+    )
   }
 }
 
 spec fn flanks_decide(horizons: Horizons, cell: Int, sun: Sun) -> Bool {
   compass.Flanks { before, after } = compass.flanks(horizons.azimuths, sun.azimuth)
   highest = max(horizons.angle(cell, before), horizons.angle(cell, after))
-  has_mark = horizons.is_marked(cell, before) or horizons.is_marked(cell, after)
+  has_mark = horizons.is_marked(cell, before)
+    or horizons.is_marked(cell, after)
+    or (before != after and horizons.is_wedge_marked(cell, before))
   is_lit(horizons, cell, sun) == (sun.altitude > highest)
     and is_in_doubt(horizons, cell, sun) == (sun.altitude > 0 and has_mark)
 }
@@ -147,6 +160,7 @@ proof fn only_flanks_matter(horizons: Horizons, cell: Int, sun: Sun) {
 simd fn add_sun(
   altitude: u16,
   duration: u16,
+  is_between: Bool,
   before: [Packed],
   after: [Packed],
   edit minutes: [u16],
@@ -156,8 +170,8 @@ simd fn add_sun(
   proved require every total in minutes { total + duration <= max_minutes }
 
   for i in 0..minutes.size {
-    (a, b) = (unpack(before[i]), unpack(after[i]))
-    minutes[i] += if altitude > max(a.angle, b.angle) { duration } else { 0 }
-    uncertain[i] = if a.is_uncertain | b.is_uncertain { 1 } else { uncertain[i] }
+    horizon = sweep.merged(before[i], after[i], is_between)
+    minutes[i] += if altitude > horizon.angle { duration } else { 0 }
+    uncertain[i] = if horizon.is_uncertain { 1 } else { uncertain[i] }
   }
 }

@@ -1,4 +1,6 @@
+import random
 import /sunhours { fill_sunlight }
+import ./compass { DirectionCount }
 import ./samples { Landscape, Sample, terrain_of }
 import ./terrain { missing }
 
@@ -89,22 +91,37 @@ fn plain_flanks(horizons: Horizons, azimuth: Int) -> List<Int> {
   })
 }
 
-fn expect_plain_day(horizons: Horizons, suns: [Sun]) {
+// This goes by a center's bearing, and knows nothing of steps. A center that's near enough to a
+// sight line for rounding to matter marks that line anyway.
+fn lies_between(horizons: Horizons, flanks: [Int], cell: Int, other: Int) -> Bool {
+  east = other % horizons.width - cell % horizons.width
+  north = cell / horizons.width - other / horizons.width
+  bearing = F64(east).atan2(F64(north)).to_degrees() * 100.0
+  (from, to) = (horizons.azimuths[flanks[0]], horizons.azimuths[flanks[1]])
+  turned = bearing - F64(from) + if bearing < 0.0 { 36_000.0 } else { 0.0 }
+  0.0 < turned < F64((to - from).floor_mod(36_000))
+}
+
+fn expect_plain_day(horizons: Horizons, elevations: [i32], suns: [Sun]) {
   if suns.sum(sun => sun.minutes) > 65_535 {
     expect day_of(horizons, suns) fails :too_many_minutes
     return
   }
 
   day = day_of(horizons, suns)
+  holes = List.filled_by(elevations.size, cell => cell).filter(cell => elevations[cell] == missing)
   for cell in 0..day.minutes.size {
     var minutes = 0, is_uncertain = false
     for sun in suns {
-      seen = plain_flanks(horizons, sun.azimuth).filter_map(direction => {
+      flanks = plain_flanks(horizons, sun.azimuth)
+      seen = flanks.filter_map(direction => {
         horizons.at(cell % horizons.width, cell / horizons.width, direction)
       })
 
       if seen.all(horizon => sun.altitude > horizon.angle) { minutes += sun.minutes }
-      if sun.altitude > 0 and seen.any(horizon => horizon.is_uncertain) { is_uncertain = true }
+      if sun.altitude <= 0 { continue }
+      if seen.any(horizon => horizon.is_uncertain) { is_uncertain = true }
+      if holes.any(hole => lies_between(horizons, flanks, cell, hole)) { is_uncertain = true }
     }
 
     expect day.minutes[cell] == minutes and day.uncertain[cell] == Int(is_uncertain)
@@ -113,12 +130,13 @@ fn expect_plain_day(horizons: Horizons, suns: [Sun]) {
 
 test "the totals follow from the horizons" (sample: Sample, rows: List<(u8, u8, u8)>) {
   suns = rows.map(((a, b, c)) => sun_at(Int(a) * 141, 9000 - Int(b) * 40, c))
-  expect_plain_day(Horizons.new(terrain_of(sample.width, sample.elevations()), 16, 1500), suns)
+  elevations = sample.elevations()
+  expect_plain_day(Horizons.new(terrain_of(sample.width, elevations), 16, 1500), elevations, suns)
 }
 
 test "many short rows may add up to the limit, and no further" {
   suns = List.filled(284, sun_at(0, 9000, 230)) + [sun_at(0, 9000, each(215, 216))]
-  expect_plain_day(swept(1, [0]), suns)
+  expect_plain_day(swept(1, [0]), [0], suns)
 }
 
 test "they do so in a fine compass too, for a sun on each direction and just beside it" {
@@ -126,12 +144,32 @@ test "they do so in a fine compass too, for a sun on each direction and just bes
   horizons = Horizons.new(terrain_of(4, elevations), each(64, 360), 1200)
   for azimuth in horizons.azimuths {
     for offset in -1..=1 {
-      expect_plain_day(horizons, [sun_at((azimuth + offset).floor_mod(36_000), 3000)])
+      expect_plain_day(horizons, elevations, [sun_at((azimuth + offset).floor_mod(36_000), 3000)])
     }
+  }
+}
+
+type WideSide = Int where 1 <= it <= 40
+
+// On a small map, or with many holes or suns, the lines alone would mark nearly every cell.
+test "a few holes on a wide map mark just the cells that the rules give" (
+  width: WideSide,
+  height: WideSide,
+  count: DirectionCount,
+  seed: u32,
+) {
+  var rng = random.new(seed)
+  elevations = Landscape.rugged.elevations(width * height, 1 + width * height / 4, seed)
+  horizons = Horizons.new(terrain_of(width, elevations), min(count, 8 + 8 * rng.below(8)), 0)
+  for _ in 0..4 {
+    expect_plain_day(horizons, elevations, [sun_at(rng.below(36_001), 3000)])
   }
 }
 
 test "a map of several tiles is filled to its last cell" {
   elevations = List.filled_by(3 * 2777, i => if i == 5000 { missing } else { i32(i * i % 1999) })
-  expect_plain_day(swept(3, elevations), [sun_at(10000, 3000, 1), sun_at(18000, 2000, 2)])
+  expect_plain_day(swept(3, elevations), elevations, [
+    sun_at(10000, 3000, 1),
+    sun_at(18000, 2000, 2),
+  ])
 }

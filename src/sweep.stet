@@ -6,6 +6,11 @@
 //
 // One pass reads the ground where the lines cross columns, or else where they cross rows. A crest
 // can lie on either, so most slanting directions take a pass of each kind.
+//
+// The same pass finds the holes in each cell's wedge, which lies to the right of its sight line and
+// to the left of its line in the next direction. The lines are walked from right to left, so all
+// the holes on earlier lines meet the first condition. If any of them meets the second, the one
+// that's leftmost in the next direction does, and so that's the only one that's kept.
 
 import ./angles { right_angle }
 import ./compass { Offset, Step }
@@ -14,7 +19,7 @@ import ./margin
 import ./sight { Sight }
 import ./terrain { Side, Terrain, max_side, missing }
 
-part proofs/frame, proofs/line
+part proofs/frame, proofs/line, proofs/wedge
 
 // What a cell sees in one direction.
 pub data Horizon {
@@ -25,48 +30,65 @@ pub data Horizon {
   is_uncertain: Bool,
 }
 
-// A Horizon in two bytes, since one is kept for every cell and direction. The flag is the low bit.
+// A Horizon in two bytes, since one is kept for every cell and direction. Its flag is the low bit,
+// and the next says whether the wedge beside it has a hole.
 pub type Packed = u16
 
 // Claims read one by these, which the code doesn't use.
-pub spec fn angle_in(packed: Packed) -> Int { packed / 2 }
+pub spec fn angle_in(packed: Packed) -> Int { packed / 4 }
 pub spec fn is_marked(packed: Packed) -> Bool { packed % 2 == 1 }
+pub spec fn is_wedge_marked(packed: Packed) -> Bool { packed % 4 >= 2 }
 
-pub spec fn is_horizon(packed: Packed, sight: Sight, edge_margin: Int) -> Bool {
+pub spec fn is_horizon(packed: Packed, sight: Sight, next: Step, edge_margin: Int) -> Bool {
+  require sight.terrain.width > 0
+
   sight.has_horizon(angle_in(packed), is_marked(packed), edge_margin)
+    and sight.has_wedge(next, is_wedge_marked(packed))
 }
 
-fn pack(angle: Int, is_uncertain: Bool) -> Packed {
+fn pack(angle: Int, is_uncertain: Bool, wedge_has_hole: Bool) -> Packed {
   require 0 <= angle <= right_angle
 
-  u16(2 * angle + Int(is_uncertain))
+  u16(4 * angle + 2 * Int(wedge_has_hole) + Int(is_uncertain))
 }
 
 pub fn unpack(packed: Packed) -> Horizon {
   claim result.angle == angle_in(packed) and result.is_uncertain == is_marked(packed)
 
-  Horizon { angle: packed / 2, is_uncertain: packed % 2 == 1 }
+  Horizon { angle: packed / 4, is_uncertain: packed % 2 == 1 }
+}
+
+// The horizon that holds for a sun, given those in the nearest direction on each side of it. The
+// flags are merged as bits, since this runs for every cell and sun.
+pub fn merged(before: Packed, after: Packed, is_in_wedge: Bool) -> Horizon {
+  claim result.angle == max(angle_in(before), angle_in(after))
+  claim result.is_uncertain
+    == (is_marked(before) or is_marked(after) or (is_in_wedge and is_wedge_marked(before)))
+
+  flags: u16 = if is_in_wedge { 0b11 } else { 0b01 }
+  Horizon { angle: max(before, after) / 4, is_uncertain: ((before & flags) | (after & 0b01)) != 0 }
 }
 
 // Returns the horizon of each cell, looking along `step`. It's uncertain if the sight line touches
 // a missing cell, or if its last point on the map is less than `edge_margin` millimeters away.
-pub fn sweep(terrain: Terrain, step: Step, edge_margin: Int) -> List<Packed> {
+// Its wedge reaches clockwise as far as `next`.
+pub fn sweep(terrain: Terrain, step: Step, next: Step, edge_margin: Int) -> List<Packed> {
   proved require terrain.is_valid(), edge_margin >= 0
   claim result.size == terrain.elevations.size
   claim every cell, packed in result {
-    is_horizon(packed, sight.from_cell(terrain, cell, step), edge_margin)
+    is_horizon(packed, sight.from_cell(terrain, cell, step), next, edge_margin)
   }
 
-  frame = Frame.new(terrain, step, step.paces(), edge_margin)
+  frame = Frame.new(terrain, step, next, step.paces(), edge_margin)
   first = sweep_frame(frame)
   if step.cross_paces() < 2 { return first }
 
   // The first pass has been beside every cell that this one reads, so its marks stand.
-  crosswise = Frame.new(terrain, step, step.cross_paces(), 0)
+  crosswise = Frame.new(terrain, step, next, step.cross_paces(), 0)
   second = sweep_frame(crosswise)
   horizons = List.filled_by(first.size, cell => raised(first[cell], second[cell]))
   prove every cell, packed in horizons {
-    is_horizon(packed, sight.from_cell(terrain, cell, step), edge_margin)
+    is_horizon(packed, sight.from_cell(terrain, cell, step), next, edge_margin)
   } by {
     passes_make_horizon(frame, crosswise, cell, first[cell], second[cell], packed)
   }
@@ -74,13 +96,11 @@ pub fn sweep(terrain: Terrain, step: Step, edge_margin: Int) -> List<Packed> {
   horizons
 }
 
-// Keeps a horizon's mark, and takes the other's angle if that's higher.
-fn raised(packed: Packed, other: Packed) -> Packed {
-  proved require angle_in(packed) <= right_angle, angle_in(other) <= right_angle
+// Keeps a horizon's marks, and takes the other's angle if that's higher.
+fn raised(packed: Packed, other: Packed) -> Packed { max(packed, other) / 4 * 4 + packed % 4 }
 
-  horizon = unpack(packed)
-  pack(max(horizon.angle, unpack(other).angle), horizon.is_uncertain)
-}
+// This is to the right of every cell.
+const no_hole = Int.max_value()
 
 // Makes one pass over the map.
 fn sweep_frame(frame: Frame) -> List<Packed> {
@@ -89,7 +109,7 @@ fn sweep_frame(frame: Frame) -> List<Packed> {
   claim every cell in 0..result.size { frame.is_right(result, cell) }
 
   // A missing cell is never visited, so it keeps this horizon, which no sun clears.
-  var horizons = List.filled(frame.terrain.elevations.size, pack(right_angle, true))
+  var horizons = List.filled(frame.terrain.elevations.size, pack(right_angle, true, false))
   var hull = Hull.new()
   prove every cell in 0..horizons.size {
     if terrain.elevations[cell] == missing { frame.is_right(horizons, cell) }
@@ -101,14 +121,18 @@ fn sweep_frame(frame: Frame) -> List<Packed> {
     cell_is_on_a_line(frame, cell)
   }
 
-  for line in frame.first_line()..frame.last_line() + 1 {
+  var leftmost_hole = no_hole
+  for turn in 0..frame.last_line() - frame.first_line() + 1 {
     invariant every cell in 0..horizons.size {
-      if terrain.elevations[cell] == missing or frame.line_of(cell) < line {
+      if terrain.elevations[cell] == missing or frame.turn_of(frame.line_of(cell)) < turn {
         frame.is_right(horizons, cell)
       }
     }
 
-    sweep_line(frame, line, edit hull, edit horizons)
+    invariant frame.is_leftmost_hole(leftmost_hole, turn, 0)
+
+    line = if frame.runs_rightward { frame.last_line() - turn } else { frame.first_line() + turn }
+    leftmost_hole = sweep_line(frame, line, leftmost_hole, edit hull, edit horizons)
   }
 
   horizons
@@ -120,62 +144,82 @@ type Axis {
   origin: Int,    // What the first position adds to a cell's index.
   stride: Int,    // What each later position adds.
   reach: Offset,  // How many positions one Step covers.
+  drift: Offset,  // How far each position moves a cell to the right, in the next direction.
 }
 
-fn Axis.new(size: Side, stride: Side, toward: Offset) -> Axis {
+fn Axis.new(size: Side, stride: Side, toward: Offset, drift: Offset) -> Axis {
   if toward > 0 {
-    Axis { size, origin: (size - 1) * stride, stride: -stride, reach: toward }
+    Axis { size, origin: (size - 1) * stride, stride: -stride, reach: toward, drift: -drift }
   } else {
-    Axis { size, origin: 0, stride, reach: -toward }
+    Axis { size, origin: 0, stride, reach: -toward, drift }
   }
 }
 
 // The grid, turned so that all directions look alike. A line moves one cell `along` at a time. Its
 // place `across` is counted in parts, of which a cell has `along.reach`, and at position `at` it's
-// `line + at * across.reach`. The step and the edge margin are kept for the claims.
+// `line + at * across.reach`. The steps and the edge margin are kept for the claims.
 type Frame {
   terrain: Terrain,
   step: Step,
+  next: Step,
   edge_margin: Int,
   along: Axis,
   across: Axis,
+  runs_rightward: Bool,  // Each line is to the right of the one that's numbered before it.
   step_length: F64,
   margin_paces: Int,
 }
   claim @terrain.is_valid()
   claim @along.reach >= 1 and @across.reach >= 0
   claim if @step.east.abs() == @along.reach {
-    are_axes(@along, @across, @terrain, @step)
+    are_axes(@along, @across, @terrain, @step, @next)
   } else {
-    are_axes(@across, @along, @terrain, @step)
+    are_axes(@across, @along, @terrain, @step, @next)
   }
+  claim @runs_rightward
+    == (@across.stride * (if @is_along_rows() { @step.east } else { @step.north }) > 0)
   claim identical(@step_length, @step.length(@terrain.cell_size))
   claim every paces in 0..max_side {
     (paces < @margin_paces) == margin.is_within(paces, @step, @terrain.cell_size, @edge_margin)
   }
 
-spec fn Axis.is_from(self, size: Int, stride: Int, toward: Int) -> Bool {
+spec fn Axis.is_from(self, size: Int, stride: Int, toward: Int, drift: Int) -> Bool {
   @size == size
     and @reach == toward.abs()
     and (@origin, @stride) == if toward > 0 { ((size - 1) * stride, -stride) } else { (0, stride) }
+    and @drift == if toward > 0 { -drift } else { drift }
 }
 
-spec fn are_axes(x: Axis, y: Axis, terrain: Terrain, step: Step) -> Bool {
-  x.is_from(terrain.width, 1, step.east) and y.is_from(terrain.height, terrain.width, -step.north)
+spec fn are_axes(x: Axis, y: Axis, terrain: Terrain, step: Step, next: Step) -> Bool {
+  x.is_from(terrain.width, 1, step.east, next.north)
+    and y.is_from(terrain.height, terrain.width, -step.north, next.east)
 }
 
 // Runs along the axis on which a step has that many paces.
-fn Frame.new(terrain: Terrain, step: Step, paces: Int, edge_margin: Int) -> Frame {
+fn Frame.new(terrain: Terrain, step: Step, next: Step, paces: Int, edge_margin: Int) -> Frame {
   proved require terrain.is_valid(), edge_margin >= 0
   proved require paces >= 1, paces == step.east.abs() or paces == step.north.abs()
-  claim result.is_of(terrain, step, paces) and result.edge_margin == edge_margin
+  claim result.is_of(terrain, step, paces)
+    and result.next == next
+    and result.edge_margin == edge_margin
 
-  x = Axis.new(terrain.width, 1, step.east)
-  y = Axis.new(terrain.height, terrain.width, -step.north)
-  (along, across) = if x.reach == paces { (x, y) } else { (y, x) }
+  x = Axis.new(terrain.width, 1, step.east, next.north)
+  y = Axis.new(terrain.height, terrain.width, -step.north, next.east)
+  (along, across, heading) = if x.reach == paces { (x, y, step.east) } else { (y, x, step.north) }
+  runs_rightward = across.stride * heading > 0
   step_length = step.length(terrain.cell_size)
   margin_paces = margin.in_paces(step, terrain.cell_size, edge_margin)
-  Frame { terrain, step, edge_margin, along, across, step_length, margin_paces }
+  Frame {
+    terrain,
+    step,
+    next,
+    edge_margin,
+    along,
+    across,
+    runs_rightward,
+    step_length,
+    margin_paces,
+  }
 }
 
 fn Frame.first_line(self) -> Int { -(@along.size - 1) * @across.reach }
@@ -217,19 +261,32 @@ fn Frame.skirts_hole(self, line: Int, start: Int) -> Bool {
 }
 
 // A diagonal line leaves a cell by a corner, where it touches two of that cell's neighbors.
-fn Frame.grazes_hole(self, cell: Int, at: Int, lane: Int) -> Bool {
-  proved require 0 <= at < @along.size, 0 <= lane < @across.size, cell == @cell(at, lane)
+fn Frame.grazes_hole(self, line: Int, at: Int, cell: Int) -> Bool {
+  spec lane = @place(line, at) / @along.reach
+  proved require @is_over_map(line, at), @place(line, at) == lane * @along.reach
+  proved require cell == @cell(at, lane)
   claim result == @has_hole_at_corner(at, lane)
 
   @along.reach == @across.reach
     and ((at > 0 and @terrain.elevations[cell - @along.stride] == missing)
-      or (lane > 0 and @terrain.elevations[cell - @across.stride] == missing))
+      or (line + at * @across.reach > 0 and @terrain.elevations[cell - @across.stride] == missing))
 }
 
-fn sweep_line(frame: Frame, line: Int, edit hull: Hull, edit horizons: [Packed]) {
+// `earlier_hole` is the least drift of any hole on the earlier lines. This returns the same for the
+// next line.
+fn sweep_line(
+  frame: Frame,
+  line: Int,
+  earlier_hole: Int,
+  edit hull: Hull,
+  edit horizons: [Packed],
+) -> Int {
+  spec turn = frame.turn_of(line)
   proved require frame.has_line(line), horizons.size == frame.terrain.elevations.size
+  proved require frame.is_leftmost_hole(earlier_hole, turn, 0)
 
   claim frame.has_swept(old horizons, horizons, line, frame.along.size)
+  claim frame.is_leftmost_hole(result, turn + 1, 0)
 
   Frame { along, across, step_length, margin_paces, .. } = frame
   elevations = frame.terrain.elevations
@@ -237,35 +294,49 @@ fn sweep_line(frame: Frame, line: Int, edit hull: Hull, edit horizons: [Packed])
   (start, end) = frame.span(line)
   place = line + start * across.reach
 
-  // The line passes `part` parts beyond the center of `cell`, which is `lane` cells across.
-  var lane = place / parts, part = place % parts
-  var cell = along.origin + start * along.stride + across.origin + lane * across.stride
-  lane_stride = across.reach / parts
-  cell_stride = along.stride + lane_stride * across.stride
+  // The line passes `part` parts beyond the center of `cell`.
+  var cell = along.origin + start * along.stride + across.origin + place / parts * across.stride
+  var part = place % parts
+  cell_stride = along.stride + across.reach / parts * across.stride
   part_stride = across.reach % parts
+
+  // That point is this far to the right, as you look in the next direction.
+  var drift = start * parts * along.drift + place * across.drift
+  drift_stride = parts * along.drift + across.reach * across.drift
   var has_gap = frame.skirts_hole(line, start)
+  var leftmost_hole = earlier_hole
   hull.clear()
+  spec var lane = place / parts
   prove every each in 0..horizons.size {
     if frame.line_of(each) == line { start <= frame.at_of(each) < end }
   } by {
     cell_is_on_a_line(frame, each)
   }
 
+  proof leftmost_stays(frame, leftmost_hole, line, start, end)
   for at in start..end {
     invariant cell == frame.cell(at, lane) and 0 <= part < parts
+    invariant drift == frame.drift(line, at)
     invariant has_gap == any earlier in 0..at { frame.is_by_hole(line, earlier) }
+    invariant frame.is_leftmost_hole(leftmost_hole, turn, at)
 
     // The hull has had all the ground so far, and the cells that were passed have their horizons.
     invariant frame.is_profile(hull.passed, line, start, at)
     invariant frame.has_swept(old horizons, horizons, line, at)
 
     proof line_passes(Walk { frame, line, start, at, lane }, part)
+    proof leftmost_moves_on(Walk { frame, line, start, at, lane }, part, leftmost_hole)
     proof hole_is_under(frame, line, at)
+    prove part == 0 or 0 <= cell + across.stride < elevations.size by {
+      if part != 0 { cell_is_on_map(frame, at, lane + 1) }
+    }
+
     near = elevations[cell]
     far = if part == 0 { near } else { elevations[cell + across.stride] }
     if near == missing or far == missing {
       prove frame.under(line, at) is none
       has_gap = true
+      if drift < leftmost_hole and part == 0 { leftmost_hole = drift }
     } else {
       // Heights are multiplied by `parts`, so that they're whole numbers between cells too.
       point = Point { at, height: Int(near) * (parts - part) + Int(far) * part }
@@ -273,7 +344,7 @@ fn sweep_line(frame: Frame, line: Int, edit hull: Hull, edit horizons: [Packed])
       spec passed = hull.passed
       peak = hull.advance(point)
       if part == 0 {
-        has_gap = has_gap or frame.grazes_hole(cell, at, lane)
+        has_gap = has_gap or frame.grazes_hole(line, at, cell)
         is_uncertain = has_gap or at - start < margin_paces
         angle = skyline_angle(peak, point, step_length)
         prove frame.finds(cell, angle, is_uncertain) by {
@@ -282,17 +353,28 @@ fn sweep_line(frame: Frame, line: Int, edit hull: Hull, edit horizons: [Packed])
           angle_is_right(walk, passed, point, peak, angle)
         }
 
-        horizons[cell] = pack(angle, is_uncertain)
+        prove frame.sight(cell).has_wedge(frame.next, earlier_hole < drift) by {
+          cell_is_on_map(frame, at, lane)
+          prove frame.drift_of(cell) == drift and frame.turn_of(frame.line_of(cell)) == turn
+          wedge_is_right(frame, cell, earlier_hole)
+        }
+
+        horizons[cell] = pack(angle, is_uncertain, earlier_hole < drift)
       }
     }
 
     cell += cell_stride
-    lane += lane_stride
     part += part_stride
+    drift += drift_stride
+    spec lane += across.reach / parts
     if part >= parts {
-      (cell, lane, part) = (cell + across.stride, lane + 1, part - parts)
+      (cell, part) = (cell + across.stride, part - parts)
+      spec lane += 1
     }
   }
+
+  proof leftmost_stays(frame, leftmost_hole, line, start, end)
+  leftmost_hole
 }
 
 fn skyline_angle(highest: Point?, eye: Point, step_length: F64) -> Int {

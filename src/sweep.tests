@@ -5,12 +5,18 @@ import ./samples { Landscape, Sample, SmallSide, terrain_of }
 const east = Step { east: 1, north: 0 }
 const west = Step { east: -1, north: 0 }
 
+// Sweeps with a wedge of no width, for the tests of sight lines alone.
+fn sweep_lines(terrain: Terrain, step: Step, edge_margin: Int) -> List<Packed> {
+  sweep(terrain, step, step, edge_margin)
+}
+
 fn angles_of(width: Int, elevations: [i32], step: Step) -> List<u16> {
-  sweep(terrain_of(width, elevations), step, 0).map(packed => unpack(packed).angle)
+  sweep_lines(terrain_of(width, elevations), step, 0).map(packed => unpack(packed).angle)
 }
 
 fn marks_of(width: Int, elevations: [i32], step: Step, edge_margin: Int = 0) -> List<Bool> {
-  sweep(terrain_of(width, elevations), step, edge_margin).map(packed => unpack(packed).is_uncertain)
+  sweep_lines(terrain_of(width, elevations), step, edge_margin)
+    .map(packed => unpack(packed).is_uncertain)
 }
 
 test "a wall's angle falls with distance, and is rounded up" {
@@ -49,8 +55,8 @@ test "the steepest cliff and the faintest rise both have an angle" {
   rise: List<i32> = [0, 1]
   narrow = Terrain { ..terrain_of(2, cliff), cell_size: 1 }
   wide = Terrain { ..terrain_of(2, rise), cell_size: Int.max_value() }
-  expect unpack(sweep(narrow, east, 0)[0]).angle == 9000
-  expect unpack(sweep(wide, east, 0)[0]).angle == 1
+  expect unpack(sweep_lines(narrow, east, 0)[0]).angle == 9000
+  expect unpack(sweep_lines(wide, east, 0)[0]).angle == 1
 }
 
 fn elevation_at(terrain: Terrain, x: Int, y: Int) -> i32? {
@@ -102,7 +108,7 @@ fn plain_horizon(terrain: Terrain, x: Int, y: Int, step: Step, edge_margin: Int)
 
 // The plain version is slow on a large map, so it may be given only cells that are `spacing` apart.
 fn expect_plain_sweep(terrain: Terrain, step: Step, edge_margin: Int, spacing: Int = 1) {
-  horizons = sweep(terrain, step, edge_margin)
+  horizons = sweep_lines(terrain, step, edge_margin)
   for cell in 0..horizons.size by spacing {
     expect unpack(horizons[cell])
       == plain_horizon(terrain, cell % terrain.width, cell / terrain.width, step, edge_margin)
@@ -169,8 +175,8 @@ test "a margin that's a hair beyond the map's edge marks the cell" {
   flat: List<i32> = [0, 0, 0, 0]
   terrain = Terrain { ..terrain_of(2, flat), cell_size: 93_222_358 }
   southeast = Step { east: 1, north: -1 }
-  expect unpack(sweep(terrain, southeast, 131_836_323)[0]).is_uncertain
-  expect not unpack(sweep(terrain, southeast, 131_836_322)[0]).is_uncertain
+  expect unpack(sweep_lines(terrain, southeast, 131_836_323)[0]).is_uncertain
+  expect not unpack(sweep_lines(terrain, southeast, 131_836_322)[0]).is_uncertain
 }
 
 test "a horizon that's certain is the same whatever the holes hide" (sample: Sample, hidden: i32) {
@@ -178,8 +184,8 @@ test "a horizon that's certain is the same whatever the holes hide" (sample: Sam
   whole = holed.map(elevation => if elevation == missing { hidden } else { elevation })
   for direction in 0..24 {
     step = compass.step_of(direction, 24)
-    truth = sweep(terrain_of(sample.width, whole), step, 0)
-    for cell, packed in sweep(terrain_of(sample.width, holed), step, 0) {
+    truth = sweep_lines(terrain_of(sample.width, whole), step, 0)
+    for cell, packed in sweep_lines(terrain_of(sample.width, holed), step, 0) {
       if not unpack(packed).is_uncertain { expect packed == truth[cell] }
     }
   }
@@ -228,7 +234,7 @@ test "a horizon is the steepest ground wherever its line goes over or between ce
   elevations = sample.elevations()
   terrain = terrain_of(sample.width, elevations)
   step = compass.step_of(Int(sample.seed) % count, count)
-  for cell, packed in sweep(terrain, step, 0) {
+  for cell, packed in sweep_lines(terrain, step, 0) {
     if elevations[cell] == missing { continue }
 
     // The angle is rounded up, and the floating point may differ in its last digits.
@@ -267,5 +273,23 @@ test "a line is uncertain just if it touches a hole, or goes between its center 
         touches_square(step, dx, dy) or passes_next_to_center(step, dx, dy)
       })
     }
+  }
+}
+
+fn has_wedge_flag(packed: Packed) -> Bool { (packed & 0b10) != 0 }
+
+// The hole is reached by taking one step of each.
+test "in every compass, a hole between two steps is in their wedge, and not in the next" {
+  count = 8 * each(1..=max_directions / 8)
+  for direction in 0..count {
+    steps = List.filled_by(3, i => compass.step_of((direction + i) % count, count))
+    (dx, dy) = (steps[0].east + steps[1].east, steps[0].north + steps[1].north)
+    (width, height) = (dx.abs() + 1, dy.abs() + 1)
+    eye = max(dy, 0) * width + max(-dx, 0)
+    var elevations = List.filled(width * height, i32(0))
+    elevations[eye - dy * width + dx] = missing
+    terrain = terrain_of(width, elevations)
+    expect has_wedge_flag(sweep(terrain, steps[0], steps[1], 0)[eye])
+    expect not has_wedge_flag(sweep(terrain, steps[1], steps[2], 0)[eye])
   }
 }

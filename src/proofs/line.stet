@@ -62,7 +62,9 @@ spec fn Frame.finds(self, cell: Int, angle: Int, is_uncertain: Bool) -> Bool {
 }
 
 spec fn Frame.is_right(self, horizons: [Packed], cell: Int) -> Bool {
-  0 <= cell < horizons.size and @finds(cell, angle_in(horizons[cell]), is_marked(horizons[cell]))
+  0 <= cell < horizons.size
+    and @finds(cell, angle_in(horizons[cell]), is_marked(horizons[cell]))
+    and @sight(cell).has_wedge(@next, is_wedge_marked(horizons[cell]))
 }
 
 // Each cell of the line before `end` has got its horizon, unless it's missing, and none has lost
@@ -118,6 +120,13 @@ proof fn line_passes(walk: Walk, part: Int) {
   } by {
     cell_is_on_a_line(frame, cell)
   }
+
+  spec here = frame.cell(walk.at, walk.lane)
+  claim if part == 0 {
+    frame.line_of(here) == walk.line and frame.at_of(here) == walk.at
+  }
+
+  cell_is_on_map(frame, walk.at, walk.lane)
 }
 
 proof fn pace_is_walked(walk: Walk, pace: Int) {
@@ -303,7 +312,8 @@ proof fn passes_make_horizon(
   require frame.finds(cell, angle_in(first), is_marked(first))
   require crosswise.finds(cell, angle_in(second), is_marked(second))
   require angle_in(both) == max(angle_in(first), angle_in(second))
-  require is_marked(both) == is_marked(first)
+  require frame.sight(cell).has_wedge(frame.next, is_wedge_marked(first))
+  require is_marked(both) == is_marked(first), is_wedge_marked(both) == is_wedge_marked(first)
 
-  claim is_horizon(both, sight.from_cell(frame.terrain, cell, step), frame.edge_margin)
+  claim is_horizon(both, sight.from_cell(frame.terrain, cell, step), frame.next, frame.edge_margin)
 }
