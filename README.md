@@ -46,9 +46,9 @@ Totaling a day and ranking the best 20 patches then take about 0.3 s each, and r
 
 ## What's proved, and what's tested
 Proved, for every call that returns:
-- **Horizons.** One is uncertain exactly when its sight line passes a missing cell, or leaves the
-  map within the margin. Touching a missing cell counts, even at a corner, as do some near misses
-  (NOTES.md). Its angle comes from the steepest known ground in any column or row that the line
+- **Horizons.** One is uncertain exactly when its sight line touches a missing cell (even at a
+  corner), passes between a missing cell's center and its neighbor's, or leaves the map within the
+  margin. Its angle comes from the steepest known ground in any column or row that the line
   crosses, and is 0 if none rises. Nothing is claimed of the heights between two lines.
 - **Minutes.** A cell gets exactly the minutes in which the sun is above its computed horizon, in
   the nearest direction on each side of the sun. It never gets more than the table contains, or any

@@ -3,9 +3,9 @@
 import ./src/compass { DirectionCount, Step, is_beside, is_in_wedge }
 import ./src/horizons { Horizons }
 import ./src/problem { Problem }
-import ./src/sight
+import ./src/sight { Sight }
 import ./src/sunlight { Sun, credit, is_in_doubt, is_valid_table }
-import ./src/terrain { Terrain, missing }
+import ./src/terrain { Terrain, max_side, missing }
 import ./src/way { Way, along, hole_is_in_wedge_or_on_its_side, only_a_diagonal_grazes, way_to }
 import ./sunhours { fill_sunlight }
 
@@ -201,6 +201,56 @@ pub proof fn no_hole_is_overlooked(terrain: Terrain, cell: Int, step: Step, hole
     only_a_diagonal_grazes(along(step), center)
     prove line.grazes(min(columns, rows), hole % terrain.width, hole / terrain.width)
     prove line.passes_hole(min(columns, rows))
+  }
+}
+
+// A sight line crosses a hole only if it does touch a missing cell, or goes close by one's center.
+pub proof fn no_hole_is_imagined(terrain: Terrain, cell: Int, step: Step) {
+  require terrain.is_valid(), 0 <= cell < terrain.elevations.size
+
+  spec line = sight.from_cell(terrain, cell, step)
+  spec has_cause = any hole, elevation in terrain.elevations {
+    center = way_to(terrain, cell, hole)
+    elevation == missing and (along(step).touches(center) or along(step).goes_close_by(center))
+  }
+
+  claim if line.crosses_hole() { has_cause }
+
+  prove every pace in 0..max_side {
+    every y in 0..terrain.height {
+      every x in 0..terrain.width {
+        if (line.passes(pace, x, y) or line.grazes(pace, x, y))
+            and terrain.elevation(x, y) == missing {
+          has_cause
+        }
+      }
+    }
+  } by {
+    spec hole = y * terrain.width + x
+    division_is_unique(hole, terrain.width, y, x)
+    prove 0 <= hole < terrain.elevations.size and terrain.elevations[hole] == missing
+    prove way_to(terrain, cell, hole) == Way { east: x - line.x, north: line.y - y }
+    paces_keep_close(line, pace, x, y)
+  }
+}
+
+proof fn paces_keep_close(line: Sight, pace: Int, x: Int, y: Int) {
+  require line.paces == line.step.paces(), pace >= 0
+
+  spec way = along(line.step)
+  spec center = Way { east: x - line.x, north: line.y - y }
+  claim if line.passes(pace, x, y) { way.goes_close_by(center) }
+  claim if line.grazes(pace, x, y) { way.touches(center) }
+
+  if line.passes(pace, x, y) {
+    prove (center.east * line.paces - pace * way.east).abs() < line.paces
+    prove (center.north * line.paces - pace * way.north).abs() < line.paces
+    prove way.leads_toward(center)
+    if way.east.abs() == line.paces {
+      prove center.east == pace * way.east.sign()
+    } else {
+      prove center.north == pace * way.north.sign()
+    }
   }
 }
 
