@@ -1,18 +1,7 @@
 # Notes
 
 ## Open questions
-- **Is the land beyond the map's edge "missing terrain"?** Every sight line leaves the map, so that
-  would make every result uncertain, while ignoring it makes the map's edge look like the best
-  site. So the caller gives a margin, and a sight line that leaves the map within it is uncertain.
-  Should a margin of 0 be refused? With it, a valley floor that gets 328 minutes is given 600 in the
-  map's last row, unmarked.
-- **Is a diagonal row of cells that touch only at their corners a wall?** Not a whole one. A line
-  that goes between two of them sees it at as little as half its height, and one exactly through
-  the corner doesn't see it. A wall that's two cells thick has no such gaps.
-- **Which horizon holds between two swept directions?** The higher of the two. That tends to
-  understate the sun, which seems the cheaper mistake for a crew that has to dry a load.
-- **May an uncertain patch be suggested?** Yes, with a mark, since one hole in a far ridge could
-  otherwise rule out a whole camp. To leave such patches out, exclude the uncertain cells.
+None.
 
 ## Rules that must always hold
 1. A cell is never credited with sun that is below its computed horizon.
@@ -32,7 +21,7 @@
   row or a column, the ground slopes evenly from one center to the other. The Earth's curve and
   refraction are ignored.
 - For heights and the margin, the map ends at its outermost centers. So a cell on the edge sees no
-  ground in any direction that leans outward, and with a margin of 0 it isn't marked for that.
+  ground in any direction that leans outward.
 - A hole marks every sight line that touches its square, even at just a corner, and even on the
   map's outline. It also marks one that passes between its center and a neighbor's, or as closely
   outside the map.

@@ -27,22 +27,32 @@ hosts/c/demo.c. The header, dist/c/sunhours.h, describes every field and every r
   that you give. It's also uncertain if the sun stands between two sight lines, and the center of a
   missing cell lies between them at any distance. So one hole can mark much of a map.
 - A horizon that you read speaks only of its own line, and may be certain though its cell isn't.
-- Give a margin above 0 unless the land beyond the map is open. Otherwise a valley can seem sunniest
-  where it runs off the map, with no mark.
 - Bad input is refused with a `sunhours_Problem`. Running out of memory, or passing an output grid
   that overlaps another argument, aborts the process unless the call is inside `sunhours_TRY`.
 
 **How many directions?** Any multiple of 8 up to 360, and 64 is a good start. Between two directions
 the higher horizon holds, so too few understate the sun. In an east-west valley where the sun skims
 the wall for all of its 720 minutes, 32 directions credit 596 of them, 64 credit 652 and 128 credit
-684. But a peak that lies wholly between two sight lines takes no sun and leaves no mark.
-With 64 directions, the lines are up to 125 m apart for each kilometer from the cell.
+684. With 64 directions, the lines are up to 125 m apart for each kilometer from the cell.
 
 **Time and memory.** Horizons take two bytes for each cell and direction. On four cores, a map of
 2,500 x 2,500 cells is swept in about 3 s with 32 directions (450 MB), or 10 s with 64 (850 MB).
 The time grows with the square of the directions, to 40 s with 128 and 5 minutes with 360.
 Totaling a day and ranking the best 20 patches then take about 0.3 s each, and ranking needs about
 300 MB more. Sweeping and totaling use all cores, unless you call `sunhours_limit_threads`.
+
+## Limits
+- **A margin of 0 says that the land beyond the map is open.** A cell on the edge that looks outward
+  is then unshaded, and isn't marked for that. So a valley can seem sunniest where it runs off the
+  map. Unless that land is open, give the distance at which a ridge could still matter.
+- **Heights are read only on the swept lines.** A known peak that lies wholly between two of them
+  takes no sun and leaves no mark. The remedy is more directions.
+- **Raised cells that touch only at their corners aren't a whole wall.** A line between two of them
+  sees as little as half their height, or none at the very corner. Draw a wall two cells thick.
+- **Between two directions, the higher horizon holds,** which can understate the sun. A sun whose
+  azimuth is exactly a direction's is taken to stand on that one line.
+- **An uncertain patch may be suggested,** with its mark, and may even come first. To leave such
+  patches out, exclude the uncertain cells, as the demo does.
 
 ## What's proved, and what's tested
 Proved, for every call that returns:
