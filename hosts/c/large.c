@@ -71,6 +71,13 @@ static void test_whole_valley(void) {
   sunhours_drop_Horizons(&swept.ok);
   for (int cell = 0; cell < CELLS; cell++) EXPECT(minutes[cell] <= 720);  // It's the equinox.
   EXPECT(minutes[CELLS / 2] == 0 && uncertain[CELLS / 2 + SIZE - 1]);
+
+  // The hole is on the west edge. The afternoon sun passes over it for each cell to its northeast,
+  // but never stands in the north for the cells that are well to its south.
+  for (int x = 0; x < SIZE; x++) {
+    for (int y = 0; y < SIZE / 2; y++) EXPECT(uncertain[y * SIZE + x]);
+    for (int y = SIZE / 2 + 2; y < SIZE; y++) EXPECT(!uncertain[y * SIZE + x]);
+  }
   report_time("total 1,440 sun positions");
 
   sunhours_Survey survey = {
