@@ -200,7 +200,6 @@ pub proof fn no_hole_is_overlooked(terrain: Terrain, cell: Int, step: Step, hole
   } else if is_near {
     only_a_diagonal_grazes(along(step), center)
     prove line.grazes(min(columns, rows), hole % terrain.width, hole / terrain.width)
-    prove line.passes_hole(min(columns, rows))
   }
 }
 
@@ -226,10 +225,6 @@ pub proof fn no_hole_is_imagined(terrain: Terrain, cell: Int, step: Step) {
       }
     }
   } by {
-    spec hole = y * terrain.width + x
-    division_is_unique(hole, terrain.width, y, x)
-    prove 0 <= hole < terrain.elevations.size and terrain.elevations[hole] == missing
-    prove way_to(terrain, cell, hole) == Way { east: x - line.x, north: line.y - y }
     paces_keep_close(line, pace, x, y)
   }
 }
@@ -243,8 +238,6 @@ proof fn paces_keep_close(line: Sight, pace: Int, x: Int, y: Int) {
   claim if line.grazes(pace, x, y) { way.touches(center) }
 
   if line.passes(pace, x, y) {
-    prove (center.east * line.paces - pace * way.east).abs() < line.paces
-    prove (center.north * line.paces - pace * way.north).abs() < line.paces
     prove way.leads_toward(center)
     if way.east.abs() == line.paces {
       prove center.east == pace * way.east.sign()
@@ -283,10 +276,6 @@ proof fn rules_cover_sun(horizons: Horizons, terrain: Terrain, margin: Int, cell
           and along(next).aside(way_to(terrain, cell, hole)) < 0 {
         sight.from_cell(terrain, cell, step).has_hole_in_wedge(next)
       }
-
-      compass.wedge_has_flanks(horizons.azimuths, direction, sun.azimuth)
-    } else {
-      prove is_beside(horizons.azimuths, direction, sun.azimuth)
     }
   }
 }

@@ -79,9 +79,7 @@ pub proof fn steps_go_clockwise(direction: Size, count: DirectionCount) {
     spec from_corner = (direction + radius) % count
     prove ((direction + 1) % count + radius) % count
       == if from_corner + 1 == count { 0 } else { from_corner + 1 }
-    prove next.east * step.north - next.north * step.east == radius by {
-      cases from_corner / (2 * radius)
-    }
+    prove next.east * step.north - next.north * step.east == radius
   }
 
   order_is_kept(
@@ -99,8 +97,6 @@ proof fn order_is_kept(a: Step, long_a: Step, m: Int, b: Step, long_b: Step, n: 
   require n > 0, long_b.east == b.east * n, long_b.north == b.north * n
   require long_a.is_just_before(long_b)
   claim a.is_just_before(b)
-
-  scaling_keeps_order(b.east * a.north, b.north * a.east, m * n)
 }
 
 fn Step.azimuth(self) -> Int {
@@ -171,13 +167,4 @@ pub fn flanks(azimuths: Azimuths, azimuth: Int) -> Flanks {
   }
 
   Flanks { before, after }
-}
-
-pub proof fn wedge_has_flanks(azimuths: Azimuths, direction: Int, azimuth: Int) {
-  require azimuths.size > 1, is_in_wedge(azimuths, direction, azimuth)
-  claim is_beside(azimuths, direction, azimuth)
-  claim is_beside(azimuths, (direction + 1) % azimuths.size, azimuth)
-
-  prove flanks(azimuths, azimuth).before == direction
-  prove flanks(azimuths, azimuth).after == (direction + 1) % azimuths.size
 }

@@ -246,8 +246,6 @@ fn Frame.skirts_hole(self, line: Int, start: Int) -> Bool {
 
   prove every at in 0..start {
     @is_by_hole(line, at) == (@place(line, at) > -@along.reach and @elevation(at, 0) == missing)
-  } by {
-    hole_is_on_edge(self, line, start, at)
   }
 
   for at in reverse 0..start {

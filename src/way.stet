@@ -43,7 +43,6 @@ pub proof fn only_a_diagonal_grazes(way: Way, center: Way) {
   spec excess = center.east.abs() - center.north.abs()
   claim way.north.abs() == size and excess.abs() == 1
 
-  prove way.north.abs() == size and way.aside(center).abs() == size
   prove way.aside(center).abs() == excess.abs() * size
 }
 
@@ -84,12 +83,10 @@ proof fn square_reaches_northeast(left: Way, right: Way, way: Way, center: Way) 
     or left.touches(center)
     or right.touches(center)
 
-  prove right.north >= 0 and right.east > 0
+  // The way is a mix of the wedge's two sides, so it leads northeast too.
   prove way.east * left.aside(right) == right.east * left.aside(way) - left.east * right.aside(way)
   prove way.north * left.aside(right)
     == right.north * left.aside(way) - left.north * right.aside(way)
-  prove way.east > 0 and way.north > 0
-  prove center.east >= 0 and center.north >= 0
 
   // The square's northwest corner is left of `right`, and its southeast corner is right of `left`.
   ratios_chain(

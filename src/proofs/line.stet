@@ -42,12 +42,6 @@ proof fn hole_is_under(frame: Frame, line: Int, at: Int) {
       or (place % parts == 0 and frame.has_hole_at_corner(at, place / parts)))
 }
 
-proof fn hole_is_on_edge(frame: Frame, line: Int, start: Int, at: Int) {
-  require frame.enters_at(line, start), 0 <= at < start
-  claim frame.is_by_hole(line, at)
-    == (frame.place(line, at) > -frame.along.reach and frame.elevation(at, 0) == missing)
-}
-
 // This is what a cell's sight line shows at this frame's paces.
 spec fn Frame.finds(self, cell: Int, angle: Int, is_uncertain: Bool) -> Bool {
   opaque
@@ -192,8 +186,6 @@ proof fn mark_is_right(walk: Walk) {
     if sight.passes_hole(pace) {
       pace <= walk.at and frame.is_by_hole(walk.line, walk.at - pace)
     }
-  } by {
-    hole_is_passed(walk, pace)
   }
 
   prove every at in 0..walk.at + 1 {

@@ -48,8 +48,6 @@ proof fn leftmost_stays(frame: Frame, drift: Int, line: Int, start: Int, end: In
     frame.at_of(cell) >= 0
       and frame.is_passed_hole(cell, turn, 0) == frame.is_passed_hole(cell, turn, start)
       and frame.is_passed_hole(cell, turn, end) == frame.is_passed_hole(cell, turn + 1, 0)
-  } by {
-    cell_is_on_a_line(frame, cell)
   }
 }
 
@@ -91,10 +89,6 @@ proof fn order_is_kept(frame: Frame, cell: Int, other: Int) {
 
   spec own = frame.at_of(cell) * frame.along.drift + frame.lane_of(cell) * frame.across.drift
   spec others = frame.at_of(other) * frame.along.drift + frame.lane_of(other) * frame.across.drift
-  prove own - others
-    == sight.rightward(frame.next, a.x, a.y) - sight.rightward(frame.next, b.x, b.y)
-  prove frame.drift_of(cell) == own * frame.along.reach
-  prove frame.drift_of(other) == others * frame.along.reach
   scaling_keeps_order(own, others, frame.along.reach)
 }
 
