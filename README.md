@@ -50,7 +50,8 @@ Totaling a day and ranking the best 20 patches then take about 0.3 s each, and r
 - **Raised cells that touch only at their corners aren't a whole wall.** A line between two of them
   sees as little as half their height, or none at the very corner. Draw a wall two cells thick.
 - **Between two directions, the higher horizon holds,** which can understate the sun. A sun whose
-  azimuth is exactly a direction's is taken to stand on that one line.
+  azimuth is exactly a direction's is taken to stand on that one line, though the two may differ by
+  0.005°, which is 9 cm for each kilometer.
 - **An uncertain patch may be suggested,** with its mark, and may even come first. To leave such
   patches out, exclude the uncertain cells, as the demo does.
 
