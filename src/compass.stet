@@ -63,9 +63,12 @@ pub fn step_after(direction: Size, count: DirectionCount) -> Step {
   step_of((direction + 1) % count, count)
 }
 
+// This is above 0 if the shorter turn from this step to `next` is clockwise.
+pub spec fn Step.turn_to(self, next: Step) -> Int { next.east * @north - next.north * @east }
+
 // `next` is clockwise from this step, and no axis lies between them.
 pub spec fn Step.is_just_before(self, next: Step) -> Bool {
-  next.east * @north > next.north * @east and @east * next.east >= 0 and @north * next.north >= 0
+  @turn_to(next) > 0 and @east * next.east >= 0 and @north * next.north >= 0
 }
 
 pub proof fn steps_go_clockwise(direction: Size, count: DirectionCount) {
@@ -79,7 +82,9 @@ pub proof fn steps_go_clockwise(direction: Size, count: DirectionCount) {
     spec from_corner = (direction + radius) % count
     prove ((direction + 1) % count + radius) % count
       == if from_corner + 1 == count { 0 } else { from_corner + 1 }
-    prove next.east * step.north - next.north * step.east == radius
+
+    // The two cells are neighbors on one of the rim's four sides.
+    prove step.turn_to(next) == radius by { cases from_corner / (2 * radius) }
   }
 
   order_is_kept(

@@ -42,6 +42,12 @@ export fn Horizons.new(terrain: Terrain, directions: Int, edge_margin: Int) -> H
   count = DirectionCount.of(directions) else fail :bad_direction_count
   if edge_margin < 0 { fail :bad_edge_margin }
 
+  prove every i in 0..count {
+    compass.step_of(i, count).turn_to(compass.step_after(i, count)) > 0
+  } by {
+    compass.steps_go_clockwise(i, count)
+  }
+
   Horizons {
     width: terrain.width,
     height: terrain.height,

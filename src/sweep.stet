@@ -73,7 +73,7 @@ pub fn merged(before: Packed, after: Packed, is_in_wedge: Bool) -> Horizon {
 // a missing cell, or if its last point on the map is less than `edge_margin` millimeters away.
 // Its wedge reaches clockwise as far as `next`.
 pub fn sweep(terrain: Terrain, step: Step, next: Step, edge_margin: Int) -> List<Packed> {
-  proved require terrain.is_valid(), edge_margin >= 0
+  proved require terrain.is_valid(), edge_margin >= 0, step.turn_to(next) >= 0
   claim result.size == terrain.elevations.size
   claim every cell, packed in result {
     is_horizon(packed, sight.from_cell(terrain, cell, step), next, edge_margin)
@@ -171,6 +171,7 @@ type Frame {
 }
   claim @terrain.is_valid()
   claim @along.reach >= 1 and @across.reach >= 0
+  claim @along.reach * @along.drift + @across.reach * @across.drift >= 0
   claim if @step.east.abs() == @along.reach {
     are_axes(@along, @across, @terrain, @step, @next)
   } else {
@@ -197,7 +198,7 @@ spec fn are_axes(x: Axis, y: Axis, terrain: Terrain, step: Step, next: Step) -> 
 
 // Runs along the axis on which a step has that many paces.
 fn Frame.new(terrain: Terrain, step: Step, next: Step, paces: Int, edge_margin: Int) -> Frame {
-  proved require terrain.is_valid(), edge_margin >= 0
+  proved require terrain.is_valid(), edge_margin >= 0, step.turn_to(next) >= 0
   proved require paces >= 1, paces == step.east.abs() or paces == step.north.abs()
   claim result.is_of(terrain, step, paces)
     and result.next == next
@@ -291,6 +292,7 @@ fn sweep_line(
   parts = along.reach
   (start, end) = frame.span(line)
   place = line + start * across.reach
+  prove 0 <= place <= 1 << 31 and place / parts <= 1 << 31  // So the index below can't overflow.
 
   // The line passes `part` parts beyond the center of `cell`.
   var cell = along.origin + start * along.stride + across.origin + place / parts * across.stride
@@ -298,11 +300,12 @@ fn sweep_line(
   cell_stride = along.stride + across.reach / parts * across.stride
   part_stride = across.reach % parts
 
-  // That point is this far to the right, as you look in the next direction.
-  var drift = start * parts * along.drift + place * across.drift
+  // A point's drift is how far it is to the right, as you look in the next direction. It never
+  // falls along the line, so only the first hole's center can be the leftmost.
+  first_drift = line * across.drift
   drift_stride = parts * along.drift + across.reach * across.drift
   var has_gap = frame.skirts_hole(line, start)
-  var leftmost_hole = earlier_hole
+  var leftmost_hole = earlier_hole, has_met_hole = false
   hull.clear()
   spec var lane = place / parts
   prove every each in 0..horizons.size {
@@ -314,9 +317,9 @@ fn sweep_line(
   proof leftmost_stays(frame, leftmost_hole, line, start, end)
   for at in start..end {
     invariant cell == frame.cell(at, lane) and 0 <= part < parts
-    invariant drift == frame.drift(line, at)
     invariant has_gap == any earlier in 0..at { frame.is_by_hole(line, earlier) }
     invariant frame.is_leftmost_hole(leftmost_hole, turn, at)
+    invariant if has_met_hole { leftmost_hole <= frame.drift(line, at) }
 
     // The hull has had all the ground so far, and the cells that were passed have their horizons.
     invariant frame.is_profile(hull.passed, line, start, at)
@@ -324,6 +327,8 @@ fn sweep_line(
 
     proof line_passes(Walk { frame, line, start, at, lane }, part)
     proof leftmost_moves_on(Walk { frame, line, start, at, lane }, part, leftmost_hole)
+    prove frame.drift(line, at) == first_drift + at * drift_stride
+    prove frame.drift(line, at + 1) == frame.drift(line, at) + drift_stride
     proof hole_is_under(frame, line, at)
     prove part == 0 or 0 <= cell + across.stride < elevations.size by {
       if part != 0 { cell_is_on_map(frame, at, lane + 1) }
@@ -334,7 +339,10 @@ fn sweep_line(
     if near == missing or far == missing {
       prove frame.under(line, at) is none
       has_gap = true
-      if drift < leftmost_hole and part == 0 { leftmost_hole = drift }
+      if not has_met_hole and part == 0 {
+        has_met_hole = true
+        leftmost_hole = min(leftmost_hole, first_drift + at * drift_stride)
+      }
     } else {
       // Heights are multiplied by `parts`, so that they're whole numbers between cells too.
       point = Point { at, height: Int(near) * (parts - part) + Int(far) * part }
@@ -345,6 +353,7 @@ fn sweep_line(
         has_gap = has_gap or frame.grazes_hole(line, at, cell)
         is_uncertain = has_gap or at - start < margin_paces
         angle = skyline_angle(peak, point, step_length)
+        drift = first_drift + at * drift_stride
         prove frame.finds(cell, angle, is_uncertain) by {
           spec walk = Walk { frame, line, start, at, lane }
           mark_is_right(walk)
@@ -363,7 +372,6 @@ fn sweep_line(
 
     cell += cell_stride
     part += part_stride
-    drift += drift_stride
     spec lane += across.reach / parts
     if part >= parts {
       (cell, part) = (cell + across.stride, part - parts)
