@@ -314,7 +314,6 @@ fn sweep_line(
     cell_is_on_a_line(frame, each)
   }
 
-  proof leftmost_stays(frame, leftmost_hole, line, start, end)
   for at in start..end {
     invariant cell == frame.cell(at, lane) and 0 <= part < parts
     invariant has_gap == any earlier in 0..at { frame.is_by_hole(line, earlier) }
@@ -327,12 +326,7 @@ fn sweep_line(
 
     proof line_passes(Walk { frame, line, start, at, lane }, part)
     proof leftmost_moves_on(Walk { frame, line, start, at, lane }, part, leftmost_hole)
-    prove frame.drift(line, at) == first_drift + at * drift_stride
-    prove frame.drift(line, at + 1) == frame.drift(line, at) + drift_stride
     proof hole_is_under(frame, line, at)
-    prove part == 0 or 0 <= cell + across.stride < elevations.size by {
-      if part != 0 { cell_is_on_map(frame, at, lane + 1) }
-    }
 
     near = elevations[cell]
     far = if part == 0 { near } else { elevations[cell + across.stride] }
@@ -361,8 +355,6 @@ fn sweep_line(
         }
 
         prove frame.sight(cell).has_wedge(frame.next, earlier_hole < drift) by {
-          cell_is_on_map(frame, at, lane)
-          prove frame.drift_of(cell) == drift and frame.turn_of(frame.line_of(cell)) == turn
           wedge_is_right(frame, cell, earlier_hole)
         }
 
