@@ -9,12 +9,17 @@ None.
 3. If terrain is missing along a sight line that a result rests on, the result is marked uncertain.
 4. Suggested patches never overlap each other.
 5. A suggested patch never covers an excluded cell.
-6. Suggested patches are level, and the sunniest comes first.
+6. Suggested patches are level, and the sunniest comes first. In a ranking by sure minutes, that's
+   the one with the most of those.
 7. A missing cell gets no sun, and is in no suggested patch.
 8. A suggested patch is marked exactly when one of its cells is uncertain.
 9. If the straight line from a cell toward a sun that's up goes through a missing cell, the cell is
    marked, and so is any suggested patch that has it.
 10. A cell is marked only for a reason that the rules give.
+11. A cell's sure minutes are never more than its minutes, and equal them if it has no mark.
+12. However the holes are later filled in, up to the ceiling if there is one, no cell is then
+    credited with fewer minutes than were sure.
+13. A ceiling changes no horizon, minute or mark.
 
 ## Other rules that a user would notice
 - A sight line starts on the ground at a cell's center. Where it passes between two neighbors in a
@@ -38,3 +43,19 @@ None.
   flattest, and then to the first in the grid.
 - Each patch is the best that's left after the earlier ones, so the list may not be the most that
   would fit. Patches may touch.
+- A row of the table is sure for a cell if the cell is credited with it, and either that row alone
+  wouldn't mark the cell, or its sun clears the ceiling. With no ceiling, no sun clears it.
+- A sun clears the ceiling if it's above the angle from the cell's ground to the ceiling, at the
+  nearest unknown ground that makes its row mark the cell. That angle is rounded up as a horizon is.
+  It's level if the ceiling is no higher than the cell, and otherwise overhead at distance 0.
+- A hole's distance is the whole columns or rows between it and the cell, whichever are more, times
+  the cell size. So a neighbor is at 0. Where a line leaves the map within the margin, it's the
+  whole columns or rows that the line has advanced when it passes the outermost centers.
+- A ceiling is refused if it's below a known cell that shares a side with a hole, or, if the margin
+  is above 0, below a known cell on the map's edge. A sweep's other refusals come first.
+- A ceiling has 32 bits, like any elevation. `missing` is just the lowest, and doesn't mean "none".
+- A ranking by sure minutes takes the same squares, but for those in which a cell has fewer sure
+  minutes than the caller's least. The greatest sure total comes first, even if that's 0, and a tie
+  goes by the other ranking's order.
+- That ranking refuses a bad map, then a grid of the wrong size, then a bad request or a negative
+  least, and then any cell with more sure minutes than minutes, even an excluded or missing one.
