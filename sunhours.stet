@@ -6,6 +6,7 @@ import ./src/horizons { Horizons }
 import ./src/patches { Patch, Request, are_apart, are_ranked, avoids, is_on_map, is_site }
 import ./src/problem { Problem }
 import ./src/sunlight { Sun, credit, is_in_doubt, is_valid_table }
+import ./src/sure { sure_credit }
 import ./src/survey { Survey }
 
 // A panic would abort the mapping tool, so every index and sum has to be proved safe.
@@ -47,6 +48,25 @@ export fn fill_sunlight(horizons: Horizons, suns: [Sun], edit minutes: [u16], ed
   if sunlight.table_problem(suns) is some(problem) { fail problem }
 
   sunlight.fill(horizons, suns, edit minutes, edit uncertain)
+}
+
+// Fills a grid of the map's size with the minutes that unknown ground can't take away. A row of the
+// table is sure for a cell if `fill_sunlight` counts it, and it alone wouldn't mark the cell.
+export fn fill_sure_minutes(horizons: Horizons, suns: [Sun], edit sure_minutes: [u16])
+    fails Problem {
+  // A cell gets exactly the minutes of the rows that are sure for it.
+  claim if succeeds {
+    every cell, total in sure_minutes { total == suns.sum(sun => sure_credit(horizons, cell, sun)) }
+  }
+
+  // Only bad input is refused, and then nothing is written.
+  claim succeeds == (sure_minutes.size == horizons.width * horizons.height and is_valid_table(suns))
+  claim if fails { sure_minutes == old sure_minutes }
+
+  if sure_minutes.size != horizons.width * horizons.height { fail :wrong_grid_size }
+  if sunlight.table_problem(suns) is some(problem) { fail problem }
+
+  sure.fill(horizons, suns, edit sure_minutes)
 }
 
 // Suggests patches, best first. Each is the best that doesn't overlap an earlier one, among those

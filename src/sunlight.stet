@@ -75,7 +75,7 @@ pub spec fn is_in_doubt(horizons: Horizons, cell: Int, sun: Sun) -> Bool {
 }
 
 // The whole table is applied to this many cells at a time, so that they stay in the cache.
-const tile_size = 4096
+pub const tile_size = 4096
 
 pub fn fill(horizons: Horizons, suns: [Sun], edit minutes: [u16], edit uncertain: [u8]) {
   proved require is_valid_table(suns), uncertain.size == minutes.size
@@ -142,7 +142,7 @@ fn fill_tile(
   }
 }
 
-spec fn flanks_decide(horizons: Horizons, cell: Int, sun: Sun) -> Bool {
+pub spec fn flanks_decide(horizons: Horizons, cell: Int, sun: Sun) -> Bool {
   compass.Flanks { before, after } = compass.flanks(horizons.azimuths, sun.azimuth)
   highest = max(horizons.angle(cell, before), horizons.angle(cell, after))
   has_mark = horizons.is_marked(cell, before)
@@ -152,7 +152,7 @@ spec fn flanks_decide(horizons: Horizons, cell: Int, sun: Sun) -> Bool {
     and is_in_doubt(horizons, cell, sun) == (sun.altitude > 0 and has_mark)
 }
 
-proof fn only_flanks_matter(horizons: Horizons, cell: Int, sun: Sun) {
+pub proof fn only_flanks_matter(horizons: Horizons, cell: Int, sun: Sun) {
   require 0 <= cell < horizons.width * horizons.height
   claim flanks_decide(horizons, cell, sun)
 }

@@ -1,0 +1,94 @@
+import /sunhours { fill_sunlight, fill_sure_minutes }
+import ./terrain { Terrain, missing }
+
+// A map that owns its ground, with what it's swept by.
+data Land {
+  width: Int,
+  elevations: List<i32>,
+  cell_size: Int = 10_000,
+  directions: Int = 8,
+  margin: Int = 0,
+}
+
+fn level_land(width: Int, height: Int, holes: [(Int, Int)]) -> Land {
+  var elevations = List.filled(width * height, i32(0))
+  for (x, y) in holes { elevations[y * width + x] = missing }
+  Land { width, elevations }
+}
+
+fn Land.swept(self) -> Horizons {
+  height = @elevations.size / @width
+  terrain = Terrain { width: @width, height, cell_size: @cell_size, elevations: @elevations }
+  Horizons.new(terrain, @directions, @margin)
+}
+
+data Totals { minutes: Int, sure: Int, is_marked: Bool }
+
+// The grids start out with leftovers in them, as a C caller's may.
+fn day_of(horizons: Horizons, suns: [Sun]) -> List<Totals> {
+  cells = horizons.width * horizons.height
+  var minutes = List.filled(cells, u16(777)), sure = List.filled(cells, u16(777))
+  var marks = List.filled(cells, u8(77))
+  fill_sunlight(horizons, suns, edit minutes, edit marks)
+  fill_sure_minutes(horizons, suns, edit sure)
+  List.filled_by(cells, i => Totals {
+    minutes: minutes[i],
+    sure: sure[i],
+    is_marked: marks[i] == 1,
+  })
+}
+
+fn Land.day_at(self, x: Int, y: Int, suns: [Sun]) -> Totals {
+  day_of(@swept(), suns)[y * @width + x]
+}
+
+fn marked(minutes: Int, sure: Int) -> Totals { Totals { minutes, sure, is_marked: true } }
+fn certain(minutes: Int) -> Totals { Totals { minutes, sure: minutes, is_marked: false } }
+
+// One sun is exactly on an angle of 45°, and the other is just above it.
+fn pair(azimuth: Int) -> List<Sun> {
+  [Sun { azimuth, altitude: 4500, minutes: 20 }, Sun { azimuth, altitude: 4501, minutes: 40 }]
+}
+
+fn south_and_north() -> List<Sun> {
+  pair(18_000) + [
+    Sun { azimuth: 18_000, altitude: 3000, minutes: 10 },
+    Sun { azimuth: 0, altitude: 3000, minutes: 80 },
+  ]
+}
+
+test "a marked cell is still sure of the suns that don't mark it" {
+  land = level_land(1, 12, [(0, 11)])
+  expect land.day_at(0, each(0, 10), south_and_north()) == marked(150, 80)
+  expect land.day_at(0, 11, south_and_north()) == marked(0, 0)
+}
+
+test "a hole between two sight lines leaves a sun on either of them sure" {
+  land = Land { ..level_land(41, 41, [(21, 21), (22, 40)]), directions: 64 }
+  expect land.day_at(20, 0, pair(17_714)) == marked(60, 0)
+  for azimuth in [17_287, 18_000] { expect land.day_at(20, 0, pair(azimuth)) == certain(60) }
+}
+
+test "a sun isn't sure if its line leaves the map within the margin" {
+  land = Land { ..level_land(11, 11, []), margin: 100_000 }
+  for (x, y) in [(6, 5), (5, 5), (4, 4)] { expect land.day_at(x, y, pair(13_500)) == marked(60, 0) }
+  expect land.day_at(2, 2, pair(13_500)) == certain(60)
+}
+
+test "night and an empty table give nothing, and the longest table may all be sure" {
+  land = level_land(1, 1, [])
+  expect land.day_at(0, 0, []) == certain(0)
+  expect land.day_at(0, 0, [Sun { azimuth: 0, altitude: each(0, -9000), minutes: 9 }]) == certain(0)
+  expect land.day_at(0, 0, [Sun { azimuth: 0, altitude: 1, minutes: 65_535 }]) == certain(65_535)
+}
+
+test "a bad grid or table is refused as it is for minutes, and nothing is written" {
+  horizons = level_land(1, 1, []).swept()
+  bad = pair(0) + pair(36_001)
+  long = pair(0) + [Sun { azimuth: 0, altitude: 1, minutes: 65_476 }]
+  var grid = [u16(7)], too_large = [u16(7), 7]
+  expect fill_sure_minutes(horizons, bad, edit too_large) fails :wrong_grid_size
+  expect fill_sure_minutes(horizons, bad, edit grid) fails :bad_sun(2)
+  expect fill_sure_minutes(horizons, long, edit grid) fails :too_many_minutes
+  expect grid == [7] and too_large == [7, 7]
+}
