@@ -27,6 +27,31 @@ pub data Patch {
   is_uncertain: Bool,
 }
 
+// What a ranking lists. It has a patch of ground, and an order of its own.
+pub trait Site: Plain + Equal {
+  ground(self) -> Patch
+  is_better(self, other: Self) -> Bool
+  spec ranks_above(self, other: Self) -> Bool
+}
+
+pub Patch is Site {
+  fn ground(self) -> Patch { self }
+
+  fn is_better(self, other: Patch) -> Bool {
+    claim result == @ranks_above(other)
+
+    (other.total_minutes, @is_uncertain, @relief, @y, @x)
+      < (@total_minutes, other.is_uncertain, other.relief, other.y, other.x)
+  }
+
+  spec fn ranks_above(self, other: Patch) -> Bool {
+    if @total_minutes != other.total_minutes { return @total_minutes > other.total_minutes }
+    if @is_uncertain != other.is_uncertain { return not @is_uncertain }
+    if @relief != other.relief { return @relief < other.relief }
+    if @y != other.y { @y < other.y } else { @x < other.x }
+  }
+}
+
 pub spec fn is_on_map(patch: Patch, side: Int, width: Int, height: Int) -> Bool {
   0 <= patch.x <= width - side and 0 <= patch.y <= height - side
 }
@@ -44,35 +69,28 @@ spec fn overlap(a: Patch, b: Patch, side: Int) -> Bool {
   (a.x - b.x).abs() < side and (a.y - b.y).abs() < side
 }
 
-pub spec fn are_apart(patches: [Patch], side: Int) -> Bool {
+pub spec fn are_apart<T: Site>(patches: [T], side: Int) -> Bool {
   every i, a in patches {
-    every j, b in patches { i == j or not overlap(a, b, side) }
+    every j, b in patches { i == j or not overlap(a.ground(), b.ground(), side) }
   }
 }
 
-spec fn ranks_above(a: Patch, b: Patch) -> Bool {
-  if a.total_minutes != b.total_minutes { return a.total_minutes > b.total_minutes }
-  if a.is_uncertain != b.is_uncertain { return not a.is_uncertain }
-  if a.relief != b.relief { return a.relief < b.relief }
-  if a.y != b.y { a.y < b.y } else { a.x < b.x }
-}
-
-pub spec fn are_ranked(patches: [Patch]) -> Bool {
+pub spec fn are_ranked<T: Site>(patches: [T]) -> Bool {
   every j in 0..patches.size {
-    every i in 0..j { ranks_above(patches[i], patches[j]) }
+    every i in 0..j { patches[i].ranks_above(patches[j]) }
   }
 }
 
 // It's in the list, or a better patch that is has some of its ground.
-pub spec fn is_accounted_for(site: Patch, list: [Patch], side: Int) -> Bool {
+pub spec fn is_accounted_for<T: Site>(site: T, list: [T], side: Int) -> Bool {
   any patch in list {
-    patch == site or (ranks_above(patch, site) and overlap(patch, site, side))
+    patch == site or (patch.ranks_above(site) and overlap(patch.ground(), site.ground(), side))
   }
 }
 
 // The list is full of better patches.
-pub spec fn is_crowded_out(site: Patch, list: [Patch], count: Int) -> Bool {
-  list.size == count and every patch in list { ranks_above(patch, site) }
+pub spec fn is_crowded_out<T: Site>(site: T, list: [T], count: Int) -> Bool {
+  list.size == count and every patch in list { patch.ranks_above(site) }
 }
 
 // It would do by itself. It's level, gets some sun and has no missing or excluded cell, and its
@@ -125,23 +143,18 @@ fn site_at(x: Int, y: Int, square: Summary, survey: ProofOnly<Survey>, request: 
   Patch { x, y, total_minutes: square.minutes, relief, is_uncertain: square.has_uncertain }
 }
 
-fn is_better(a: Patch, b: Patch) -> Bool {
-  claim result == ranks_above(a, b)
-
-  (b.total_minutes, a.is_uncertain, a.relief, a.y, a.x)
-    < (a.total_minutes, b.is_uncertain, b.relief, b.y, b.x)
-}
+fn is_better<T: Site>(a: T, b: T) -> Bool { a.is_better(b) }
 
 // Takes the best candidates whose ground is free.
-pub fn choose(
-  take candidates: List<Patch>,
+pub fn choose<T: Site>(
+  take candidates: List<T>,
   width: Side,
   height: Side,
   request: Request,
-) -> List<Patch> {
+) -> List<T> {
   spec sites = old candidates
   proved require request.side >= 1, request.count >= 0
-  proved require every site in candidates { is_on_map(site, request.side, width, height) }
+  proved require every site in candidates { is_on_map(site.ground(), request.side, width, height) }
   claim result.size <= request.count and are_apart(result, request.side) and are_ranked(result)
   claim every patch in result { sites.has(patch) }
   claim every site in sites {
@@ -151,7 +164,7 @@ pub fn choose(
   side = request.side
   var queue = Heap.of(candidates, is_better)
   var taken = List.filled(width * height, false)
-  var chosen = List<Patch>()
+  var chosen = List<T>()
   while chosen.size < request.count {
     invariant is_heap(queue.items(), is_better)
     invariant chosen.size <= request.count and are_apart(chosen, side) and are_ranked(chosen)
@@ -168,9 +181,9 @@ pub fn choose(
     }
 
     patch = queue.pop(is_better) else break
-    proof corners_show_overlap(taken, chosen, patch, side, width, height)
-    if is_free(taken, width, patch, side) {
-      occupy(edit taken, width, patch, side)
+    proof corners_show_overlap(taken, chosen, patch.ground(), side, width, height)
+    if is_free(taken, width, patch.ground(), side) {
+      occupy(edit taken, width, patch.ground(), side)
       chosen.push(patch)
     }
   }
@@ -185,9 +198,9 @@ spec fn covers(patch: Patch, side: Int, width: Int, cell: Int) -> Bool {
     and patch.y <= cell / width < patch.y + side
 }
 
-spec fn is_ground_of(taken: [Bool], patches: [Patch], side: Int, width: Int) -> Bool {
+spec fn is_ground_of<T: Site>(taken: [Bool], patches: [T], side: Int, width: Int) -> Bool {
   every cell, is_taken in taken {
-    is_taken == any patch in patches { covers(patch, side, width, cell) }
+    is_taken == any patch in patches { covers(patch.ground(), side, width, cell) }
   }
 }
 
@@ -199,9 +212,9 @@ spec fn has_free_corners(taken: [Bool], width: Int, patch: Patch, side: Int) -> 
 }
 
 // Squares of one size can't overlap without covering a corner.
-proof fn corners_show_overlap(
+proof fn corners_show_overlap<T: Site>(
   taken: [Bool],
-  chosen: [Patch],
+  chosen: [T],
   patch: Patch,
   side: Int,
   width: Int,
@@ -210,7 +223,7 @@ proof fn corners_show_overlap(
   require side >= 1, is_on_map(patch, side, width, height)
   require taken.size == width * height, is_ground_of(taken, chosen, side, width)
   claim has_free_corners(taken, width, patch, side)
-    == every other in chosen { not overlap(other, patch, side) }
+    == every other in chosen { not overlap(other.ground(), patch, side) }
 }
 
 spec fn fits(patch: Patch, side: Int, width: Int, grid: [Bool]) -> Bool {
