@@ -7,6 +7,7 @@ import ./src/patches { Patch, Request, are_apart, are_ranked, avoids, is_on_map,
 import ./src/problem { Problem }
 import ./src/sunlight { Sun, credit, is_in_doubt, is_valid_table }
 import ./src/sure { sure_credit }
+import ./src/sure_patches { SurePatch, is_sure_site }
 import ./src/survey { Survey }
 
 // A panic would abort the mapping tool, so every index and sum has to be proved safe.
@@ -110,18 +111,77 @@ export fn rank_patches(survey: Survey, request: Request) -> List<Patch> fails Pr
   claim succeeds
     == (survey.is_valid() and side >= 2 and request.max_relief >= 0 and request.count >= 0)
 
-  if survey.terrain.problem() is some(problem) { fail problem }
-  cells = survey.terrain.elevations.size
-  if survey.minutes.size != cells
-      or survey.uncertain.size != cells
-      or survey.excluded.size != cells {
-    fail :wrong_grid_size
-  }
-
-  if request.side < 2 or request.max_relief < 0 or request.count < 0 { fail :bad_request }
+  if survey.problem() is some(problem) { fail problem }
+  if not request.is_valid() { fail :bad_request }
 
   patches.choose(
     patches.candidates(survey, request),
+    survey.terrain.width,
+    survey.terrain.height,
+    request,
+  )
+}
+
+// Suggests patches as `rank_patches` does, but by the grid that `fill_sure_minutes` wrote. Every
+// cell of a patch has at least `least` sure minutes, which may be 0. The best patch has the most
+// sure minutes, and a tie goes by the order of `rank_patches`.
+export fn rank_sure_patches(
+  survey: Survey,
+  request: Request,
+  sure_minutes: [u16],
+  least: Int,
+) -> List<SurePatch> fails Problem {
+  spec side = request.side
+  spec width = survey.terrain.width
+
+  // Every patch is on the map, and none of its cells is excluded.
+  claim if succeeds {
+    every site in result {
+      is_on_map(site.patch, side, width, survey.terrain.height)
+        and avoids(site.patch, side, width, survey.excluded)
+    }
+  }
+
+  // Each would do for `rank_patches`, has no cell below the least, and has the right sure total.
+  claim if succeeds {
+    every site in result { is_sure_site(site, survey, request, sure_minutes, least) }
+  }
+
+  // No two patches overlap.
+  claim if succeeds { are_apart(result, side) }
+  claim if succeeds { result.size <= request.count }
+
+  // They come best first. A site is left out only if it overlaps a better one that's in the list,
+  // or if the list is full of better ones.
+  claim if succeeds { are_ranked(result) }
+  claim if succeeds {
+    every site: SurePatch {
+      if is_sure_site(site, survey, request, sure_minutes, least) {
+        patches.is_accounted_for(site, result, side)
+          or patches.is_crowded_out(site, result, request.count)
+      }
+    }
+  }
+
+  // Only bad input is refused.
+  claim succeeds
+    == (survey.is_valid()
+      and side >= 2
+      and request.max_relief >= 0
+      and request.count >= 0
+      and least >= 0
+      and sure_minutes.size == survey.minutes.size
+      and every cell, total in sure_minutes { total <= survey.minutes[cell] })
+
+  if survey.problem() is some(problem) { fail problem }
+  if sure_minutes.size != survey.minutes.size { fail :wrong_grid_size }
+  if not request.is_valid() or least < 0 { fail :bad_request }
+  for cell, total in sure_minutes {
+    if total > survey.minutes[cell] { fail :too_many_sure_minutes }
+  }
+
+  patches.choose(
+    sure_patches.candidates(survey, request, sure_minutes, least),
     survey.terrain.width,
     survey.terrain.height,
     request,

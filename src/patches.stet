@@ -15,6 +15,8 @@ pub data Request {
   count: Int,
 }
 
+pub fn Request.is_valid(self) -> Bool { @side >= 2 and @max_relief >= 0 and @count >= 0 }
+
 pub data Patch {
   // The column and the row of its northwest cell.
   x: Int,
@@ -130,7 +132,13 @@ pub fn candidates(survey: Survey, request: Request) -> List<Patch> {
   found
 }
 
-fn site_at(x: Int, y: Int, square: Summary, survey: ProofOnly<Survey>, request: Request) -> Patch? {
+pub fn site_at(
+  x: Int,
+  y: Int,
+  square: Summary,
+  survey: ProofOnly<Survey>,
+  request: Request,
+) -> Patch? {
   proved require 0 <= x <= survey.terrain.width - request.side,
     0 <= y <= survey.terrain.height - request.side
   proved require survey.area(x, y, request.side, request.side).has_summary(square)

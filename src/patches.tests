@@ -1,6 +1,7 @@
 import random
-import /sunhours { rank_patches }
+import /sunhours { rank_patches, rank_sure_patches }
 import ./samples { Sample, terrain_of }
+import ./sure_patches { SurePatch }
 import ./terrain { missing }
 
 // A map that owns its grids, so that a test can change them.
@@ -86,12 +87,72 @@ test "a bad request or a grid of the wrong size is refused" {
   expect Field { ..field, excluded: [] }.ranked() fails :wrong_grid_size
 }
 
+fn Field.surely_ranked(self, sure: [u16], least: Int, request: Request = usual) -> List<SurePatch> {
+  terrain = terrain_of(@width, @elevations)
+  survey = Survey { terrain, minutes: @minutes, uncertain: @uncertain, excluded: @excluded }
+  rank_sure_patches(survey, request, sure, least)
+}
+
+// Returns four squares with excluded columns between them, and their sure minutes.
+fn four_squares() -> (Field, List<u16>) {
+  sure: List<u16> = [0, 0, 0, 70, 70, 0, 50, 90, 0, 75, 75]
+  marks: List<u8> = [1, 1, 0, 0, 0, 0, 1, 0, 0, 1, 1]
+  gaps: List<u8> = [0, 0, 1, 0, 0, 1, 0, 0, 1, 0, 0]
+  field = strip([100, 100, 0, 70, 70, 0, 90, 90, 0, 80, 80])
+  (Field { ..field, uncertain: marks + marks, excluded: gaps + gaps }, sure + sure)
+}
+
+const five_flat = Request { side: 2, max_relief: 0, count: 5 }
+
+fn flat_site(x: Int, sure_minutes: Int, total_minutes: Int, is_uncertain: Bool) -> SurePatch {
+  SurePatch { patch: Patch { x, y: 0, total_minutes, relief: 0, is_uncertain }, sure_minutes }
+}
+
+test "the most sure minutes come first, and a tie goes to the sunnier patch" {
+  (field, sure) = four_squares()
+  expect field.surely_ranked(sure, 0, five_flat) == [
+    flat_site(9, 300, 320, true),
+    flat_site(6, 280, 360, true),
+    flat_site(3, 280, 280, false),
+    flat_site(0, 0, 400, true),
+  ]
+
+  expect field.ranked_columns(five_flat) == [0, 6, 9, 3]
+}
+
+fn columns_with(least: Int, count: Int = 5) -> List<Int> {
+  (field, sure) = four_squares()
+  field.surely_ranked(sure, least, Request { ..five_flat, count }).map(site => site.patch.x)
+}
+
+test "one cell below the least rules a patch out, and leaves its place to another" {
+  expect columns_with(1) == [9, 6, 3]
+  expect columns_with(70, count: each(5, 2)) == [9, 3]
+  expect columns_with(71) == [9]
+  expect columns_with(each(76, 65_536, Int.max_value())) == []
+}
+
+test "a negative least or a bad sure grid is refused, as is all that the other ranking refuses" {
+  (field, sure) = four_squares()
+  var too_sure = copy sure
+  too_sure[2] = 1
+  expect field.surely_ranked(sure, -1) fails :bad_request
+  expect field.surely_ranked(sure[..21], each(0, -1)) fails :wrong_grid_size
+  expect field.surely_ranked(too_sure, 0, Request {
+    ..usual,
+    side: each(2, 3),
+  }) fails :too_many_sure_minutes
+
+  expect field.surely_ranked(too_sure, 0, Request { ..usual, side: 1 }) fails :bad_request
+  expect Field { ..field, excluded: [] }.surely_ranked(sure, 0) fails :wrong_grid_size
+}
+
 // The plain version looks at every cell of every square, each time that it wants another patch.
-fn Field.plainly_ranked(self, request: Request) -> List<Patch> {
+fn Field.plainly_ranked(self, request: Request, sure: [u16], least: Int) -> List<SurePatch> {
   side = request.side
-  var chosen = List<Patch>(), used = Set<Int>()
+  var chosen = List<SurePatch>(), used = Set<Int>()
   while chosen.size < request.count {
-    var options = List<(Patch, List<Int>)>()
+    var options = List<(SurePatch, List<Int>)>()
     for y in 0..=@elevations.size / @width - side {
       for x in 0..=@width - side {
         cells = List.filled_by(side * side, i => (y + i / side) * @width + x + i % side)
@@ -103,13 +164,17 @@ fn Field.plainly_ranked(self, request: Request) -> List<Patch> {
         relief = u32(heights[heights.size - 1] - heights[0])
         total_minutes = cells.sum(c => Int(@minutes[c]))
         is_uncertain = cells.any(c => @uncertain[c] != 0)
-        if relief <= request.max_relief and total_minutes > 0 {
-          options.push((Patch { x, y, total_minutes, relief, is_uncertain }, cells))
+        if relief <= request.max_relief and total_minutes > 0 and cells.all(c => sure[c] >= least) {
+          patch = Patch { x, y, total_minutes, relief, is_uncertain }
+          options.push((SurePatch { patch, sure_minutes: cells.sum(c => Int(sure[c])) }, cells))
         }
       }
     }
 
-    options.sort_by(((patch, _)) => (-patch.total_minutes, Int(patch.is_uncertain), patch.relief))
+    options.sort_by(((SurePatch { patch, sure_minutes }, _)) => {
+      (-sure_minutes, -patch.total_minutes, Int(patch.is_uncertain), patch.relief)
+    })
+
     (best, cells) = options.first() else break
     chosen.push(best)
     used.extend(cells)
@@ -118,7 +183,7 @@ fn Field.plainly_ranked(self, request: Request) -> List<Patch> {
   chosen
 }
 
-test "the ranking is what searching every square gives" (sample: Sample) {
+test "each ranking is what searching every square gives" (sample: Sample) {
   var rng = random.new(u64(sample.seed) + 1)
   cells = sample.width * sample.height
   field = Field {
@@ -129,10 +194,19 @@ test "the ranking is what searching every square gives" (sample: Sample) {
     excluded: List.filled_by(cells, _ => u8(rng.below(20) / 19)),
   }
 
+  none_sure = List.filled(cells, u16(0))
+  sunny = Field { ..field, minutes: field.minutes.map(minutes => max(minutes, 65_534)) }
+  sure = List.filled_by(cells, _ => u16(65_534 - rng.below(20) / 9))
   for side in 2..=4 {
     for max_relief in [500, 3000, Int.max_value()] {
       request = Request { side, max_relief, count: 1 + rng.below(30) }
-      expect field.ranked(request) == field.plainly_ranked(request)
+      expect field.ranked(request)
+        == field.plainly_ranked(request, none_sure, 0).map(site => site.patch)
+      expect field.surely_ranked(none_sure, 0, request).map(site => site.patch)
+        == field.ranked(request)
+
+      least = 65_532 + rng.below(3)
+      expect sunny.surely_ranked(sure, least, request) == sunny.plainly_ranked(request, sure, least)
     }
   }
 }

@@ -14,5 +14,8 @@ pub type Problem =
   | bad_sun(Int)
   // The sun table's minutes add up to more than `max_minutes`.
   | too_many_minutes
-  // A patch's side is below 2, or its greatest relief or the number wanted is negative.
+  // A patch's side is below 2, or its greatest relief, its least sure minutes or the number wanted
+  // is negative.
   | bad_request
+  // A cell has more sure minutes than minutes.
+  | too_many_sure_minutes

@@ -1,5 +1,6 @@
 // The grids that sites are chosen from, and what they say about a rectangle of cells.
 
+import ./problem { Problem }
 import ./squares { Summary }
 import ./terrain { Terrain, missing }
 
@@ -19,6 +20,18 @@ pub spec fn Survey.is_valid(self) -> Bool {
     and @minutes.size == cells
     and @uncertain.size == cells
     and @excluded.size == cells
+}
+
+pub fn Survey.problem(self) -> Problem? {
+  claim (result is none) == @is_valid()
+
+  if @terrain.problem() is some(problem) { return problem }
+  cells = @terrain.elevations.size
+  if @minutes.size != cells or @uncertain.size != cells or @excluded.size != cells {
+    return :wrong_grid_size
+  }
+
+  none
 }
 
 spec fn Survey.minutes_at(self, x: Int, y: Int) -> Int {
@@ -44,6 +57,13 @@ pub spec fn Area.minutes(self) -> Int { range_list(@north, @south).sum(y => @min
 
 spec fn Area.minutes_in_row(self, y: Int) -> Int {
   range_list(@west, @east).sum(x => @survey.minutes_at(x, y))
+}
+
+// Each of its cells has at least that many minutes.
+pub spec fn Area.has_throughout(self, least: Int) -> Bool {
+  every y in @north..@south {
+    every x in @west..@east { @survey.minutes_at(x, y) >= least }
+  }
 }
 
 pub spec fn Area.has_uncertain(self) -> Bool {

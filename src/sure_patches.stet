@@ -1,0 +1,73 @@
+// Ranks patches by their sure minutes.
+
+import ./patches { Patch, Request, Site, is_site }
+import ./survey { Strips, Survey }
+import ./terrain { Terrain }
+
+pub data SurePatch {
+  patch: Patch,
+  // The sure minutes of all its cells, added up.
+  sure_minutes: Int,
+}
+
+pub SurePatch is Site {
+  fn ground(self) -> Patch { @patch }
+
+  fn is_better(self, other: SurePatch) -> Bool {
+    claim result == @ranks_above(other)
+
+    @sure_minutes > other.sure_minutes
+      or (@sure_minutes == other.sure_minutes and @patch.is_better(other.patch))
+  }
+
+  spec fn ranks_above(self, other: SurePatch) -> Bool {
+    if @sure_minutes != other.sure_minutes { return @sure_minutes > other.sure_minutes }
+    @patch.ranks_above(other.patch)
+  }
+}
+
+// Its patch would do by itself, each of its cells has at least `least` sure minutes, and its sure
+// total is theirs.
+pub spec fn is_sure_site(
+  site: SurePatch,
+  survey: Survey,
+  request: Request,
+  sure: [u16],
+  least: Int,
+) -> Bool {
+  opaque
+  area =
+    Survey { ..survey, minutes: sure }.area(site.patch.x, site.patch.y, request.side, request.side)
+  is_site(site.patch, survey, request)
+    and area.has_throughout(least)
+    and site.sure_minutes == area.minutes()
+}
+
+// Returns every square that would do by itself.
+pub fn candidates(survey: Survey, request: Request, sure: [u16], least: Int) -> List<SurePatch> {
+  proved require survey.is_valid(), request.side >= 1, sure.size == survey.minutes.size
+  claim every site: SurePatch {
+    result.has(site) == is_sure_site(site, survey, request, sure, least)
+  }
+
+  Terrain { width, height, .. } = survey.terrain
+  if request.side > min(width, height) { return [] }
+
+  // The sure minutes get a survey of their own, since a wider Summary would cost the other ranking
+  // time and memory.
+  below_least = sure.map(minutes => u8(Int(minutes < least)))
+  sure_strips = Strips.new(Survey { ..survey, minutes: sure, excluded: below_least }, request.side)
+  strips = Strips.new(survey, request.side)
+  var found = List<SurePatch>()
+  for x in 0..width - request.side + 1 {
+    sure_squares = sure_strips.squares_at(x)
+    for y, square in strips.squares_at(x) {
+      if sure_squares[y].has_unusable { continue }
+      if patches.site_at(x, y, square, proof_only(survey), request) is some(patch) {
+        found.push(SurePatch { patch, sure_minutes: sure_squares[y].minutes })
+      }
+    }
+  }
+
+  found
+}
