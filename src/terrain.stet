@@ -40,3 +40,16 @@ pub fn Terrain.problem(self) -> Problem? {
   if @elevations.size != @width * @height { return :wrong_grid_size }
   none
 }
+
+// Returns the index of the cell in column x and row y, or none if that's off the map.
+pub fn Terrain.cell_at(self, x: Int, y: Int) -> Int? {
+  proved require @is_valid()
+
+  if 0 <= x < @width and 0 <= y < @height { y * @width + x } else { none }
+}
+
+pub fn Terrain.has_hole_at(self, x: Int, y: Int) -> Bool {
+  proved require @is_valid()
+
+  @cell_at(x, y) is some(cell) and @elevations[cell] == missing
+}
