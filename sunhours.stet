@@ -52,7 +52,8 @@ export fn fill_sunlight(horizons: Horizons, suns: [Sun], edit minutes: [u16], ed
 }
 
 // Fills a grid of the map's size with the minutes that unknown ground can't take away. A row of the
-// table is sure for a cell if `fill_sunlight` counts it, and it alone wouldn't mark the cell.
+// table is sure for a cell if `fill_sunlight` counts it, and either it alone wouldn't mark the
+// cell, or its sun clears the ceiling that was given to `Horizons.with_ceiling`.
 export fn fill_sure_minutes(horizons: Horizons, suns: [Sun], edit sure_minutes: [u16])
     fails Problem {
   // A cell gets exactly the minutes of the rows that are sure for it.

@@ -5,12 +5,24 @@
 // is made of two others, which start one step along each of its sides. So if the map is walked away
 // from the edges that it looks toward, each cell only has to look at its own tip.
 
-import ./compass { Step }
+import ./compass { DirectionCount, Step }
 import ./terrain { Terrain, max_side, missing }
 
 // The sight lines on each side of a sun, and the wedge between them. For a sun that stands on a
 // swept direction, both sides are that one.
 pub data Fan { left: Step, right: Step }
+
+pub fn on_line(direction: Size, count: DirectionCount) -> Fan {
+  require direction < count
+
+  Fan { left: compass.step_of(direction, count), right: compass.step_of(direction, count) }
+}
+
+pub fn in_wedge(direction: Size, count: DirectionCount) -> Fan {
+  require direction < count
+
+  Fan { left: compass.step_of(direction, count), right: compass.step_after(direction, count) }
+}
 
 type Nearby = Int where -200 <= it <= 200
 

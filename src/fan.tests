@@ -1,4 +1,4 @@
-import ./compass { DirectionCount, max_directions }
+import ./compass { max_directions }
 import ./samples { Landscape, terrain_of }
 import ./sweep
 
@@ -30,10 +30,8 @@ fn expect_plain_paces(fan: Fan, width: Int, elevations: [i32]) {
 }
 
 fn expect_plain_fans(direction: Size, count: DirectionCount, width: Int, elevations: [i32]) {
-  left = compass.step_of(direction, count)
-  for right in [left, compass.step_after(direction, count)] {
-    expect_plain_paces(Fan { left, right }, width, elevations)
-  }
+  expect_plain_paces(on_line(direction, count), width, elevations)
+  expect_plain_paces(in_wedge(direction, count), width, elevations)
 }
 
 test "the nearest hole is the nearest of those that mark the cell, in every direction" {

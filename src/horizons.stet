@@ -1,23 +1,34 @@
 // The horizons of a whole map, which are swept once and then serve for any day's sun.
 
 import parallel
+import ./ceiling { angles_in, is_too_low }
 import ./compass { Azimuths, DirectionCount }
+import ./fan
 import ./problem { Problem }
 import ./sight { Sight }
 import ./sweep { Horizon, Packed }
 import ./terrain { Side, Terrain }
 
-// Every cell's horizon in every direction. It takes two bytes for each, and doesn't refer to the
-// terrain that it came from.
+// Every cell's horizon in every direction. It takes two bytes for each, or six with a ceiling, and
+// doesn't refer to the terrain that it came from.
 pub type Horizons {
   pub readonly width: Side,
   pub readonly height: Side,
   pub readonly azimuths: Azimuths,
-  pub readonly grids: List<List<Packed>>,  // One for each direction.
+  pub readonly grids: List<List<Packed>>,      // One for each direction.
+  pub readonly ceilings: List<CeilingAngles>,  // The same, or empty if there's no ceiling.
 }
   claim DirectionCount.of(@azimuths.size) is not none
   claim @grids.size == @azimuths.size
   claim every grid in @grids { grid.size == @width * @height }
+  claim @ceilings.is_empty() or @ceilings.size == @azimuths.size
+  claim every angles in @ceilings {
+    angles.on_line.size == @width * @height and angles.in_wedge.size == @width * @height
+  }
+
+// What a sun has to be above to clear the ceiling, from each cell. One grid is for a sun that
+// stands on a direction, and the other for a sun between that and the next.
+pub data CeilingAngles { on_line: List<u16>, in_wedge: List<u16> }
 
 // Sweeps the terrain in `directions` directions, which is a multiple of 8. Direction 0 is north,
 // and the others follow clockwise.
@@ -38,10 +49,7 @@ export fn Horizons.new(terrain: Terrain, directions: Int, edge_margin: Int) -> H
   claim succeeds
     == (terrain.is_valid() and 8 <= directions <= 360 and directions % 8 == 0 and edge_margin >= 0)
 
-  if terrain.problem() is some(problem) { fail problem }
-  count = DirectionCount.of(directions) else fail :bad_direction_count
-  if edge_margin < 0 { fail :bad_edge_margin }
-
+  count = checked_count(terrain, directions, edge_margin)
   prove every i in 0..count {
     compass.step_of(i, count).turn_to(compass.step_after(i, count)) > 0
   } by {
@@ -61,7 +69,37 @@ export fn Horizons.new(terrain: Terrain, directions: Int, edge_margin: Int) -> H
         edge_margin,
       ),
     ),
+    ceilings: [],
   }
+}
+
+// Sweeps as `new` does, given an elevation in millimeters that no unknown ground exceeds, in a hole
+// or beyond the map within the margin. That changes no horizon, minute or mark, but lets
+// `fill_sure_minutes` count a sun that's too high for such ground to hide.
+export fn Horizons.with_ceiling(
+  terrain: Terrain,
+  directions: Int,
+  edge_margin: Int,
+  ceiling: i32,
+) -> Horizons fails Problem {
+  count = checked_count(terrain, directions, edge_margin)
+  if is_too_low(terrain, edge_margin, ceiling) { fail :ceiling_too_low }
+
+  ceilings = parallel.filled_by(count, i => CeilingAngles {
+    on_line: angles_in(terrain, fan.on_line(i, count), edge_margin, ceiling),
+    in_wedge: angles_in(terrain, fan.in_wedge(i, count), edge_margin, ceiling),
+  })
+
+  Horizons { ..Horizons.new(terrain, directions, edge_margin), ceilings }
+}
+
+// Returns the number of directions, unless something is wrong with what's to be swept.
+fn checked_count(terrain: Terrain, directions: Int, edge_margin: Int) -> DirectionCount
+    fails Problem {
+  if terrain.problem() is some(problem) { fail problem }
+  count = DirectionCount.of(directions) else fail :bad_direction_count
+  if edge_margin < 0 { fail :bad_edge_margin }
+  count
 }
 
 // Returns where a direction points, in hundredths of a degree clockwise from north, or none if

@@ -19,3 +19,6 @@ pub type Problem =
   | bad_request
   // A cell has more sure minutes than minutes.
   | too_many_sure_minutes
+  // The ceiling is below a known cell that shares a side with a missing one, or, if the edge margin
+  // is above 0, below a known cell on the map's edge.
+  | ceiling_too_low

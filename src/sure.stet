@@ -1,14 +1,35 @@
 // Totals the minutes of each cell's sunlight that unknown ground can't take away.
 
 import parallel
-import ./compass
+import ./angles { right_angle }
+import ./compass { Flanks, is_in_wedge }
 import ./horizons { Horizons }
 import ./sunlight { Sun, is_in_doubt, is_lit, is_valid_table, max_minutes, tile_size }
 import ./sweep { Packed }
 
+// There's a ceiling, and the sun is above the cell's angle to it, on the line or in the wedge where
+// the sun stands.
+pub spec fn clears_ceiling(horizons: Horizons, cell: Int, sun: Sun) -> Bool {
+  opaque
+
+  require 0 <= cell < horizons.width * horizons.height
+
+  any direction, angles in horizons.ceilings {
+    (horizons.azimuths[direction] == sun.azimuth.floor_mod(36_000)
+        and sun.altitude > angles.on_line[cell])
+      or (is_in_wedge(horizons.azimuths, direction, sun.azimuth)
+        and sun.altitude > angles.in_wedge[cell])
+  }
+}
+
+pub spec fn is_sure(horizons: Horizons, cell: Int, sun: Sun) -> Bool {
+  is_lit(horizons, cell, sun)
+    and (not is_in_doubt(horizons, cell, sun) or clears_ceiling(horizons, cell, sun))
+}
+
 // The sure minutes that one row of the table gives a cell.
 pub spec fn sure_credit(horizons: Horizons, cell: Int, sun: Sun) -> Int {
-  if is_lit(horizons, cell, sun) and not is_in_doubt(horizons, cell, sun) { sun.minutes } else { 0 }
+  if is_sure(horizons, cell, sun) { sun.minutes } else { 0 }
 }
 
 pub fn fill(horizons: Horizons, suns: [Sun], edit minutes: [u16]) {
@@ -21,6 +42,7 @@ pub fn fill(horizons: Horizons, suns: [Sun], edit minutes: [u16]) {
 
 fn fill_tile(horizons: Horizons, suns: [Sun], start: Size, edit minutes: [u16]) {
   proved require is_valid_table(suns), start + minutes.size <= horizons.width * horizons.height
+  proved require minutes.size <= tile_size
   claim every i, total in minutes {
     total == suns.sum(sun => sure_credit(horizons, start + i, sun))
   }
@@ -34,7 +56,22 @@ fn fill_tile(horizons: Horizons, suns: [Sun], start: Size, edit minutes: [u16]) 
     before = horizons.grids[flanks.before][start..end]
     after = horizons.grids[flanks.after][start..end]
     is_between = flanks.before != flanks.after
-    add_sun(u16(sun.altitude), u16(sun.minutes), is_between, before, after, edit minutes)
+    ceiling = ceiling_toward(horizons, flanks, start, end)
+    add_sun(u16(sun.altitude), u16(sun.minutes), is_between, before, after, ceiling, edit minutes)
+  }
+}
+
+// With no ceiling, unknown ground could reach overhead from every cell of a tile.
+const no_ceiling = [u16(right_angle); tile_size]
+
+fn ceiling_toward(horizons: Horizons, flanks: Flanks, start: Size, end: Size) -> [u16] {
+  proved require start <= end <= horizons.width * horizons.height, end - start <= tile_size
+
+  angles = horizons.ceilings.get(flanks.before) else return no_ceiling[..end - start]
+  if flanks.before == flanks.after {
+    angles.on_line[start..end]
+  } else {
+    angles.in_wedge[start..end]
   }
 }
 
@@ -44,13 +81,15 @@ simd fn add_sun(
   is_between: Bool,
   before: [Packed],
   after: [Packed],
+  ceiling: [u16],
   edit minutes: [u16],
 ) {
-  require before.size == minutes.size, after.size == minutes.size
+  require before.size == minutes.size, after.size == minutes.size, ceiling.size == minutes.size
   proved require every total in minutes { total + duration <= max_minutes }
 
   for i in 0..minutes.size {
     horizon = sweep.merged(before[i], after[i], is_between)
-    minutes[i] += if altitude > horizon.angle and not horizon.is_uncertain { duration } else { 0 }
+    highest = if horizon.is_uncertain { max(horizon.angle, ceiling[i]) } else { horizon.angle }
+    minutes[i] += if altitude > highest { duration } else { 0 }
   }
 }

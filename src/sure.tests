@@ -8,6 +8,7 @@ data Land {
   cell_size: Int = 10_000,
   directions: Int = 8,
   margin: Int = 0,
+  ceiling: i32? = none,
 }
 
 fn level_land(width: Int, height: Int, holes: [(Int, Int)]) -> Land {
@@ -19,8 +20,11 @@ fn level_land(width: Int, height: Int, holes: [(Int, Int)]) -> Land {
 fn Land.swept(self) -> Horizons {
   height = @elevations.size / @width
   terrain = Terrain { width: @width, height, cell_size: @cell_size, elevations: @elevations }
-  Horizons.new(terrain, @directions, @margin)
+  ceiling = @ceiling else return Horizons.new(terrain, @directions, @margin)
+  Horizons.with_ceiling(terrain, @directions, @margin, ceiling)
 }
+
+fn Land.under(self, ceiling: i32) -> Land { Land { ..self, ceiling } }
 
 data Totals { minutes: Int, sure: Int, is_marked: Bool }
 
@@ -64,7 +68,7 @@ test "a marked cell is still sure of the suns that don't mark it" {
 }
 
 test "a hole between two sight lines leaves a sun on either of them sure" {
-  land = Land { ..level_land(41, 41, [(21, 21), (22, 40)]), directions: 64 }
+  land = wide_land([(21, 21), (22, 40)])
   expect land.day_at(20, 0, pair(17_714)) == marked(60, 0)
   for azimuth in [17_287, 18_000] { expect land.day_at(20, 0, pair(azimuth)) == certain(60) }
 }
@@ -73,6 +77,46 @@ test "a sun isn't sure if its line leaves the map within the margin" {
   land = Land { ..level_land(11, 11, []), margin: 100_000 }
   for (x, y) in [(6, 5), (5, 5), (4, 4)] { expect land.day_at(x, y, pair(13_500)) == marked(60, 0) }
   expect land.day_at(2, 2, pair(13_500)) == certain(60)
+}
+
+test "a sun is sure if it's above the ceiling at the hole, which is overhead for a neighbor" {
+  (ceiling, far, near) = each((100_000, 120, 80), (1, 150, 80), (0, 150, 150))
+  day = day_of(level_land(1, 12, [(0, 11)]).under(i32(ceiling)).swept(), south_and_north())
+  expect [day[0], day[10], day[11]] == [marked(150, far), marked(150, near), marked(0, 0)]
+}
+
+test "the ceiling is seen from the cell's own ground, and a ridge still hides the sun" {
+  var land = level_land(1, 12, [(0, 11)])
+  land.elevations[0] = 20_000
+  land.elevations[2] = 40_000
+  expect land.under(each(10_000, 120_000)).day_at(0, 0, south_and_north()) == marked(120, 120)
+  expect land.under(120_001).day_at(0, 0, south_and_north()) == marked(120, 80)
+  expect land.day_at(0, 0, south_and_north()) == marked(120, 80)
+}
+
+fn wide_land(holes: [(Int, Int)]) -> Land { Land { ..level_land(41, 41, holes), directions: 64 } }
+
+test "between two sight lines, the nearest hole counts, of those that mark the cell" {
+  suns = pair(17_714)
+  expect wide_land([(22, 40)]).under(390_000).day_at(20, 0, suns) == marked(60, 40)
+  expect wide_land([(22, 40), (19, 5)]).under(390_000).day_at(20, 0, suns) == marked(60, 40)
+
+  land = wide_land([(21, 21), (22, 40)])
+  expect land.under(390_000).day_at(20, 0, suns) == marked(60, 0)
+  expect land.under(200_000).day_at(20, 0, suns) == marked(60, 40)
+  for azimuth in [17_287, 18_000] {
+    expect land.under(390_000).day_at(20, 0, pair(azimuth)) == certain(60)
+  }
+}
+
+test "the ceiling stands where a line leaves the map, or at a nearer hole that it grazes" {
+  land = Land { ..level_land(11, 11, []), margin: 100_000, ceiling: 50_000 }
+  expect [(6, 5), (5, 5), (4, 4), (2, 2)].map(((x, y)) => land.day_at(x, y, pair(13_500)))
+    == [marked(60, 0), marked(60, 40), marked(60, 60), certain(60)]
+
+  holed = Land { ..level_land(11, 11, [(8, 7)]), margin: 100_000 }
+  expect holed.under(50_000).day_at(5, 5, pair(13_500)) == marked(60, 0)
+  expect holed.under(20_000).day_at(5, 5, pair(13_500)) == marked(60, 40)
 }
 
 test "night and an empty table give nothing, and the longest table may all be sure" {
