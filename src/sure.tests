@@ -1,4 +1,8 @@
+import random
 import /sunhours { fill_sunlight, fill_sure_minutes }
+import ./ceiling { is_too_low }
+import ./compass { DirectionCount, Step }
+import ./samples { Landscape }
 import ./terrain { Terrain, missing }
 
 // A map that owns its ground, with what it's swept by.
@@ -135,4 +139,134 @@ test "a bad grid or table is refused as it is for minutes, and nothing is writte
   expect fill_sure_minutes(horizons, bad, edit grid) fails :bad_sun(2)
   expect fill_sure_minutes(horizons, long, edit grid) fails :too_many_minutes
   expect grid == [7] and too_large == [7, 7]
+}
+
+// The plain version works from the rules' own words, for one cell and one sun at a time.
+fn Land.is_plainly_sure(self, horizons: Horizons, cell: Int, sun: Sun) -> Bool {
+  (x, y) = (cell % @width, cell / @width)
+  flanks = [-1, 1].map(way => {
+    horizons.azimuths.find_min_by(each => (way * (each - sun.azimuth)).floor_mod(36_000))
+      else panic("there are directions")
+  })
+
+  seen = flanks.filter_map(direction => horizons.at(x, y, direction))
+  if seen.any(horizon => sun.altitude <= horizon.angle) { return false }
+
+  steps = flanks.map(direction => compass.step_of(direction, @directions))
+  var gaps = steps.filter_map(step => @plain_exit(x, y, step))
+  for hole, elevation in @elevations {
+    if elevation != missing { continue }
+
+    (east, north) = (hole % @width - x, y - hole / @width)
+    if would_mark(steps, east, north) { gaps.push(max(east.abs(), north.abs()) - 1) }
+  }
+
+  gap = gaps.min() else return true
+  ceiling = @ceiling else return false
+  rise = Int(ceiling) - @elevations[cell]
+  rise <= 0
+    or F64(sun.altitude) > (F64(rise).atan2(F64(gap * @cell_size)).to_degrees() * 100.0).ceil()
+}
+
+// A hole there is between the two lines, or one of them touches its square, or passes between its
+// center and a neighbor's.
+fn would_mark(steps: [Step], east: Int, north: Int) -> Bool {
+  asides = steps.map(step => east * step.north - north * step.east)
+  for i, step in steps {
+    touches = 2 * asides[i].abs() <= step.east.abs() + step.north.abs()
+    passes = asides[i].abs() < step.east.abs() or asides[i].abs() < step.north.abs()
+    if east * step.east + north * step.north > 0 and (touches or passes) { return true }
+  }
+
+  asides[0] > 0 and asides[1] < 0
+}
+
+// Walks a line off the map, and returns the columns or rows that took, if they're within the
+// margin.
+fn Land.plain_exit(self, x: Int, y: Int, step: Step) -> Int? {
+  parts = max(step.east.abs(), step.north.abs())
+  var advanced = 0
+  while 0 <= x * parts + (advanced + 1) * step.east <= (@width - 1) * parts
+      and 0 <= y * parts - (advanced + 1) * step.north <= (@elevations.size / @width - 1) * parts {
+    advanced += 1
+  }
+
+  squared = (advanced * @cell_size).pow(2) * (step.east.pow(2) + step.north.pow(2))
+  if squared < (@margin * parts).pow(2) { advanced } else { none }
+}
+
+fn Land.expect_plain_day(self, suns: [Sun]) {
+  horizons = @swept()
+  unbounded = Land { ..self, ceiling: none }.swept()
+  expect horizons.grids == unbounded.grids
+
+  usual = day_of(unbounded, suns)
+  for cell, totals in day_of(horizons, suns) {
+    sure = suns.sum(sun => if @is_plainly_sure(horizons, cell, sun) { sun.minutes } else { 0 })
+    expect totals == Totals { ..usual[cell], sure }
+    expect if totals.is_marked { sure <= totals.minutes } else { sure == totals.minutes }
+  }
+}
+
+type MapSide = Int where 1 <= it <= 20
+
+data Scene {
+  width: MapSide,
+  height: MapSide,
+  landscape: Landscape,
+  directions: DirectionCount,
+  seed: u32,
+}
+
+// Its ceiling is often the lowest that's allowed, and its compass is often coarse.
+fn Scene.land(self, edit rng: random.Rng) -> Land {
+  elevations = @landscape.elevations(@width * @height, [3, 20, 100][rng.below(3)], @seed)
+  directions = if rng.below(8) == 0 { @directions } else { 8 + @directions % 64 }
+  margin = rng.below(2) * rng.below(20) * 500
+  terrain = Terrain { width: @width, height: @height, cell_size: 1000, elevations }
+  heights = elevations.sorted()
+  lowest = heights[heights.partition_point(height => is_too_low(terrain, margin, height))]
+  ceiling = if rng.below(5) == 0 { none } else { i32.of(lowest + rng.below(2) * rng.below(9000)) }
+  Land { width: @width, elevations, cell_size: 1000, directions, margin, ceiling }
+}
+
+// Each has a bit of its own in a total, and half of them stand on swept directions.
+fn Land.random_suns(self, edit rng: random.Rng) -> List<Sun> {
+  azimuths = compass.azimuths(@directions)
+  List.filled_by(16, i => Sun {
+    azimuth: if i % 2 == 0 { azimuths[rng.below(@directions)] } else { rng.below(36_001) },
+    altitude: rng.below(9001),
+    minutes: 1 << i,
+  })
+}
+
+test "the sure minutes are what the rules give, and a ceiling changes nothing else" (scene: Scene) {
+  var rng = random.new(u64(scene.seed) + 1)
+  land = scene.land(edit rng)
+  land.expect_plain_day(land.random_suns(edit rng))
+}
+
+test "they are so on a map of several tiles, and for a sun on each side of north" {
+  elevations =
+    List.filled_by(3 * 2777, i => if i % 4100 == 0 { missing } else { i32(i * i % 1999) })
+  suns =
+    [35_999, 36_000, 0, 1].map(azimuth => Sun { azimuth, altitude: 300, minutes: 1 + azimuth % 7 })
+  Land { width: 3, elevations, ceiling: 200_000 }.expect_plain_day(suns)
+}
+
+test "filling in the holes, up to any ceiling, takes away no row that was sure" (scene: Scene) {
+  var rng = random.new(u64(scene.seed) + 1)
+  land = scene.land(edit rng)
+  suns = land.random_suns(edit rng)
+  top = land.ceiling else i32.max_value()
+  first_day = day_of(land.swept(), suns)
+
+  // The second filling is uneven, and leaves some holes open.
+  for fillings in [[top, top, top], [top, min(top, 0), missing]] {
+    elevations =
+      land.elevations.map(known => if known == missing { fillings[rng.below(3)] } else { known })
+    for cell, later in day_of(Land { ..land, elevations, ceiling: none }.swept(), suns) {
+      expect (later.minutes & first_day[cell].sure) == first_day[cell].sure
+    }
+  }
 }
