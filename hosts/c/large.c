@@ -41,6 +41,47 @@ static void test_all_patches(sunhours_Survey survey, int side) {
   sunhours_drop_PatchList(&ranked.ok);
 }
 
+// Sweeps the surveyed map again, under a ceiling that's 100 m above the ground beside its one hole.
+static void test_sure_minutes(sunhours_Survey survey, sunhours_SunSlice suns, size_t hole) {
+  size_t cells = survey.minutes.size, width = survey.terrain.width;
+  int32_t ceiling = survey.terrain.elevations.data[hole + 1] + 100000;
+  sunhours_HorizonsOrProblem swept =
+    sunhours_Horizons_with_ceiling(&survey.terrain, 32, 0, ceiling);
+  EXPECT(swept.kind == sunhours_HorizonsOrProblem_ok);
+  report_time("sweep them with a ceiling");
+
+  uint16_t *sure = zeroed(cells, sizeof *sure);
+  sunhours_NothingOrProblem filled =
+    sunhours_fill_sure_minutes(&swept.ok, suns, (sunhours_MutableU16Slice){sure, cells});
+  EXPECT(filled.kind == sunhours_NothingOrProblem_ok);
+  sunhours_drop_Horizons(&swept.ok);
+  const uint16_t *minutes = survey.minutes.data;
+  size_t marked = 0, in_doubt = 0;
+  for (size_t cell = 0; cell < cells; cell++) {
+    EXPECT(survey.uncertain.data[cell] ? sure[cell] <= minutes[cell] : sure[cell] == minutes[cell]);
+    marked += survey.uncertain.data[cell];
+    in_doubt += sure[cell] + 10 < minutes[cell];
+  }
+
+  // The hole could take hours from its neighbor, but little from most of the cells that it marks.
+  EXPECT(sure[hole - width] + 120 < minutes[hole - width] && in_doubt < marked / 10);
+  report_time("total their sure minutes");
+
+  sunhours_Request request = {.side = 2, .max_relief = INT64_MAX, .count = 50000};
+  sunhours_SurePatchListOrProblem ranked =
+    sunhours_rank_sure_patches(&survey, &request, (sunhours_U16Slice){sure, cells}, 0);
+  EXPECT(ranked.kind == sunhours_SurePatchListOrProblem_ok && ranked.ok.size == 50000);
+  for (size_t i = 0; i < ranked.ok.size; i++) {
+    sunhours_SurePatch site = ranked.ok.data[i];
+    const uint16_t *corner = &sure[site.patch.y * width + site.patch.x];
+    EXPECT(site.sure_minutes == corner[0] + corner[1] + corner[width] + corner[width + 1]);
+    EXPECT(i == 0 || site.sure_minutes <= ranked.ok.data[i - 1].sure_minutes);
+  }
+  report_time("rank the best 50,000 patches of 2 x 2 by them");
+  sunhours_drop_SurePatchList(&ranked.ok);
+  free(sure);
+}
+
 // This is 20 km square at 8 m, with rough ground and a sun position for each minute.
 static void test_whole_valley(void) {
   enum { SIZE = 2500, CELLS = SIZE * SIZE, SUN_ROWS = 1440 };
@@ -96,6 +137,7 @@ static void test_whole_valley(void) {
   report_time("rank every patch of 2 x 2");
   test_all_patches(survey, 200);
   report_time("rank every patch of 200 x 200");
+  test_sure_minutes(survey, (sunhours_SunSlice){suns, SUN_ROWS}, CELLS / 2);
   free(elevations);
   free(minutes);
   free(uncertain);
@@ -119,6 +161,23 @@ static void test_longest_row(void) {
   EXPECT(sunhours_Horizons_at(&swept.ok, 0, 0, EAST).value.angle == 1503);
   report_time("sweep the longest row");
   sunhours_drop_Horizons(&swept.ok);
+
+  // If that highest cell goes missing, the highest ceiling stands in for it.
+  elevations[CELLS / 2] = -INT32_MAX;
+  elevations[CELLS - 1] = sunhours_missing;
+  swept = sunhours_Horizons_with_ceiling(&terrain, 8, 0, INT32_MAX);
+  EXPECT(swept.kind == sunhours_HorizonsOrProblem_ok);
+  sunhours_Sun suns[] = {
+    {.azimuth = 9000, .altitude = 1503, .minutes = 20},
+    {.azimuth = 9000, .altitude = 1504, .minutes = 40},
+  };
+  uint16_t *sure = zeroed(CELLS, sizeof *sure);
+  sunhours_NothingOrProblem filled = sunhours_fill_sure_minutes(
+    &swept.ok, (sunhours_SunSlice){suns, 2}, (sunhours_MutableU16Slice){sure, CELLS});
+  EXPECT(filled.kind == sunhours_NothingOrProblem_ok && sure[0] == 40);
+  report_time("sweep it with a ceiling, and total its sure minutes");
+  sunhours_drop_Horizons(&swept.ok);
+  free(sure);
   free(elevations);
 }
 

@@ -90,6 +90,61 @@ static void test_patches(void) {
   EXPECT(ranked.failed.kind == sunhours_Problem_bad_request);
 }
 
+static void expect_sure_minutes(sunhours_Horizons *horizons, const uint16_t *expected) {
+  sunhours_Sun suns[] = {
+    {.azimuth = 9000, .altitude = 3000, .minutes = 60},
+    {.azimuth = 27000, .altitude = 3000, .minutes = 5},
+  };
+  uint16_t sure[CELLS];
+  sunhours_NothingOrProblem filled = sunhours_fill_sure_minutes(
+    horizons, (sunhours_SunSlice){suns, COUNT(suns)}, (sunhours_MutableU16Slice){sure, CELLS});
+  EXPECT(filled.kind == sunhours_NothingOrProblem_ok);
+  EXPECT(memcmp(sure, expected, sizeof sure) == 0);
+}
+
+static void test_sure_minutes(void) {
+  sunhours_Horizons horizons = sweep_yard();
+  expect_sure_minutes(&horizons, (uint16_t[]){65, 65, 5, 65, 65, 65, 5, 65, 5, 5, 5, 0});
+  sunhours_drop_Horizons(&horizons);
+
+  // If the hole is no higher than the wall, it can't shade the far end of its row.
+  sunhours_HorizonsOrProblem swept = sunhours_Horizons_with_ceiling(&yard, 8, 0, 1000);
+  EXPECT(swept.kind == sunhours_HorizonsOrProblem_ok);
+  expect_sure_minutes(&swept.ok, (uint16_t[]){65, 65, 5, 65, 65, 65, 5, 65, 65, 5, 5, 0});
+  sunhours_drop_Horizons(&swept.ok);
+
+  swept = sunhours_Horizons_with_ceiling(&yard, 8, 0, 999);
+  EXPECT(swept.kind == sunhours_HorizonsOrProblem_failed);
+  EXPECT(swept.failed.kind == sunhours_Problem_ceiling_too_low);
+}
+
+static void test_sure_patches(void) {
+  const uint16_t minutes[CELLS] = {9, 9, 5, 9, 9, 8, 5, 9, 1, 1, 1, 0};
+  uint16_t sure[CELLS] = {1, 4, 5, 0, 1, 4, 5, 0, 1, 1, 1, 0};
+  const uint8_t uncertain[CELLS] = {1, 1, 0, 1, 1, 1, 0, 1}, excluded[CELLS] = {0};
+  sunhours_Survey survey = {
+    .terrain = yard,
+    .minutes = {minutes, CELLS},
+    .uncertain = {uncertain, CELLS},
+    .excluded = {excluded, CELLS},
+  };
+  sunhours_Request request = {.side = 2, .max_relief = 100, .count = 5};
+  sunhours_U16Slice sure_grid = {sure, CELLS};
+
+  sunhours_SurePatchListOrProblem ranked =
+    sunhours_rank_sure_patches(&survey, &request, sure_grid, 1);
+  EXPECT(ranked.kind == sunhours_SurePatchListOrProblem_ok && ranked.ok.size == 1);
+  sunhours_SurePatch best = ranked.ok.data[0];
+  EXPECT(best.patch.x == 1 && best.patch.y == 0 && best.patch.is_uncertain);
+  EXPECT(best.sure_minutes == 18 && best.patch.total_minutes == 27);
+  sunhours_drop_SurePatchList(&ranked.ok);
+
+  sure[CELLS - 1] = 1;
+  ranked = sunhours_rank_sure_patches(&survey, &request, sure_grid, 1);
+  EXPECT(ranked.kind == sunhours_SurePatchListOrProblem_failed);
+  EXPECT(ranked.failed.kind == sunhours_Problem_too_many_sure_minutes);
+}
+
 static void test_bad_terrain(void) {
   sunhours_Terrain too_tall = yard;
   too_tall.height++;
@@ -102,6 +157,8 @@ int main(void) {
   test_horizons();
   test_sunlight();
   test_patches();
+  test_sure_minutes();
+  test_sure_patches();
   test_bad_terrain();
   puts("The C tests passed.");
 }
