@@ -5,10 +5,13 @@
 #include "valley.h"
 
 enum { WIDTH = 64, HEIGHT = 32, CELLS = WIDTH * HEIGHT, SUN_ROWS = 288, SIDE = 3 };
-enum { DIRECTIONS = 64, EDGE_MARGIN = 150000 };
+enum { DIRECTIONS = 64, EDGE_MARGIN = 150000, LEAST_SURE_MINUTES = 360 };
+
+// No ground in the map's hole, or beyond its edge within the margin, is above 6,500 m.
+enum { CEILING = 6500000 };
 
 static int32_t elevations[CELLS];
-static uint16_t minutes[CELLS];
+static uint16_t minutes[CELLS], sure_minutes[CELLS];
 static uint8_t uncertain[CELLS], excluded[CELLS];
 
 static void load_map(void) {
@@ -22,28 +25,28 @@ static void load_map(void) {
   elevations[1 * WIDTH + 20] = sunhours_missing;
 }
 
-static char symbol(int x, int y, sunhours_PatchList patches) {
+static char symbol(int x, int y, sunhours_SurePatchList patches) {
   for (size_t i = 0; i < patches.size; i++) {
-    sunhours_Patch patch = patches.data[i];
+    sunhours_Patch patch = patches.data[i].patch;
     if (patch.x <= x && x < patch.x + SIDE && patch.y <= y && y < patch.y + SIDE) return 'A' + i;
   }
   int cell = y * WIDTH + x;
-  if (uncertain[cell]) return '?';
+  if (elevations[cell] == sunhours_missing) return '?';
   if (excluded[cell]) return 'x';
-  return " .:-=+*******"[minutes[cell] / 120];
+  return " .:-=+*******"[sure_minutes[cell] / 120];
 }
 
-static void print_report(sunhours_PatchList patches) {
+static void print_report(sunhours_SurePatchList patches) {
   for (int y = 0; y < HEIGHT; y++) {
     for (int x = 0; x < WIDTH; x++) putchar(symbol(x, y, patches));
     putchar('\n');
   }
-  puts("Hours of sun: . 2+  : 4+  - 6+  = 8+  + 10+  * 12+    x excluded  ? uncertain\n");
+  puts("Hours of sure sun: . 2+  : 4+  - 6+  = 8+  + 10+  * 12+    x excluded  ? missing\n");
   for (size_t i = 0; i < patches.size; i++) {
-    sunhours_Patch patch = patches.data[i];
-    printf("%c: column %d, row %d, %d minutes of sun, %.1f m of relief\n", (int)('A' + i),
-           (int)patch.x, (int)patch.y, (int)(patch.total_minutes / (SIDE * SIDE)),
-           patch.relief / 1000.0);
+    sunhours_Patch patch = patches.data[i].patch;
+    printf("%c: column %d, row %d, %d minutes of sun, %d of them sure, %.1f m of relief\n",
+           (int)('A' + i), (int)patch.x, (int)patch.y, (int)(patch.total_minutes / (SIDE * SIDE)),
+           (int)(patches.data[i].sure_minutes / (SIDE * SIDE)), patch.relief / 1000.0);
   }
 }
 
@@ -57,7 +60,8 @@ int main(void) {
   sunhours_Terrain terrain = {
     .width = WIDTH, .height = HEIGHT, .cell_size = 30000, .elevations = {elevations, CELLS},
   };
-  sunhours_HorizonsOrProblem swept = sunhours_Horizons_new(&terrain, DIRECTIONS, EDGE_MARGIN);
+  sunhours_HorizonsOrProblem swept =
+    sunhours_Horizons_with_ceiling(&terrain, DIRECTIONS, EDGE_MARGIN, CEILING);
   if (swept.kind == sunhours_HorizonsOrProblem_failed) give_up("sweep the map", swept.failed);
 
   sunhours_Sun suns[SUN_ROWS];
@@ -65,11 +69,14 @@ int main(void) {
   sunhours_NothingOrProblem filled = sunhours_fill_sunlight(
     &swept.ok, (sunhours_SunSlice){suns, SUN_ROWS},
     (sunhours_MutableU16Slice){minutes, CELLS}, (sunhours_MutableBytes){uncertain, CELLS});
-  sunhours_drop_Horizons(&swept.ok);
   if (filled.kind == sunhours_NothingOrProblem_failed) give_up("total the sun", filled.failed);
 
-  // An uncertain cell may get less sun than it seems to, so no site should rely on one.
-  for (int cell = 0; cell < CELLS; cell++) excluded[cell] |= uncertain[cell];
+  // An uncertain cell may get less sun than it seems to, so sites are chosen by what's sure.
+  filled = sunhours_fill_sure_minutes(
+    &swept.ok, (sunhours_SunSlice){suns, SUN_ROWS},
+    (sunhours_MutableU16Slice){sure_minutes, CELLS});
+  sunhours_drop_Horizons(&swept.ok);
+  if (filled.kind == sunhours_NothingOrProblem_failed) give_up("total the sure sun", filled.failed);
 
   sunhours_Survey survey = {
     .terrain = terrain,
@@ -78,9 +85,10 @@ int main(void) {
     .excluded = {excluded, CELLS},
   };
   sunhours_Request request = {.side = SIDE, .max_relief = 5000, .count = 4};
-  sunhours_PatchListOrProblem ranked = sunhours_rank_patches(&survey, &request);
-  if (ranked.kind == sunhours_PatchListOrProblem_failed) give_up("rank sites", ranked.failed);
+  sunhours_SurePatchListOrProblem ranked = sunhours_rank_sure_patches(
+    &survey, &request, (sunhours_U16Slice){sure_minutes, CELLS}, LEAST_SURE_MINUTES);
+  if (ranked.kind == sunhours_SurePatchListOrProblem_failed) give_up("rank sites", ranked.failed);
 
   print_report(ranked.ok);
-  sunhours_drop_PatchList(&ranked.ok);
+  sunhours_drop_SurePatchList(&ranked.ok);
 }
