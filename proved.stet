@@ -7,7 +7,7 @@ import ./src/sight { Sight }
 import ./src/sunlight { Sun, credit, is_in_doubt, is_valid_table }
 import ./src/terrain { Terrain, max_side, missing }
 import ./src/way { Way, along, hole_is_in_wedge_or_on_its_side, only_a_diagonal_grazes, way_to }
-import ./sunhours { fill_sunlight }
+import ./sunhours { fill_sunlight, fill_sure_minutes }
 
 // A sight line beside the sun crosses a missing cell, or leaves the map within the margin. Or the
 // sun stands between two of them, and so does a missing cell's center.
@@ -278,4 +278,22 @@ proof fn rules_cover_sun(horizons: Horizons, terrain: Terrain, margin: Int, cell
       }
     }
   }
+}
+
+pub fn fill_both(
+  horizons: Horizons,
+  suns: [Sun],
+  edit minutes: [u16],
+  edit uncertain: [u8],
+  edit sure_minutes: [u16],
+) fails Problem {
+  // A cell's sure minutes are never more than its minutes, and equal them if it has no mark.
+  claim if succeeds {
+    every cell, total in sure_minutes {
+      total <= minutes[cell] and if uncertain[cell] == 0 { total == minutes[cell] }
+    }
+  }
+
+  fill_sunlight(horizons, suns, edit minutes, edit uncertain)
+  fill_sure_minutes(horizons, suns, edit sure_minutes)
 }

@@ -1,10 +1,10 @@
 // Works out how high unknown ground could look, given a ceiling that none of it exceeds.
 
 import ./angles { right_angle }
-import ./compass { Step }
+import ./compass { Offset, Step }
 import ./fan { Fan, no_hole }
 import ./margin
-import ./terrain { Terrain, max_side, missing }
+import ./terrain { Side, Terrain, max_side, missing }
 
 // The ground slopes evenly from a known cell into the unknown ground beside it. So a ceiling only
 // holds for that slope if it's no lower than the cell.
@@ -75,7 +75,9 @@ fn gap_to_edge(terrain: Terrain, x: Int, y: Int, step: Step, margin_paces: Int) 
 }
 
 // The same for one axis, on which a step moves by `toward`.
-fn paces_on_axis(position: Int, size: Int, toward: Int, step: Step) -> Int {
+fn paces_on_axis(position: Int, size: Side, toward: Offset, step: Step) -> Int {
+  proved require 0 <= position < size
+
   if toward == 0 { return no_gap }
 
   room = if toward > 0 { size - 1 - position } else { position }

@@ -5,7 +5,7 @@
 // is made of two others, which start one step along each of its sides. So if the map is walked away
 // from the edges that it looks toward, each cell only has to look at its own tip.
 
-import ./compass { DirectionCount, Step }
+import ./compass { DirectionCount, Step, max_directions }
 import ./terrain { Terrain, max_side, missing }
 
 // The sight lines on each side of a sun, and the wedge between them. For a sun that stands on a
@@ -24,9 +24,11 @@ pub fn in_wedge(direction: Size, count: DirectionCount) -> Fan {
   Fan { left: compass.step_of(direction, count), right: compass.step_after(direction, count) }
 }
 
-type Nearby = Int where -200 <= it <= 200
+const longest_step = max_directions / 8
 
-// The way from one cell to another that's within a few steps, in cells.
+type Nearby = Int where -3 * longest_step <= it <= 3 * longest_step
+
+// The way from one cell to another that's within three steps, in cells.
 data Shift { east: Nearby, north: Nearby }
 
 fn Shift.paces(self) -> Int { max(@east.abs(), @north.abs()) }
@@ -49,6 +51,8 @@ fn Fan.has(self, shift: Shift) -> Bool {
 
 // The fan that starts one step on has that cell too, and it's a whole step nearer from there.
 fn Fan.has_after(self, step: Step, shift: Shift) -> Bool {
+  proved require shift.paces() <= 2 * longest_step
+
   rest = Shift { east: shift.east - step.east, north: shift.north - step.north }
   @has(rest) and rest.is_toward(step) and rest.paces() + step.paces() == shift.paces()
 }

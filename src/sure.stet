@@ -49,7 +49,22 @@ fn fill_tile(horizons: Horizons, suns: [Sun], start: Size, edit minutes: [u16]) 
 
   minutes.fill(0)
   end = start + minutes.size
-  for sun in suns {
+  for row, sun in suns {
+    // The totals are right for the rows so far.
+    invariant every i, total in minutes {
+      total == suns[..row].sum(each => sure_credit(horizons, start + i, each))
+    }
+
+    invariant every total in minutes { total <= suns[..row].sum(each => each.minutes) }
+
+    prove every i in 0..minutes.size {
+      sunlight.flanks_decide(horizons, start + i, sun)
+        and flanks_pick_ceiling(horizons, start + i, sun)
+    } by {
+      sunlight.only_flanks_matter(horizons, start + i, sun)
+      only_one_ceiling_matters(horizons, start + i, sun)
+    }
+
     if sun.altitude <= 0 { continue }
 
     flanks = compass.flanks(horizons.azimuths, sun.azimuth)
@@ -59,6 +74,18 @@ fn fill_tile(horizons: Horizons, suns: [Sun], start: Size, edit minutes: [u16]) 
     ceiling = ceiling_toward(horizons, flanks, start, end)
     add_sun(u16(sun.altitude), u16(sun.minutes), is_between, before, after, ceiling, edit minutes)
   }
+}
+
+spec fn flanks_pick_ceiling(horizons: Horizons, cell: Int, sun: Sun) -> Bool {
+  Flanks { before, after } = compass.flanks(horizons.azimuths, sun.azimuth)
+  clears_ceiling(horizons, cell, sun)
+    == (horizons.ceilings.get(before) is some(angles)
+      and sun.altitude > if before == after { angles.on_line[cell] } else { angles.in_wedge[cell] })
+}
+
+proof fn only_one_ceiling_matters(horizons: Horizons, cell: Int, sun: Sun) {
+  require 0 <= cell < horizons.width * horizons.height
+  claim flanks_pick_ceiling(horizons, cell, sun)
 }
 
 // With no ceiling, unknown ground could reach overhead from every cell of a tile.

@@ -1,6 +1,7 @@
 // Ranks patches by their sure minutes.
 
 import ./patches { Patch, Request, Site, is_site }
+import ./squares { Summary }
 import ./survey { Strips, Survey }
 import ./terrain { Terrain }
 
@@ -62,6 +63,13 @@ pub fn candidates(survey: Survey, request: Request, sure: [u16], least: Int) -> 
   for x in 0..width - request.side + 1 {
     sure_squares = sure_strips.squares_at(x)
     for y, square in strips.squares_at(x) {
+      invariant every site: SurePatch {
+        found.has(site)
+          == (is_sure_site(site, survey, request, sure, least)
+            and (site.patch.x, site.patch.y) < (x, y))
+      }
+
+      proof square_decides(survey, request, sure, least, below_least, x, y, sure_squares[y])
       if sure_squares[y].has_unusable { continue }
       if patches.site_at(x, y, square, proof_only(survey), request) is some(patch) {
         found.push(SurePatch { patch, sure_minutes: sure_squares[y].minutes })
@@ -70,4 +78,37 @@ pub fn candidates(survey: Survey, request: Request, sure: [u16], least: Int) -> 
   }
 
   found
+}
+
+proof fn square_decides(
+  survey: Survey,
+  request: Request,
+  sure: [u16],
+  least: Int,
+  below_least: [u8],
+  x: Int,
+  y: Int,
+  square: Summary,
+) {
+  spec side = request.side
+  spec masked = Survey { ..survey, minutes: sure, excluded: below_least }.area(x, y, side, side)
+
+  require survey.is_valid(), sure.size == survey.minutes.size, below_least.size == sure.size
+  require every cell, minutes in sure { below_least[cell] == Int(minutes < least) }
+  require masked.has_summary(square)
+
+  claim every site: SurePatch {
+    if site.patch.x == x and site.patch.y == y {
+      is_sure_site(site, survey, request, sure, least)
+        == (is_site(site.patch, survey, request)
+          and not square.has_unusable
+          and site.sure_minutes == square.minutes)
+    }
+  }
+
+  spec area = Survey { ..survey, minutes: sure }.area(x, y, side, side)
+  prove area.minutes() == masked.minutes()
+  prove if not survey.area(x, y, side, side).has_unusable() {
+    area.has_throughout(least) == not masked.has_unusable()
+  }
 }
