@@ -4,6 +4,8 @@
 import ./compass { Step }
 import ./terrain { Terrain }
 
+part proofs/spread
+
 // The way from a cell's center to another point, in any unit.
 pub spec data Way { east: Int, north: Int }
 
@@ -18,6 +20,9 @@ pub spec fn way_to(terrain: Terrain, cell: Int, other: Int) -> Way {
     north: cell / terrain.width - other / terrain.width,
   }
 }
+
+// Its columns or its rows, whichever are more.
+pub spec fn Way.paces(self) -> Int { max(@east.abs(), @north.abs()) }
 
 // How far a point is to the right of the line that goes this way, times this way's length.
 pub spec fn Way.aside(self, point: Way) -> Int { point.east * @north - point.north * @east }
@@ -34,6 +39,20 @@ pub spec fn Way.touches(self, center: Way) -> Bool {
 // It passes between that center and a neighbor's, or as closely outside the map.
 pub spec fn Way.goes_close_by(self, center: Way) -> Bool {
   @leads_toward(center) and @aside(center).abs() < max(@east.abs(), @north.abs())
+}
+
+// A hole with that center marks the sight line that goes this way.
+pub spec fn Way.is_marked_by(self, center: Way) -> Bool {
+  opaque
+  @touches(center) or @goes_close_by(center)
+}
+
+// A hole with that center marks one of the two sight lines, or lies between them.
+pub spec fn is_in_fan(left: Way, right: Way, center: Way) -> Bool {
+  opaque
+  left.is_marked_by(center)
+    or right.is_marked_by(center)
+    or (left.aside(center) > 0 and right.aside(center) < 0)
 }
 
 pub proof fn only_a_diagonal_grazes(way: Way, center: Way) {
