@@ -1,10 +1,8 @@
 import ./samples { terrain_of }
 
-const east = Step { east: 1, north: 0 }
-
 fn angles_east(elevations: [i32], edge_margin: Int, ceiling: i32) -> List<u16> {
   terrain = terrain_of(elevations.size, elevations)
-  angles_in(terrain, Fan { left: east, right: east }, edge_margin, ceiling)
+  angles_in(terrain, fan.on_line(2, 8), edge_margin, ceiling)
 }
 
 test "the angle is overhead beside a hole, falls with distance, and is rounded up" {

@@ -66,9 +66,13 @@ pub fn step_after(direction: Size, count: DirectionCount) -> Step {
 // This is above 0 if the shorter turn from this step to `next` is clockwise.
 pub spec fn Step.turn_to(self, next: Step) -> Int { next.east * @north - next.north * @east }
 
-// `next` is clockwise from this step, and no axis lies between them.
+// `next` is clockwise from this step, and no axis or diagonal lies between them.
 pub spec fn Step.is_just_before(self, next: Step) -> Bool {
-  @turn_to(next) > 0 and @east * next.east >= 0 and @north * next.north >= 0
+  @turn_to(next) > 0
+    and @east * next.east >= 0
+    and @north * next.north >= 0
+    and ((@east.abs() <= @north.abs() and next.east.abs() <= next.north.abs())
+      or (@east.abs() >= @north.abs() and next.east.abs() >= next.north.abs()))
 }
 
 pub proof fn steps_go_clockwise(direction: Size, count: DirectionCount) {

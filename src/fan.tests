@@ -3,7 +3,7 @@ import ./samples { Landscape, terrain_of }
 import ./sweep
 
 test "a hole is as many paces away as the more of its columns and rows" {
-  east_to_southeast = Fan { left: Step { east: 1, north: 0 }, right: Step { east: 1, north: -1 } }
+  east_to_southeast = in_wedge(2, 8)
   elevations: List<i32> = [0, 0, 0, 0, missing, 0, 0, missing, 0, 0]
   expect east_to_southeast.paces_to_holes(terrain_of(5, elevations))
     == [2, 1, 1, 1, 0, 2, 1, 0, no_hole, no_hole]

@@ -31,6 +31,10 @@ pub spec fn Terrain.elevation(self, x: Int, y: Int) -> Int {
   @elevations.get(y * @width + x) else missing
 }
 
+pub spec fn Terrain.is_hole(self, x: Int, y: Int) -> Bool {
+  0 <= x < @width and 0 <= y < @height and @elevation(x, y) == missing
+}
+
 // Terrain has no `where`, since breaking one would abort the caller, who should get a Problem.
 pub fn Terrain.problem(self) -> Problem? {
   claim (result is none) == @is_valid()
@@ -50,6 +54,7 @@ pub fn Terrain.cell_at(self, x: Int, y: Int) -> Int? {
 
 pub fn Terrain.has_hole_at(self, x: Int, y: Int) -> Bool {
   proved require @is_valid()
+  claim result == @is_hole(x, y)
 
   @cell_at(x, y) is some(cell) and @elevations[cell] == missing
 }
