@@ -13,8 +13,9 @@ part proofs/nearest
 
 // The sight lines on each side of a sun, and the wedge between them. For a sun that stands on a
 // swept direction, both sides are that one.
-pub type Fan { pub readonly left: Step, pub readonly right: Step }
-  claim way.are_close(along(@left), along(@right))
+pub data Fan { left: Step, right: Step }
+
+pub spec fn Fan.is_narrow(self) -> Bool { @left == @right or @left.is_just_before(@right) }
 
 pub fn on_line(direction: Size, count: DirectionCount) -> Fan {
   require direction < count
@@ -25,7 +26,6 @@ pub fn on_line(direction: Size, count: DirectionCount) -> Fan {
 pub fn in_wedge(direction: Size, count: DirectionCount) -> Fan {
   require direction < count
 
-  proof compass.steps_go_clockwise(direction, count)
   Fan { left: compass.step_of(direction, count), right: compass.step_after(direction, count) }
 }
 
@@ -88,7 +88,7 @@ fn Fan.has_after(self, step: Step, shift: Shift) -> Bool {
 
 // Returns the cells that neither of the next two fans accounts for, if the map has room for them.
 fn Fan.tip(self, terrain: Terrain) -> List<Shift> {
-  proved require terrain.is_valid()
+  proved require @is_narrow(), terrain.is_valid()
   claim @has_tip(result, terrain)
 
   reach = @left.paces() + @right.paces()
@@ -128,7 +128,7 @@ pub const no_hole = max_side
 // Returns how many columns or rows each cell is from the nearest hole in its fan, whichever is
 // more, or `no_hole`. That's 0 for a missing cell.
 pub fn Fan.paces_to_holes(self, terrain: Terrain) -> List<u32> {
-  proved require terrain.is_valid()
+  proved require @is_narrow(), terrain.is_valid()
   claim result.size == terrain.elevations.size
   claim every y in 0..terrain.height {
     every x in 0..terrain.width {
@@ -172,7 +172,7 @@ inline fn Fan.paces_from(
   found: [u32],
 ) -> u32 {
   proved require terrain.is_valid(), 0 <= x < terrain.width, 0 <= y < terrain.height
-  proved require @has_tip(tip, terrain), found.size == terrain.elevations.size
+  proved require @is_narrow(), @has_tip(tip, terrain), found.size == terrain.elevations.size
   proved require @is_found(found, terrain, x + @left.east, y - @left.north)
   proved require @is_found(found, terrain, x + @right.east, y - @right.north)
   claim @is_nearest_hole(result, terrain, x, y)
@@ -209,7 +209,7 @@ inline fn Fan.paces_after(
   terrain: Terrain,
   found: [u32],
 ) -> Size {
-  proved require terrain.is_valid(), x < terrain.width, y < terrain.height
+  proved require @is_narrow(), terrain.is_valid(), x < terrain.width, y < terrain.height
   proved require step == @left or step == @right, found.size == terrain.elevations.size
   proved require @is_found(found, terrain, x + step.east, y - step.north)
   claim @bounds_after(step, result, terrain, x, y)

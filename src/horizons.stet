@@ -1,9 +1,9 @@
 // The horizons of a whole map, which are swept once and then serve for any day's sun.
 
 import parallel
-import ./ceiling { angles_in, is_too_low }
+import ./ceiling { angles_in, are_angles, is_high_enough, is_too_low }
 import ./compass { Azimuths, DirectionCount }
-import ./fan
+import ./fan { Fan }
 import ./problem { Problem }
 import ./sight { Sight }
 import ./sweep { Horizon, Packed }
@@ -44,6 +44,7 @@ export fn Horizons.new(terrain: Terrain, directions: Int, edge_margin: Int) -> H
   }
 
   claim if succeeds { result.azimuths == compass.azimuths(directions) }
+  claim if succeeds { result.ceilings.is_empty() }
 
   // Only bad input is refused.
   claim succeeds
@@ -82,8 +83,33 @@ export fn Horizons.with_ceiling(
   edge_margin: Int,
   ceiling: i32,
 ) -> Horizons fails Problem {
+  // The horizons are those of `new`, and every cell has the right angles to the ceiling.
+  claim if succeeds {
+    result.are_of(terrain, edge_margin) and result.azimuths.size == directions
+  }
+
+  claim if succeeds and Horizons.new(terrain, directions, edge_margin) returns plain {
+    result.grids == plain.grids and result.azimuths == plain.azimuths
+  }
+
+  claim if succeeds { result.are_under(ceiling, terrain, edge_margin) }
+
+  // Only bad input is refused.
+  claim succeeds
+    == (terrain.is_valid()
+      and 8 <= directions <= 360
+      and directions % 8 == 0
+      and edge_margin >= 0
+      and is_high_enough(terrain, edge_margin, ceiling))
+
   count = checked_count(terrain, directions, edge_margin)
   if is_too_low(terrain, edge_margin, ceiling) { fail :ceiling_too_low }
+
+  prove every i in 0..count {
+    compass.step_of(i, count).is_just_before(compass.step_after(i, count))
+  } by {
+    compass.steps_go_clockwise(i, count)
+  }
 
   ceilings = parallel.filled_by(count, i => CeilingAngles {
     on_line: angles_in(terrain, fan.on_line(i, count), edge_margin, ceiling),
@@ -148,4 +174,14 @@ pub spec fn Horizons.are_of(self, terrain: Terrain, edge_margin: Int) -> Bool {
         sweep.is_horizon(packed, @sight(terrain, cell, direction), next, edge_margin)
       }
     }
+}
+
+pub spec fn Horizons.are_under(self, ceiling: Int, terrain: Terrain, edge_margin: Int) -> Bool {
+  count = @azimuths.size
+  @ceilings.size == count and every direction, angles in @ceilings {
+    left = compass.step_of(direction, count)
+    right = compass.step_after(direction, count)
+    are_angles(angles.on_line, terrain, Fan { left, right: left }, edge_margin, ceiling)
+      and are_angles(angles.in_wedge, terrain, Fan { left, right }, edge_margin, ceiling)
+  }
 }

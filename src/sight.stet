@@ -101,6 +101,15 @@ pub spec fn Sight.ends_within(self, margin: Int) -> Bool {
   }
 }
 
+pub spec fn Sight.is_last_on_map(self, pace: Int) -> Bool {
+  @is_on_map(pace) and not @is_on_map(pace + 1)
+}
+
+// It leaves the map within the margin, after that many whole paces.
+pub spec fn Sight.ends_after(self, pace: Int, margin: Int) -> Bool {
+  @is_last_on_map(pace) and is_within(pace, @step, @terrain.cell_size, margin)
+}
+
 // How far the ground is above the cell's. What isn't known counts as level, and so hides no sun.
 pub spec fn Sight.rise(self, pace: Int) -> Int {
   if @is_on_map(pace) and @ground(0) is some(eye) and @ground(pace) is some(height) {

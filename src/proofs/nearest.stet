@@ -45,7 +45,7 @@ spec fn Fan.has_hole_within(self, paces: Int, terrain: Terrain, x: Int, y: Int) 
 }
 
 proof fn step_carries_hole(fan: Fan, step: Step, paces: Int, terrain: Terrain, x: Int, y: Int) {
-  require step == fan.left or step == fan.right
+  require fan.is_narrow(), step == fan.left or step == fan.right
   require fan.is_nearest_hole(paces, terrain, x + step.east, y - step.north)
   claim fan.bounds_after(step, paces + step.paces(), terrain, x, y)
 
