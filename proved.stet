@@ -1,6 +1,8 @@
-// Follows the rules from a map to its grids, through the two calls that a caller makes in turn.
+// Follows the rules from a map to its grids, through the calls that a caller makes in turn.
 
+import ./src/ceiling { Outlook, is_high_enough }
 import ./src/compass { DirectionCount, Step, is_beside, is_in_wedge }
+import ./src/fan { Fan }
 import ./src/horizons { Horizons }
 import ./src/problem { Problem }
 import ./src/sight { Sight }
@@ -296,4 +298,105 @@ pub fn fill_both(
 
   fill_sunlight(horizons, suns, edit minutes, edit uncertain)
   fill_sure_minutes(horizons, suns, edit sure_minutes)
+}
+
+// It's the same map, with any of its holes filled in, up to the ceiling.
+spec fn is_filled_in(filled: Terrain, terrain: Terrain, top: Int) -> Bool {
+  filled.width == terrain.width
+    and filled.height == terrain.height
+    and every y in 0..terrain.height {
+      every x in 0..terrain.width {
+        if terrain.is_hole(x, y) {
+          filled.elevation(x, y) <= top
+        } else {
+          filled.elevation(x, y) == terrain.elevation(x, y)
+        }
+      }
+    }
+}
+
+// Wherever filling in the holes changes the ground under a sight line, the new ground is no higher
+// than the ceiling, and is beyond some of the unknown ground that its angle allows for.
+pub proof fn filled_ground_is_allowed_for(
+  line: Sight,
+  pace: Int,
+  sides: Fan,
+  edge_margin: Int,
+  top: Int,
+  filled: Terrain,
+) {
+  spec terrain = line.terrain
+  spec outlook = Outlook { terrain, x: line.x, y: line.y, fan: sides, edge_margin }
+
+  require terrain.is_valid(), line.is_on_map(0), pace >= 1, line.is_on_map(pace)
+  require line.paces == line.step.east.abs() or line.paces == line.step.north.abs()
+  require line.step == sides.left or line.step == sides.right
+  require is_high_enough(terrain, edge_margin, top), is_filled_in(filled, terrain, top)
+
+  spec later = Sight { ..line, terrain: filled }
+  claim if later.ground(pace) != line.ground(pace) {
+    later.ground(pace) is some(height) and height <= top * line.paces and any gap in 0..max_side {
+      outlook.has_unknown_at(gap) and gap * line.paces < pace * line.step.paces()
+    }
+  }
+
+  spec parts = line.paces
+  spec column = line.column(pace)
+  spec row = line.row(pace)
+  prove column % parts == 0 or row % parts == 0
+  spec (west, east) = (column / parts, column.ceil_div(parts))
+  spec (north, south) = (row / parts, row.ceil_div(parts))
+  prove 0 <= west <= east < terrain.width
+    and 0 <= north <= south < terrain.height
+    and east - west + south - north <= 1
+  if later.ground(pace) != line.ground(pace) {
+    prove terrain.is_hole(west, north) or terrain.is_hole(east, south)
+    prove filled.elevation(west, north) <= top and filled.elevation(east, south) <= top
+    slope_is_under_its_ends(
+      filled.elevation(west, north),
+      filled.elevation(east, south),
+      column % parts + row % parts,
+      parts,
+      top,
+    )
+    if terrain.is_hole(west, north) {
+      hole_under_line_is_counted(line, pace, outlook, west, north)
+    } else {
+      hole_under_line_is_counted(line, pace, outlook, east, south)
+    }
+  }
+}
+
+proof fn slope_is_under_its_ends(first: Int, second: Int, part: Int, parts: Int, top: Int) {
+  require first <= top, second <= top, 0 <= part <= parts
+  claim first * parts + (second - first) * part <= top * parts
+}
+
+proof fn hole_under_line_is_counted(line: Sight, pace: Int, outlook: Outlook, x: Int, y: Int) {
+  require outlook.terrain.is_valid(),
+    outlook.terrain.is_hole(x, y),
+    pace >= 1,
+    line.passes(pace, x, y)
+  require outlook.x == line.x, outlook.y == line.y, 0 <= line.x < max_side, 0 <= line.y < max_side
+  require line.paces == line.step.east.abs() or line.paces == line.step.north.abs()
+  require line.step == outlook.fan.left or line.step == outlook.fan.right
+
+  spec center = Way { east: x - line.x, north: line.y - y }
+  spec gap = center.paces() - 1
+  claim 0 <= gap < max_side and outlook.has_unknown_at(gap)
+  claim gap * line.paces < pace * line.step.paces()
+
+  if line.step.east.abs() == line.paces {
+    prove center.east == pace * line.step.east.sign()
+  } else {
+    prove center.north == pace * line.step.north.sign()
+  }
+
+  scaling_keeps_order(line.step.east.abs(), line.step.paces(), pace)
+  scaling_keeps_order(line.step.north.abs(), line.step.paces(), pace)
+  prove (center.east.abs() - 1) * line.paces < pace * line.step.east.abs()
+  prove (center.north.abs() - 1) * line.paces < pace * line.step.north.abs()
+  prove along(line.step).leads_toward(center)
+  prove along(line.step).goes_close_by(center)
+  prove outlook.fan.sees_hole(outlook.terrain, line.x, line.y, center)
 }
