@@ -351,7 +351,6 @@ pub proof fn filled_ground_is_allowed_for(
     and east - west + south - north <= 1
   if later.ground(pace) != line.ground(pace) {
     prove terrain.is_hole(west, north) or terrain.is_hole(east, south)
-    prove filled.elevation(west, north) <= top and filled.elevation(east, south) <= top
     slope_is_under_its_ends(
       filled.elevation(west, north),
       filled.elevation(east, south),
@@ -398,5 +397,4 @@ proof fn hole_under_line_is_counted(line: Sight, pace: Int, outlook: Outlook, x:
   prove (center.north.abs() - 1) * line.paces < pace * line.step.north.abs()
   prove along(line.step).leads_toward(center)
   prove along(line.step).goes_close_by(center)
-  prove outlook.fan.sees_hole(outlook.terrain, line.x, line.y, center)
 }

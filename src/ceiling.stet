@@ -148,8 +148,6 @@ pub fn angles_in(terrain: Terrain, fan: Fan, edge_margin: Int, ceiling: i32) -> 
       if gap != no_gap {
         found[cell] = angle_up(Int(ceiling) - terrain.elevations[cell], gap, terrain.cell_size)
       }
-
-      prove outlook.has_angle(found[cell], ceiling)
     }
   }
 

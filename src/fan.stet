@@ -191,7 +191,6 @@ inline fn Fan.paces_from(
     }
 
     if terrain.has_hole_at(x + shift.east, y - shift.north) {
-      prove @sees_hole(terrain, x, y, shift.way())
       nearest = min(nearest, shift.paces())
     }
   }

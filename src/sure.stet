@@ -61,7 +61,6 @@ fn fill_tile(horizons: Horizons, suns: [Sun], start: Size, edit minutes: [u16]) 
       sunlight.flanks_decide(horizons, start + i, sun)
         and flanks_pick_ceiling(horizons, start + i, sun)
     } by {
-      sunlight.only_flanks_matter(horizons, start + i, sun)
       only_one_ceiling_matters(horizons, start + i, sun)
     }
 

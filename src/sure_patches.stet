@@ -107,7 +107,6 @@ proof fn square_decides(
   }
 
   spec area = Survey { ..survey, minutes: sure }.area(x, y, side, side)
-  prove area.minutes() == masked.minutes()
   prove if not survey.area(x, y, side, side).has_unusable() {
     area.has_throughout(least) == not masked.has_unusable()
   }

@@ -50,19 +50,10 @@ proof fn step_carries_hole(fan: Fan, step: Step, paces: Int, terrain: Terrain, x
   claim fan.bounds_after(step, paces + step.paces(), terrain, x, y)
 
   prove every center: Way {
-    if fan.sees_hole(terrain, x, y, center) and fan.holds_after(step, center) {
-      paces + step.paces() <= center.paces()
-    }
-  } by {
-    prove fan.sees_hole(terrain, x + step.east, y - step.north, center.minus(along(step)))
-  }
-
-  prove every center: Way {
     if fan.sees_hole(terrain, x + step.east, y - step.north, center) and center.paces() == paces {
       fan.has_hole_within(paces + step.paces(), terrain, x, y)
     }
   } by {
     way.fan_repeats(along(fan.left), along(fan.right), center)
-    prove fan.sees_hole(terrain, x, y, center.plus(along(step)))
   }
 }

@@ -58,6 +58,7 @@ proof fn it_repeats_eastward(left: Way, right: Way, center: Way) {
   claim repeats(left, right, center)
 
   if left.north >= 0 and right.north >= 0 {
+    // This quarter needs no turning.
     it_repeats_northeastward(left, right, center)
   } else {
     it_repeats_northeastward(left.turned(), right.turned(), center.turned())
@@ -118,12 +119,6 @@ spec fn Way.slack(self) -> Int {
   if @east == @north { @north } else { @north - 1 }
 }
 
-proof fn line_is_a_band(way: Way, center: Way) {
-  require way.is_northerly()
-  claim way.is_marked_by(center)
-    == (center.east >= 0 and center.north >= 0 and way.aside(center).abs() <= way.slack())
-}
-
 // A fan is just what lies between the outer edges of its two lines.
 proof fn fan_is_a_band(left: Way, right: Way, center: Way) {
   require are_northerly(left, right)
@@ -133,17 +128,12 @@ proof fn fan_is_a_band(left: Way, right: Way, center: Way) {
       and left.aside(center) >= -left.slack()
       and right.aside(center) <= right.slack())
 
-  line_is_a_band(left, center)
-  line_is_a_band(right, center)
   prove center.east * left.aside(right)
     == right.east * left.aside(center) - left.east * right.aside(center)
-  prove center.north * left.aside(right)
-    == right.north * left.aside(center) - left.north * right.aside(center)
+
   if left != right and center.north > 0 {
     edges_are_in_order(left.aside(center), left.north, right.aside(center), right.north)
   }
-
-  prove left == right or left.east < left.north
 }
 
 proof fn edges_are_in_order(left_aside: Int, left_paces: Int, right_aside: Int, right_paces: Int) {
@@ -187,7 +177,6 @@ proof fn band_splits(left: Way, right: Way, center: Way) {
   }
 
   only_a_diagonal_leans_over(right, rest)
-  prove rest.east >= 0
 }
 
 proof fn only_a_diagonal_leans_over(way: Way, center: Way) {
