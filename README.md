@@ -8,16 +8,20 @@ ranks square patches outside the excluded ground. It reads no files, and the gri
     cc -O2 -iquote dist/c hosts/c/demo.c dist/c/libsunhours.a -pthread -lm -o dist/demo
     dist/demo
 
-The demo draws a day's sun in a made-up valley, and suggests four sites. Start from its source,
-hosts/c/demo.c. The header, dist/c/sunhours.h, describes every field and every refusal.
+The demo draws a day's sure sun in a made-up valley, suggests four sites by it, and prints each
+one's minutes and sure minutes. Start from its source, hosts/c/demo.c. The header,
+dist/c/sunhours.h, describes every field and every refusal.
 
 ## The calls
 | Call | What it does |
 |-|-|
 | `sunhours_Horizons_new` | Sweeps a map, once for any number of days. Free it with `sunhours_drop_Horizons` |
+| `sunhours_Horizons_with_ceiling` | Does the same, given an elevation that no unknown ground exceeds |
 | `sunhours_Horizons_at`, `sunhours_Horizons_azimuth` | Read one horizon, and where a direction points |
 | `sunhours_fill_sunlight` | Fills your grids of sunlit minutes and uncertain marks |
+| `sunhours_fill_sure_minutes` | Fills your grid of sure minutes |
 | `sunhours_rank_patches` | Lists patches, best first. Free the list with `sunhours_drop_PatchList` |
+| `sunhours_rank_sure_patches` | Lists them by sure minutes, given the least that each cell must have. Free the list with `sunhours_drop_SurePatchList` |
 
 - Grids are in rows from north to south, each from west to east, and cells are square.
 - Lengths are in millimeters. Turn your map's no-data value into `sunhours_missing`.
@@ -26,6 +30,9 @@ hosts/c/demo.c. The header, dist/c/sunhours.h, describes every field and every r
   is up, a swept sight line beside it touches a missing cell or leaves the map within the margin
   that you give. It's also uncertain if the sun stands between two sight lines, and the center of a
   missing cell lies between them at any distance. So one hole can mark much of a map.
+- Sure minutes say how much of a cell's sun doesn't depend on that. A row of the table is sure if
+  the cell is credited with it, and either that row wouldn't mark the cell or its sun clears the
+  ceiling.
 - A horizon that you read speaks only of its own line, and may be certain though its cell isn't.
 - Bad input is refused with a `sunhours_Problem`. Running out of memory, or passing an output grid
   that overlaps another argument, aborts the process unless the call is inside `sunhours_TRY`.
@@ -35,11 +42,26 @@ the higher horizon holds, so too few understate the sun. In an east-west valley 
 the wall for all of its 720 minutes, 32 directions credit 596 of them, 64 credit 652 and 128 credit
 684. With 64 directions, the lines are up to 125 m apart for each kilometer from the cell.
 
+**How high a ceiling?** Give the highest that the ground could be in any hole, or beyond the map
+within your margin, in millimeters above the map's own datum. A sun clears it if it would shine over
+ground of that height at the nearest unknown place that it marks the cell for.
+- Take the highest summit in those places from a coarser map, and add that map's error. The rim of a
+  hole is no guide, since a hole may hide a peak.
+- If in doubt, go higher. That only costs sure minutes, but a ceiling that's too low counts sun that
+  may not come. If you know of none, sweep without one, and no row that marks a cell is sure for it.
+- It's refused if it's below a known cell that shares a side with a hole, or, with a margin above 0,
+  below any known cell on the map's edge. Other known ground may be higher. Nothing else checks it.
+
 **Time and memory.** Horizons take two bytes for each cell and direction. On four cores, a map of
 2,500 x 2,500 cells is swept in about 3 s with 32 directions (450 MB), or 10 s with 64 (850 MB).
 The time grows with the square of the directions, to 40 s with 128 and 5 minutes with 360.
 Totaling a day and ranking the best 20 patches then take about 0.3 s each, and ranking needs about
 300 MB more. Sweeping and totaling use all cores, unless you call `sunhours_limit_threads`.
+
+With a ceiling, horizons take six bytes (2.5 GB for that map in 64 directions), and sweeping takes
+about twice as long, or nearly three times on level ground, however many holes there are. Totaling
+sure minutes takes as long as totaling minutes, and ranking by them up to twice the other ranking's
+time and memory.
 
 ## Limits
 - **A margin of 0 says that the land beyond the map is open.** A cell on the edge that looks outward
@@ -52,8 +74,11 @@ Totaling a day and ranking the best 20 patches then take about 0.3 s each, and r
 - **Between two directions, the higher horizon holds,** which can understate the sun. A sun whose
   azimuth is exactly a direction's is taken to stand on that one line, though the two may differ by
   0.005°, which is 9 cm for each kilometer.
-- **An uncertain patch may be suggested,** with its mark, and may even come first. To leave such
-  patches out, exclude the uncertain cells, as the demo does.
+- **An uncertain patch may be suggested,** with its mark, and may even come first. To go by the
+  sun that isn't in doubt, rank by sure minutes, as the demo does.
+- **Sure minutes allow only for holes and the margin.** The limits above hold for them too.
+- **One ceiling stands over all unknown ground,** and rises sheer at the map's edge. So a low cell
+  near a hole or an edge has few sure minutes from that side.
 
 ## What's proved, and what's tested
 Proved, for every call that returns:
@@ -68,13 +93,22 @@ Proved, for every call that returns:
   uncertain or a missing cell's center lies between them. So it's marked if any straight line
   between the two touches a missing cell. proved.stet follows this from the map through both calls.
   That the sun's own line lies between them rests on the azimuths, which are only tested.
+- **Ceilings.** One changes no horizon, and so no minute or mark. A cell's angle to it, for each
+  line and each wedge between two, is taken at the nearest unknown ground there.
+- **Sure minutes.** A cell gets exactly the rows that it's credited with, and that don't mark it or
+  are above that angle. They're never more than its minutes, and equal them if it has no mark.
+- **Filled holes.** Wherever filling holes up to the ceiling changes the ground under a sight line,
+  the new ground is no higher than the ceiling, and no nearer than where that angle was taken. That
+  the cell then keeps its sure minutes also rests on floating point, and is only tested.
 - **Patches** are on the map, are level, get some sun, and never overlap each other, an excluded
   cell or a missing one. Each has the right total and relief, and is marked exactly when one of its
-  cells is. That's by the grids that you pass, since nothing checks that they came from this map.
-- **Ranking.** Patches come best first, and are no more than were asked for. A square that would do
-  is left out only if it overlaps a better one in the list, or if the list is full of better ones.
-- **Refusals.** Sweeping, totaling and ranking each refuse bad input and nothing else, and
-  `fill_sunlight` then writes nothing.
+  cells is. Ranked by sure minutes, each also has the right sure total, and no cell below the least.
+  That's by the grids that you pass, since nothing checks that they came from this map.
+- **Ranking.** In both rankings, patches come best first, and are no more than were asked for. A
+  square that would do is left out only if it overlaps a better one in the list, or if the list is
+  full of better ones.
+- **Refusals.** Sweeping, totaling and ranking each refuse bad input and nothing else, and a call
+  that fills grids then writes nothing.
 
 It's also proved that no index is out of range and no sum overflows, except as below.
 
@@ -90,7 +124,8 @@ Only tested:
 - Which `sunhours_Problem` a refusal gives, and what `sunhours_Horizons_azimuth` returns.
 - The C interface, and a map of real size, by test/hosts.sh. Time and memory were only measured.
 
-Horizons, minutes and patches are also compared with plain versions. For horizons, that covers every
-direction of every compass, maps of up to 100 x 100, and cells of up to a kilometer. On small
-maps, horizons are also compared with every slope between two centers that their lines meet, and
-marks with the line that each sun's azimuth gives.
+Horizons, minutes, sure minutes and both rankings are also compared with plain versions. For
+horizons, that covers every direction of every compass, maps of up to 100 x 100, and cells of up to
+a kilometer. On small maps, horizons are also compared with every slope between two centers that
+their lines meet, marks with the line that each sun's azimuth gives, and sure minutes with the sun
+that's left once the holes are filled in.
