@@ -1,7 +1,12 @@
 # Notes
 
 ## Open questions
-None.
+- **Should a site in use be kept if it has an excluded or missing cell, isn't level by the request,
+  or overlaps another?** The ticket says that each is suggested again, and waives only the rules on
+  sun. Listing such a site would break one of rules 4 to 7, and leaving it out would break rule 14.
+  So for now the call is refused, with that site's index.
+- **Is a site that's given twice one site or two?** For now it's two, which overlap, since merging
+  them would hide a slip in the caller's list and suggest one more new site than was meant.
 
 ## Rules that must always hold
 1. A cell is never credited with sun that is below its computed horizon.
@@ -20,6 +25,8 @@ None.
 12. However the holes are later filled in, up to the ceiling if there is one, no cell is then
     credited with fewer minutes than were sure.
 13. A ceiling changes no horizon, minute or mark.
+14. A list that comes back has every site in use, and is no longer than was asked for.
+15. With no sites in use, the list is exactly that of the plain ranking by sure minutes.
 
 ## Other rules that a user would notice
 - A sight line starts on the ground at a cell's center. Where it passes between two neighbors in a
@@ -38,7 +45,7 @@ None.
 - A table's minutes may add up to 65,535, which is what a cell of the output holds. A map's side may
   be 16,000,000 cells, which keeps the sweep's arithmetic exact.
 - A patch is a square of at least 2 x 2 cells. It's level if its highest cell is within the caller's
-  limit of its lowest. One that has no sun at all is never suggested.
+  limit of its lowest. One that has no sun at all is never suggested, unless it's in use.
 - Patches are ranked by their cells' total minutes. A tie goes to one that's certain, then to the
   flattest, and then to the first in the grid.
 - Each patch is the best that's left after the earlier ones, so the list may not be the most that
@@ -59,3 +66,10 @@ None.
   goes by the other ranking's order.
 - That ranking refuses a bad map, then a grid of the wrong size, then a bad request or a negative
   least, and then any cell with more sure minutes than minutes, even an excluded or missing one.
+- A site in use is suggested however little sun it gets, even below the least, with figures from
+  this call's grids. It counts toward the number asked for, and has its usual place in the order.
+  Each other place goes to the best square that overlaps no site in use and no earlier choice.
+- With sites in use, that ranking's refusals come first. Then more sites than were asked for is a
+  bad request, and then the first site that isn't wholly on the map is refused.
+- After those, the first site that can't be kept is refused: for an excluded or missing cell, or
+  else for not being level, or else for overlapping one that was given before it.
