@@ -10,7 +10,7 @@ pub data Summary {
   has_unusable: Bool,
 }
 
-fn Summary.joined(self, other: Summary) -> Summary {
+pub fn Summary.joined(self, other: Summary) -> Summary {
   Summary {
     lowest: min(@lowest, other.lowest),
     highest: max(@highest, other.highest),

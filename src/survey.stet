@@ -100,6 +100,26 @@ pub spec fn Area.has_summary(self, summary: Summary) -> Bool {
     and summary.has_unusable == @has_unusable()
 }
 
+// Summarizes one square by reading each of its cells. Strips is faster for all of a map's squares.
+pub fn Survey.square_at(self, x: Int, y: Int, side: Int) -> Summary {
+  proved require @is_valid(), side >= 1
+  proved require 0 <= x <= @terrain.width - side, 0 <= y <= @terrain.height - side
+
+  var square = @strip_at(x, y, side)
+  for rows in 1..side { square = square.joined(@strip_at(x, y + rows, side)) }
+  square
+}
+
+fn Survey.strip_at(self, x: Int, y: Int, side: Int) -> Summary {
+  proved require @is_valid(), side >= 1
+  proved require 0 <= x <= @terrain.width - side, 0 <= y < @terrain.height
+
+  start = y * @terrain.width + x
+  var strip = @summary_of(start)
+  for columns in 1..side { strip = strip.joined(@summary_of(start + columns)) }
+  strip
+}
+
 // Every run of `side` cells in each row. A square is a run of these down a column.
 pub type Strips { pub readonly survey: Survey, pub readonly side: Int, rows: List<List<Summary>> }
   claim 1 <= @side <= @rows.size and @rows.size == @survey.terrain.height
