@@ -3,6 +3,7 @@
 // The tool sweeps its map with `Horizons.new`, in src/horizons.stet, and then makes these calls.
 
 import ./src/horizons { Horizons }
+import ./src/kept { Kept, SiteInUse }
 import ./src/patches { Patch, Request, are_apart, are_ranked, avoids, is_on_map, is_site }
 import ./src/problem { Problem }
 import ./src/sunlight { Sun, credit, is_in_doubt, is_valid_table }
@@ -119,7 +120,8 @@ export fn rank_patches(survey: Survey, request: Request) -> List<Patch> fails Pr
     patches.candidates(survey, request),
     survey.terrain.width,
     survey.terrain.height,
-    request,
+    request.side,
+    request.count,
   )
 }
 
@@ -174,17 +176,36 @@ export fn rank_sure_patches(
       and sure_minutes.size == survey.minutes.size
       and every cell, total in sure_minutes { total <= survey.minutes[cell] })
 
-  if survey.problem() is some(problem) { fail problem }
-  if sure_minutes.size != survey.minutes.size { fail :wrong_grid_size }
-  if not request.is_valid() or least < 0 { fail :bad_request }
-  for cell, total in sure_minutes {
-    if total > survey.minutes[cell] { fail :too_many_sure_minutes }
+  if sure_patches.input_problem(survey, request, sure_minutes, least) is some(problem) {
+    fail problem
   }
 
   patches.choose(
     sure_patches.candidates(survey, request, sure_minutes, least),
     survey.terrain.width,
     survey.terrain.height,
-    request,
+    request.side,
+    request.count,
   )
+}
+
+// Suggests patches as `rank_sure_patches` does, but keeps the sites in use, however little sun they
+// get. They count toward the number wanted, and being in use moves no site up or down the list.
+// A site is refused if it's off the map, has an excluded or missing cell, isn't level, or overlaps
+// another, since no suggested patch may.
+export fn rank_keeping_sites(
+  survey: Survey,
+  request: Request,
+  sure_minutes: [u16],
+  least: Int,
+  in_use: [SiteInUse],
+) -> List<SurePatch> fails Problem {
+  if sure_patches.input_problem(survey, request, sure_minutes, least) is some(problem) {
+    fail problem
+  }
+
+  if in_use.size > request.count { fail :bad_request }
+
+  Kept.new(survey, request, sure_minutes, in_use)
+    .with_best_of(sure_patches.candidates(survey, request, sure_minutes, least), request.count)
 }

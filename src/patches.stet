@@ -146,36 +146,43 @@ pub fn site_at(
     (result == patch) == (is_site(patch, survey, request) and patch.x == x and patch.y == y)
   }
 
+  patch = patch_at(x, y, square)
+  if square.has_unusable or patch.relief > request.max_relief or square.minutes <= 0 { return none }
+  patch
+}
+
+pub fn patch_at(x: Int, y: Int, square: Summary) -> Patch {
+  proved require square.lowest <= square.highest
+
   relief = u32(Int(square.highest) - square.lowest)
-  if square.has_unusable or relief > request.max_relief or square.minutes <= 0 { return none }
   Patch { x, y, total_minutes: square.minutes, relief, is_uncertain: square.has_uncertain }
 }
 
-fn is_better<T: Site>(a: T, b: T) -> Bool { a.is_better(b) }
+pub fn is_better<T: Site>(a: T, b: T) -> Bool { a.is_better(b) }
 
 // Takes the best candidates whose ground is free.
 pub fn choose<T: Site>(
   take candidates: List<T>,
   width: Side,
   height: Side,
-  request: Request,
+  side: Int,
+  count: Int,
 ) -> List<T> {
   spec sites = old candidates
-  proved require request.side >= 1, request.count >= 0
-  proved require every site in candidates { is_on_map(site.ground(), request.side, width, height) }
-  claim result.size <= request.count and are_apart(result, request.side) and are_ranked(result)
+  proved require side >= 1, count >= 0
+  proved require every site in candidates { is_on_map(site.ground(), side, width, height) }
+  claim result.size <= count and are_apart(result, side) and are_ranked(result)
   claim every patch in result { sites.has(patch) }
   claim every site in sites {
-    is_accounted_for(site, result, request.side) or is_crowded_out(site, result, request.count)
+    is_accounted_for(site, result, side) or is_crowded_out(site, result, count)
   }
 
-  side = request.side
   var queue = Heap.of(candidates, is_better)
   var taken = List.filled(width * height, false)
   var chosen = List<T>()
-  while chosen.size < request.count {
+  while chosen.size < count {
     invariant is_heap(queue.items(), is_better)
-    invariant chosen.size <= request.count and are_apart(chosen, side) and are_ranked(chosen)
+    invariant chosen.size <= count and are_apart(chosen, side) and are_ranked(chosen)
     invariant taken.size == width * height and is_ground_of(taken, chosen, side, width)
     invariant every each in queue.items() { sites.has(each) }
 
@@ -241,7 +248,7 @@ spec fn fits(patch: Patch, side: Int, width: Int, grid: [Bool]) -> Bool {
     and (patch.y + side) * width <= grid.size
 }
 
-fn is_free(taken: [Bool], width: Side, patch: Patch, side: Int) -> Bool {
+pub fn is_free(taken: [Bool], width: Side, patch: Patch, side: Int) -> Bool {
   proved require fits(patch, side, width, taken)
   claim result == has_free_corners(taken, width, patch, side)
 
@@ -254,7 +261,7 @@ fn is_free(taken: [Bool], width: Side, patch: Patch, side: Int) -> Bool {
   true
 }
 
-fn occupy(edit taken: [Bool], width: Side, patch: Patch, side: Int) {
+pub fn occupy(edit taken: [Bool], width: Side, patch: Patch, side: Int) {
   proved require fits(patch, side, width, taken)
   claim every cell, is_taken in taken {
     is_taken == ((old taken)[cell] or covers(patch, side, width, cell))

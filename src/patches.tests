@@ -1,5 +1,6 @@
 import random
-import /sunhours { rank_patches, rank_sure_patches }
+import /sunhours { rank_keeping_sites, rank_patches, rank_sure_patches }
+import ./kept { SiteInUse }
 import ./samples { Sample, terrain_of }
 import ./sure_patches { SurePatch }
 import ./terrain { missing }
@@ -145,6 +146,132 @@ test "a negative least or a bad sure grid is refused, as is all that the other r
 
   expect field.surely_ranked(too_sure, 0, Request { ..usual, side: 1 }) fails :bad_request
   expect Field { ..field, excluded: [] }.surely_ranked(sure, 0) fails :wrong_grid_size
+}
+
+fn Field.keeping(
+  self,
+  sure: [u16],
+  corners: [(Int, Int)],
+  request: Request = five_flat,
+  least: Int = 0,
+) -> List<SurePatch> {
+  terrain = terrain_of(@width, @elevations)
+  survey = Survey { terrain, minutes: @minutes, uncertain: @uncertain, excluded: @excluded }
+  rank_keeping_sites(survey, request, sure, least, corners.map(((x, y)) => SiteInUse { x, y }))
+}
+
+// Returns those four squares and a fifth that gets no sun, and their sure minutes.
+fn five_squares() -> (Field, List<u16>) {
+  sure: List<u16> = [0, 0, 0, 70, 70, 0, 50, 90, 0, 75, 75, 0, 0, 0]
+  marks: List<u8> = [1, 1, 0, 0, 0, 0, 1, 0, 0, 1, 1, 0, 0, 0]
+  gaps: List<u8> = [0, 0, 1, 0, 0, 1, 0, 0, 1, 0, 0, 1, 0, 0]
+  field = strip([100, 100, 0, 70, 70, 0, 90, 90, 0, 80, 80, 0, 0, 0])
+  (Field { ..field, uncertain: marks + marks, excluded: gaps + gaps }, sure + sure)
+}
+
+fn ranked_keeping(corners: [(Int, Int)], count: Int = 5, least: Int = 0) -> List<SurePatch> {
+  (field, sure) = five_squares()
+  field.keeping(sure, corners, Request { ..five_flat, count }, least)
+}
+
+const at_0 = flat_site(0, 0, 400, true)
+const at_3 = flat_site(3, 280, 280, false)
+const at_6 = flat_site(6, 280, 360, true)
+const at_9 = flat_site(9, 300, 320, true)
+const at_12 = flat_site(12, 0, 0, false)
+
+test "with no sites in use, the list is the usual one" {
+  expect ranked_keeping([]) == [at_9, at_6, at_3, at_0]
+  expect ranked_keeping([], count: 2) == [at_9, at_6]
+}
+
+test "a site in use takes one of the places, and keeps its usual rank" {
+  expect ranked_keeping([(3, 0)], count: 1) == [at_3]
+  expect ranked_keeping([(3, 0)], count: 2) == [at_9, at_3]
+  expect ranked_keeping([(3, 0)], count: 3) == [at_9, at_6, at_3]
+}
+
+test "the sites in use may be given in any order" {
+  corners = each([(0, 0), (3, 0)], [(3, 0), (0, 0)])
+  expect ranked_keeping(corners, count: 2) == [at_3, at_0]
+  expect ranked_keeping(corners, count: 3) == [at_9, at_3, at_0]
+}
+
+test "a site in use is kept below the least, and with no sun at all" {
+  expect ranked_keeping([(6, 0)], least: 70) == [at_9, at_6, at_3]
+  expect ranked_keeping([(6, 0)], least: 76) == [at_6]
+  expect ranked_keeping([(12, 0)], count: 2) == [at_9, at_12]
+  expect ranked_keeping([(12, 0)]) == [at_9, at_6, at_3, at_0, at_12]
+}
+
+test "a site in use has its own relief, and loses a tie to a flatter one" {
+  field = Field {
+    width: 2,
+    elevations: [0, 300, 0, 0, 0, 0, 0, 0, 0, 0],
+    minutes: List.filled(10, u16(60)),
+    uncertain: List.filled(10, u8(0)),
+    excluded: [0, 0, 0, 0, 1, 1, 0, 0, 0, 0],
+  }
+
+  flat = Patch { x: 0, y: 3, total_minutes: 240, relief: 0, is_uncertain: false }
+  new = SurePatch { patch: flat, sure_minutes: 240 }
+  kept = SurePatch { patch: Patch { ..flat, y: 0, relief: 300 }, sure_minutes: 240 }
+  request = Request { side: 2, max_relief: 500, count: 1 }
+  expect field.keeping(field.minutes, [(0, 0)], request) == [kept]
+  expect field.keeping(field.minutes, [(0, 0)], Request { ..request, count: 2 }) == [new, kept]
+}
+
+test "a better square can't overlap a site in use, and doesn't stand in another's way" {
+  field = strip([1, 1, 9, 9, 8, 2])
+  expect field.keeping(field.minutes, [(1, 0)]).map(site => site.patch.x) == [3, 1]
+}
+
+test "the first site in use that's off the map is refused" {
+  expect ranked_keeping([(3, 0), (13, 0), (-1, 0)]) fails :site_off_map(1)
+  corner = each((-1, 0), (3, 1), (3, -1), (Int.max_value(), 0), (0, Int.max_value()))
+  expect ranked_keeping([corner]) fails :site_off_map(0)
+
+  (field, sure) = five_squares()
+  too_wide = Request { ..five_flat, side: each(3, Int.max_value()) }
+  expect field.keeping(sure, [(0, 0)], too_wide) fails :site_off_map(0)
+}
+
+test "too many sites in use is a bad request, after the other refusals and before a site's" {
+  expect ranked_keeping([(3, 0)], count: 0) fails :bad_request
+  expect ranked_keeping([(3, 0), (13, 0)], count: 1) fails :bad_request
+
+  (field, sure) = five_squares()
+  var too_sure = copy sure
+  too_sure[2] = 1
+  request = Request { ..five_flat, count: each(5, 0) }
+  expect field.keeping(too_sure, [(13, 0)], request) fails :too_many_sure_minutes
+}
+
+test "a site in use that has an excluded or missing cell, or isn't level, is refused" {
+  var field = strip([9, 9, 9, 9])
+  cell = each(2, 3, 6, 7)
+  corners = [(0, 0), (2, 0)]
+  field.elevations[cell] = 100
+  expect field.keeping(field.minutes, corners, usual).size == 2
+  field.elevations[cell] = 101
+  expect field.keeping(field.minutes, corners, usual) fails :site_not_level(1)
+  field.excluded[cell] = 1
+  expect field.keeping(field.minutes, corners, usual) fails :site_unusable(1)
+  field.excluded[cell] = 0
+  field.elevations[cell] = missing
+  any_relief = Request { ..usual, max_relief: Int.max_value() }
+  expect field.keeping(field.minutes, corners, any_relief) fails :site_unusable(1)
+}
+
+test "a site in use that overlaps or repeats an earlier one is refused" {
+  field = strip([9, 9, 9, 9, 9, 9])
+  expect field.keeping(field.minutes, [(1, 0), (4, 0), (each(0..=4), 0)]) fails :site_overlaps(2)
+}
+
+test "a site that's off the map is refused before one that can't be kept" {
+  expect ranked_keeping([(1, 0), (3, 0), (3, 0), (13, 0)]) fails :site_off_map(3)
+  expect ranked_keeping([(3, 0), (3, 0), (1, 0)]) fails :site_overlaps(1)
+  expect ranked_keeping([(3, 0), (4, 0)]) fails :site_unusable(1)
 }
 
 // The plain version looks at every cell of every square, each time that it wants another patch.

@@ -1,6 +1,7 @@
 // Ranks patches by their sure minutes.
 
 import ./patches { Patch, Request, Site, is_site }
+import ./problem { Problem }
 import ./squares { Summary }
 import ./survey { Strips, Survey }
 import ./terrain { Terrain }
@@ -42,6 +43,17 @@ pub spec fn is_sure_site(
   is_site(site.patch, survey, request)
     and area.has_throughout(least)
     and site.sure_minutes == area.minutes()
+}
+
+pub fn input_problem(survey: Survey, request: Request, sure: [u16], least: Int) -> Problem? {
+  if survey.problem() is some(problem) { return problem }
+  if sure.size != survey.minutes.size { return :wrong_grid_size }
+  if not request.is_valid() or least < 0 { return :bad_request }
+  for cell, total in sure {
+    if total > survey.minutes[cell] { return :too_many_sure_minutes }
+  }
+
+  none
 }
 
 // Returns every square that would do by itself.
