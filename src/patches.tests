@@ -1,6 +1,7 @@
 import random
 import /sunhours { rank_keeping_sites, rank_patches, rank_sure_patches }
 import ./kept { SiteInUse }
+import ./problem { Problem }
 import ./samples { Sample, terrain_of }
 import ./sure_patches { SurePatch }
 import ./terrain { missing }
@@ -274,40 +275,56 @@ test "a site that's off the map is refused before one that can't be kept" {
   expect ranked_keeping([(3, 0), (4, 0)]) fails :site_unusable(1)
 }
 
+fn Field.cells_of(self, x: Int, y: Int, side: Int) -> List<Int> {
+  List.filled_by(side * side, i => (y + i / side) * @width + x + i % side)
+}
+
+// Returns a square's figures, or none if it isn't level or has a cell that can't be used.
+fn Field.plain_site(self, x: Int, y: Int, request: Request, sure: [u16]) -> SurePatch? {
+  cells = @cells_of(x, y, request.side)
+  if cells.any(c => @excluded[c] != 0 or @elevations[c] == missing) { return none }
+
+  heights = cells.map(c => Int(@elevations[c])).sorted()
+  relief = u32(heights[heights.size - 1] - heights[0])
+  if relief > request.max_relief { return none }
+
+  total_minutes = cells.sum(c => Int(@minutes[c]))
+  is_uncertain = cells.any(c => @uncertain[c] != 0)
+  patch = Patch { x, y, total_minutes, relief, is_uncertain }
+  SurePatch { patch, sure_minutes: cells.sum(c => Int(sure[c])) }
+}
+
+fn best_first(sites: [SurePatch]) -> List<SurePatch> {
+  sites.sorted_by((SurePatch { patch, sure_minutes }) => {
+    (-sure_minutes, -patch.total_minutes, Int(patch.is_uncertain), patch.relief, patch.y, patch.x)
+  })
+}
+
 // The plain version looks at every cell of every square, each time that it wants another patch.
-fn Field.plainly_ranked(self, request: Request, sure: [u16], least: Int) -> List<SurePatch> {
+fn Field.plainly_ranked(
+  self,
+  request: Request,
+  sure: [u16],
+  least: Int,
+  kept: [SurePatch] = [],
+) -> List<SurePatch> {
   side = request.side
-  var chosen = List<SurePatch>(), used = Set<Int>()
+  var chosen = copy kept
   while chosen.size < request.count {
-    var options = List<(SurePatch, List<Int>)>()
+    used = Set.of(chosen.flat_map(site => @cells_of(site.patch.x, site.patch.y, side)))
+    var options = List<SurePatch>()
     for y in 0..=@elevations.size / @width - side {
       for x in 0..=@width - side {
-        cells = List.filled_by(side * side, i => (y + i / side) * @width + x + i % side)
-        if cells.any(c => used.has(c) or @excluded[c] != 0 or @elevations[c] == missing) {
-          continue
-        }
-
-        heights = cells.map(c => Int(@elevations[c])).sorted()
-        relief = u32(heights[heights.size - 1] - heights[0])
-        total_minutes = cells.sum(c => Int(@minutes[c]))
-        is_uncertain = cells.any(c => @uncertain[c] != 0)
-        if relief <= request.max_relief and total_minutes > 0 and cells.all(c => sure[c] >= least) {
-          patch = Patch { x, y, total_minutes, relief, is_uncertain }
-          options.push((SurePatch { patch, sure_minutes: cells.sum(c => Int(sure[c])) }, cells))
-        }
+        if @cells_of(x, y, side).any(c => used.has(c) or sure[c] < least) { continue }
+        site = @plain_site(x, y, request, sure) else continue
+        if site.patch.total_minutes > 0 { options.push(site) }
       }
     }
 
-    options.sort_by(((SurePatch { patch, sure_minutes }, _)) => {
-      (-sure_minutes, -patch.total_minutes, Int(patch.is_uncertain), patch.relief)
-    })
-
-    (best, cells) = options.first() else break
-    chosen.push(best)
-    used.extend(cells)
+    chosen.push(best_first(options).first() else break)
   }
 
-  chosen
+  best_first(chosen)
 }
 
 test "each ranking is what searching every square gives" (sample: Sample) {
@@ -334,6 +351,52 @@ test "each ranking is what searching every square gives" (sample: Sample) {
 
       least = 65_532 + rng.below(3)
       expect sunny.surely_ranked(sure, least, request) == sunny.plainly_ranked(request, sure, least)
+    }
+  }
+}
+
+test "keeping sites gives what searching the other squares does, or refuses one" (sample: Sample) {
+  var rng = random.new(u64(sample.seed) + 1)
+  cells = sample.width * sample.height
+  field = Field {
+    width: sample.width,
+    elevations: sample.elevations(),
+    minutes: List.filled_by(cells, _ => u16(min(rng.below(4), 1) * 65_535)),
+    uncertain: List.filled_by(cells, _ => u8(rng.below(10) / 9)),
+    excluded: List.filled_by(cells, _ => u8(rng.below(20) / 19)),
+  }
+
+  sure = field.minutes.map(minutes => minutes / u16(1 + rng.below(2)))
+  for side in 2..=min(4, min(sample.width, sample.height)) {
+    request = Request { side, max_relief: [500, 3000, Int.max_value()][rng.below(3)], count: 30 }
+    least = rng.below(2)
+    expect field.keeping(sure, [], request, least) == field.surely_ranked(sure, least, request)
+
+    // Each round tries one more site, and leaves it in use if it can be kept.
+    var kept = List<SurePatch>(), used = Set<Int>()
+    for _ in 0..8 {
+      (x, y) = (rng.below(sample.width - side + 1), rng.below(sample.height - side + 1))
+      corners = kept.map(site => (site.patch.x, site.patch.y)) + [(x, y)]
+      wanted = Request { ..request, count: corners.size + rng.below(8) }
+      ground = field.cells_of(x, y, side)
+      if field.plain_site(x, y, wanted, sure) is some(site) and not ground.any(c => used.has(c)) {
+        kept.push(site)
+        used.extend(ground)
+        expect field.keeping(sure, corners, wanted, least)
+          == field.plainly_ranked(wanted, sure, least, kept)
+      } else {
+        problem: Problem = if ground.any(
+          c => field.excluded[c] != 0 or field.elevations[c] == missing
+        ) {
+          :site_unusable(kept.size)
+        } else if field.plain_site(x, y, wanted, sure) is none {
+          :site_not_level(kept.size)
+        } else {
+          :site_overlaps(kept.size)
+        }
+
+        expect field.keeping(sure, corners, wanted, least) fails problem
+      }
     }
   }
 }
