@@ -41,6 +41,29 @@ static void test_all_patches(sunhours_Survey survey, int side) {
   sunhours_drop_PatchList(&ranked.ok);
 }
 
+// Keeps every tenth site of a ranking. They'd be chosen anyway, so the list comes back the same.
+static void test_keeping_sites(
+  sunhours_Survey survey, sunhours_Request request, sunhours_U16Slice sure,
+  sunhours_SurePatchList usual) {
+  size_t count = usual.size / 10;
+  sunhours_SiteInUse *in_use = zeroed(count, sizeof *in_use);
+  for (size_t i = 0; i < count; i++) {
+    sunhours_Patch patch = usual.data[usual.size - 1 - 10 * i].patch;
+    in_use[i] = (sunhours_SiteInUse){.x = patch.x, .y = patch.y};
+  }
+
+  sunhours_SurePatchListOrProblem ranked = sunhours_rank_keeping_sites(
+    &survey, &request, sure, 0, (sunhours_SiteInUseSlice){in_use, count});
+  EXPECT(ranked.kind == sunhours_SurePatchListOrProblem_ok && ranked.ok.size == usual.size);
+  for (size_t i = 0; i < usual.size; i++) {
+    sunhours_SurePatch site = ranked.ok.data[i], expected = usual.data[i];
+    EXPECT(site.patch.x == expected.patch.x && site.patch.y == expected.patch.y);
+    EXPECT(site.sure_minutes == expected.sure_minutes);
+  }
+  sunhours_drop_SurePatchList(&ranked.ok);
+  free(in_use);
+}
+
 // Sweeps the surveyed map again, under a ceiling that's 100 m above the ground beside its one hole.
 static void test_sure_minutes(sunhours_Survey survey, sunhours_SunSlice suns, size_t hole) {
   size_t cells = survey.minutes.size, width = survey.terrain.width;
@@ -78,6 +101,8 @@ static void test_sure_minutes(sunhours_Survey survey, sunhours_SunSlice suns, si
     EXPECT(i == 0 || site.sure_minutes <= ranked.ok.data[i - 1].sure_minutes);
   }
   report_time("rank the best 50,000 patches of 2 x 2 by them");
+  test_keeping_sites(survey, request, (sunhours_U16Slice){sure, cells}, ranked.ok);
+  report_time("rank them again, with 5,000 sites in use");
   sunhours_drop_SurePatchList(&ranked.ok);
   free(sure);
 }

@@ -145,6 +145,44 @@ static void test_sure_patches(void) {
   EXPECT(ranked.failed.kind == sunhours_Problem_too_many_sure_minutes);
 }
 
+static void test_keeping_sites(void) {
+  const int32_t level[CELLS] = {0};
+  const uint16_t minutes[CELLS] = {0, 0, 9, 9, 0, 0, 9, 9, 0, 0, 9, 9};
+  const uint8_t unmarked[CELLS] = {0};
+  sunhours_Survey survey = {
+    .terrain = {.width = WIDTH, .height = HEIGHT, .cell_size = 1000, .elevations = {level, CELLS}},
+    .minutes = {minutes, CELLS},
+    .uncertain = {unmarked, CELLS},
+    .excluded = {unmarked, CELLS},
+  };
+  sunhours_Request request = {.side = 2, .max_relief = 0, .count = 2};
+  sunhours_SiteInUse in_use[] = {{.x = 0, .y = 1}, {.x = 1, .y = 0}};
+
+  // The first site gets no sun, and is kept all the same.
+  sunhours_SurePatchListOrProblem ranked = sunhours_rank_keeping_sites(
+    &survey, &request, survey.minutes, 1, (sunhours_SiteInUseSlice){in_use, 1});
+  EXPECT(ranked.kind == sunhours_SurePatchListOrProblem_ok && ranked.ok.size == 2);
+  sunhours_SurePatch added = ranked.ok.data[0], kept = ranked.ok.data[1];
+  EXPECT(added.patch.x == 2 && added.patch.y == 0 && added.sure_minutes == 36);
+  EXPECT(kept.patch.x == 0 && kept.patch.y == 1 && kept.sure_minutes == 0);
+  sunhours_drop_SurePatchList(&ranked.ok);
+
+  ranked = sunhours_rank_keeping_sites(
+    &survey, &request, survey.minutes, 1, (sunhours_SiteInUseSlice){NULL, 0});
+  EXPECT(ranked.kind == sunhours_SurePatchListOrProblem_ok && ranked.ok.size == 1);
+  sunhours_drop_SurePatchList(&ranked.ok);
+
+  sunhours_SiteInUseSlice both = {in_use, COUNT(in_use)};
+  ranked = sunhours_rank_keeping_sites(&survey, &request, survey.minutes, 1, both);
+  EXPECT(ranked.kind == sunhours_SurePatchListOrProblem_failed);
+  EXPECT(ranked.failed.kind == sunhours_Problem_site_overlaps && ranked.failed.site_overlaps == 1);
+
+  in_use[1].x = INT64_MAX;
+  ranked = sunhours_rank_keeping_sites(&survey, &request, survey.minutes, 1, both);
+  EXPECT(ranked.kind == sunhours_SurePatchListOrProblem_failed);
+  EXPECT(ranked.failed.kind == sunhours_Problem_site_off_map && ranked.failed.site_off_map == 1);
+}
+
 static void test_bad_terrain(void) {
   sunhours_Terrain too_tall = yard;
   too_tall.height++;
@@ -159,6 +197,7 @@ int main(void) {
   test_patches();
   test_sure_minutes();
   test_sure_patches();
+  test_keeping_sites();
   test_bad_terrain();
   puts("The C tests passed.");
 }
