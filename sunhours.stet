@@ -3,7 +3,7 @@
 // The tool sweeps its map with `Horizons.new`, in src/horizons.stet, and then makes these calls.
 
 import ./src/horizons { Horizons }
-import ./src/kept { Kept, SiteInUse }
+import ./src/kept { Kept, SiteInUse, is_at, is_in_use }
 import ./src/patches { Patch, Request, are_apart, are_ranked, avoids, is_on_map, is_site }
 import ./src/problem { Problem }
 import ./src/sunlight { Sun, credit, is_in_doubt, is_valid_table }
@@ -200,6 +200,54 @@ export fn rank_keeping_sites(
   least: Int,
   in_use: [SiteInUse],
 ) -> List<SurePatch> fails Problem {
+  spec side = request.side
+  spec width = survey.terrain.width
+
+  // The list has every site in use, and is no longer than was asked for.
+  claim if succeeds {
+    every used in in_use {
+      any site in result { is_at(site, used) }
+    }
+  }
+
+  claim if succeeds { result.size <= request.count }
+
+  // Every patch is on the map, and none of its cells is excluded. No two overlap.
+  claim if succeeds {
+    every site in result {
+      is_on_map(site.patch, side, width, survey.terrain.height)
+        and avoids(site.patch, side, width, survey.excluded)
+    }
+  }
+
+  claim if succeeds { are_apart(result, side) }
+
+  // Each is level, has no missing cell and has the right figures. One that isn't in use would also
+  // do for `rank_sure_patches`.
+  claim if succeeds {
+    every site in result {
+      kept.would_do_but_for_sun(site, survey, request, sure_minutes)
+        and (is_in_use(site, in_use) or is_sure_site(site, survey, request, sure_minutes, least))
+    }
+  }
+
+  // They come best first. A site is left out only if it overlaps a better one that's in the list or
+  // one that's in use, or if the list is full of those.
+  claim if succeeds { are_ranked(result) }
+  claim if succeeds {
+    every site: SurePatch {
+      if is_sure_site(site, survey, request, sure_minutes, least) {
+        kept.has_its_due(site, result, in_use, side, request.count)
+      }
+    }
+  }
+
+  // Only bad input is refused, and sites that no list could have.
+  claim succeeds
+    == (sure_patches.is_valid_input(survey, request, sure_minutes, least)
+      and in_use.size <= request.count
+      and kept.can_all_be_kept(in_use, survey, request))
+
   if sure_patches.input_problem(survey, request, sure_minutes, least) is some(problem) {
     fail problem
   }

@@ -67,7 +67,7 @@ pub spec fn avoids(patch: Patch, side: Int, width: Int, mask: [u8]) -> Bool {
   }
 }
 
-spec fn overlap(a: Patch, b: Patch, side: Int) -> Bool {
+pub spec fn overlap(a: Patch, b: Patch, side: Int) -> Bool {
   (a.x - b.x).abs() < side and (a.y - b.y).abs() < side
 }
 
@@ -95,17 +95,21 @@ pub spec fn is_crowded_out<T: Site>(site: T, list: [T], count: Int) -> Bool {
   list.size == count and every patch in list { patch.ranks_above(site) }
 }
 
-// It would do by itself. It's level, gets some sun and has no missing or excluded cell, and its
-// relief, total and mark are those of its cells.
+// It would do by itself.
 pub spec fn is_site(patch: Patch, survey: Survey, request: Request) -> Bool {
   opaque
+  is_level_ground(patch, survey, request) and patch.total_minutes > 0
+}
+
+// It's level and has no missing or excluded cell, and its relief, total and mark are those of its
+// cells.
+pub spec fn is_level_ground(patch: Patch, survey: Survey, request: Request) -> Bool {
   area = survey.area(patch.x, patch.y, request.side, request.side)
   is_on_map(patch, request.side, survey.terrain.width, survey.terrain.height)
     and not area.has_unusable()
     and (any lowest: i32 { area.spans(lowest, Int(lowest) + patch.relief) })
     and patch.relief <= request.max_relief
     and patch.total_minutes == area.minutes()
-    and patch.total_minutes > 0
     and patch.is_uncertain == area.has_uncertain()
 }
 
@@ -213,7 +217,7 @@ spec fn covers(patch: Patch, side: Int, width: Int, cell: Int) -> Bool {
     and patch.y <= cell / width < patch.y + side
 }
 
-spec fn is_ground_of<T: Site>(taken: [Bool], patches: [T], side: Int, width: Int) -> Bool {
+pub spec fn is_ground_of<T: Site>(taken: [Bool], patches: [T], side: Int, width: Int) -> Bool {
   every cell, is_taken in taken {
     is_taken == any patch in patches { covers(patch.ground(), side, width, cell) }
   }
@@ -227,7 +231,7 @@ spec fn has_free_corners(taken: [Bool], width: Int, patch: Patch, side: Int) -> 
 }
 
 // Squares of one size can't overlap without covering a corner.
-proof fn corners_show_overlap<T: Site>(
+pub proof fn corners_show_overlap<T: Site>(
   taken: [Bool],
   chosen: [T],
   patch: Patch,

@@ -45,7 +45,19 @@ pub spec fn is_sure_site(
     and site.sure_minutes == area.minutes()
 }
 
+pub spec fn is_valid_input(survey: Survey, request: Request, sure: [u16], least: Int) -> Bool {
+  survey.is_valid()
+    and request.side >= 2
+    and request.max_relief >= 0
+    and request.count >= 0
+    and least >= 0
+    and sure.size == survey.minutes.size
+    and every cell, total in sure { total <= survey.minutes[cell] }
+}
+
 pub fn input_problem(survey: Survey, request: Request, sure: [u16], least: Int) -> Problem? {
+  claim (result is none) == is_valid_input(survey, request, sure, least)
+
   if survey.problem() is some(problem) { return problem }
   if sure.size != survey.minutes.size { return :wrong_grid_size }
   if not request.is_valid() or least < 0 { return :bad_request }

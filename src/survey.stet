@@ -104,19 +104,35 @@ pub spec fn Area.has_summary(self, summary: Summary) -> Bool {
 pub fn Survey.square_at(self, x: Int, y: Int, side: Int) -> Summary {
   proved require @is_valid(), side >= 1
   proved require 0 <= x <= @terrain.width - side, 0 <= y <= @terrain.height - side
+  claim @area(x, y, side, side).has_summary(result)
 
   var square = @strip_at(x, y, side)
-  for rows in 1..side { square = square.joined(@strip_at(x, y + rows, side)) }
+  for rows in 1..side {
+    invariant @area(x, y, side, rows).has_summary(square)
+
+    strip = @strip_at(x, y + rows, side)
+    proof row_joins(@area(x, y, side, rows), square, strip)
+    square = square.joined(strip)
+  }
+
   square
 }
 
 fn Survey.strip_at(self, x: Int, y: Int, side: Int) -> Summary {
   proved require @is_valid(), side >= 1
   proved require 0 <= x <= @terrain.width - side, 0 <= y < @terrain.height
+  claim @area(x, y, side, 1).has_summary(result)
 
   start = y * @terrain.width + x
   var strip = @summary_of(start)
-  for columns in 1..side { strip = strip.joined(@summary_of(start + columns)) }
+  for columns in 1..side {
+    invariant @area(x, y, columns, 1).has_summary(strip)
+
+    cell = @summary_of(start + columns)
+    proof cell_joins(@area(x, y, columns, 1), strip, cell)
+    strip = strip.joined(cell)
+  }
+
   strip
 }
 
@@ -209,4 +225,20 @@ proof fn strips_make_a_square(area: Area, strips: [Summary], square: Summary) {
   prove square.has_uncertain == area.has_uncertain()
   prove square.has_unusable == area.has_unusable()
   prove area.spans(square.lowest, square.highest)
+}
+
+proof fn cell_joins(area: Area, strip: Summary, cell: Summary) {
+  require area.south == area.north + 1, area.has_summary(strip)
+  require area.survey.is_summary_of_cell(cell, area.east, area.north)
+  claim if strip.joined(cell) returns both {
+    Area { ..area, east: area.east + 1 }.has_summary(both)
+  }
+}
+
+proof fn row_joins(area: Area, rows: Summary, strip: Summary) {
+  require area.has_summary(rows)
+  require Area { ..area, north: area.south, south: area.south + 1 }.has_summary(strip)
+  claim if rows.joined(strip) returns both {
+    Area { ..area, south: area.south + 1 }.has_summary(both)
+  }
 }
