@@ -4,12 +4,15 @@ import ./src/ceiling { Outlook, is_high_enough }
 import ./src/compass { DirectionCount, Step, is_beside, is_in_wedge }
 import ./src/fan { Fan }
 import ./src/horizons { Horizons }
+import ./src/patches { Request, are_apart, are_ranked, is_accounted_for, is_crowded_out }
 import ./src/problem { Problem }
 import ./src/sight { Sight }
 import ./src/sunlight { Sun, credit, is_in_doubt, is_valid_table }
+import ./src/sure_patches { SurePatch, is_valid_input }
+import ./src/survey { Survey }
 import ./src/terrain { Terrain, max_side, missing }
 import ./src/way { Way, along, hole_is_in_wedge_or_on_its_side, only_a_diagonal_grazes, way_to }
-import ./sunhours { fill_sunlight, fill_sure_minutes }
+import ./sunhours { fill_sunlight, fill_sure_minutes, rank_keeping_sites, rank_sure_patches }
 
 // A sight line beside the sun crosses a missing cell, or leaves the map within the margin. Or the
 // sun stands between two of them, and so does a missing cell's center.
@@ -397,4 +400,44 @@ proof fn hole_under_line_is_counted(line: Sight, pace: Int, outlook: Outlook, x:
   prove (center.north.abs() - 1) * line.paces < pace * line.step.north.abs()
   prove along(line.step).leads_toward(center)
   prove along(line.step).goes_close_by(center)
+}
+
+// With no sites in use, the list is exactly that of the plain ranking by sure minutes.
+pub fn keeping_nothing_changes_nothing(
+  survey: Survey,
+  request: Request,
+  sure: [u16],
+  least: Int,
+) -> (List<SurePatch>, List<SurePatch>) fails Problem {
+  claim succeeds == is_valid_input(survey, request, sure, least)
+  claim if succeeds { result.0 == result.1 }
+
+  usual = rank_sure_patches(survey, request, sure, least)
+  keeping = rank_keeping_sites(survey, request, sure, least, [])
+  proof rankings_agree(usual, keeping, request.side, request.count, min(usual.size, keeping.size))
+  (usual, keeping)
+}
+
+// Two rankings that account for each other's patches agree on their first `length`, and if one ends
+// there, so does the other.
+proof fn rankings_agree(a: [SurePatch], b: [SurePatch], side: Int, count: Int, length: Int) {
+  require 0 <= length <= min(a.size, b.size), a.size <= count, b.size <= count
+  require are_ranked(a), are_ranked(b), are_apart(a, side), are_apart(b, side)
+  require every site in a {
+    is_accounted_for(site, b, side) or is_crowded_out(site, b, count)
+  }
+
+  require every site in b {
+    is_accounted_for(site, a, side) or is_crowded_out(site, a, count)
+  }
+
+  claim every i in 0..length { a[i] == b[i] }
+  claim (a.size == length) == (b.size == length)
+  claim if length < min(a.size, b.size) { a[length] == b[length] }
+  decreases length
+
+  if length > 0 { rankings_agree(a, b, side, count, length - 1) }
+  prove every i in 0..length { a[i] == b[i] }
+  prove if length < a.size { length < b.size and not a[length].ranks_above(b[length]) }
+  prove if length < b.size { length < a.size and not b[length].ranks_above(a[length]) }
 }
