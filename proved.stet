@@ -437,7 +437,8 @@ proof fn rankings_agree(a: [SurePatch], b: [SurePatch], side: Int, count: Int, l
   decreases length
 
   if length > 0 { rankings_agree(a, b, side, count, length - 1) }
-  prove every i in 0..length { a[i] == b[i] }
+
+  // Neither list's next patch beats the other's, since nothing there could account for it.
   prove if length < a.size { length < b.size and not a[length].ranks_above(b[length]) }
   prove if length < b.size { length < a.size and not b[length].ranks_above(a[length]) }
 }

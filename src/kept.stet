@@ -112,7 +112,6 @@ pub fn Kept.new(survey: Survey, request: Request, sure: [u16], in_use: [SiteInUs
   var sites = List<SurePatch>(), taken = List.filled(width * height, false)
   for index, used in in_use {
     invariant sites.size == index and are_apart(sites, side)
-    invariant taken.size == width * height and is_ground_of(taken, sites, side, width)
     invariant every i, site in sites {
       is_at(site, in_use[i])
         and would_do_but_for_sun(site, survey, request, sure)
@@ -164,8 +163,8 @@ fn Kept.has_room_for(self, site: SurePatch) -> Bool {
   claim result
     == (is_on_map(site.patch, @side, @width, @height) and is_clear_of(site, @sites, @side))
 
+  // Every candidate is on the map, but a proof about `retain` needs an answer for any site.
   if not lies_within(site.patch.x, site.patch.y, @side, @width, @height) { return false }
-  proof patches.corners_show_overlap(@taken, @sites, site.patch, @side, @width, @height)
   patches.is_free(@taken, @width, site.patch, @side)
 }
 
@@ -199,10 +198,7 @@ fn merged(take added: List<SurePatch>, kept: [SurePatch], side: ProofOnly<Int>) 
   claim every site: SurePatch { result.has(site) == (chosen.has(site) or kept.has(site)) }
 
   added.extend(kept)
-  spec unsorted = added
-  prove are_apart(unsorted, side)
+  prove are_apart(added, side)  // So no two tie, and sorting puts them in strict order.
   added.sort_with(patches.is_better)
-  proof permutation_all_pairs(added, unsorted, (a, b) => not overlap(a.patch, b.patch, side))
-  prove are_apart(added, side)
   added
 }

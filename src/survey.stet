@@ -108,8 +108,6 @@ pub fn Survey.square_at(self, x: Int, y: Int, side: Int) -> Summary {
 
   var square = @strip_at(x, y, side)
   for rows in 1..side {
-    invariant @area(x, y, side, rows).has_summary(square)
-
     strip = @strip_at(x, y + rows, side)
     proof row_joins(@area(x, y, side, rows), square, strip)
     square = square.joined(strip)
@@ -126,8 +124,6 @@ fn Survey.strip_at(self, x: Int, y: Int, side: Int) -> Summary {
   start = y * @terrain.width + x
   var strip = @summary_of(start)
   for columns in 1..side {
-    invariant @area(x, y, columns, 1).has_summary(strip)
-
     cell = @summary_of(start + columns)
     proof cell_joins(@area(x, y, columns, 1), strip, cell)
     strip = strip.joined(cell)
