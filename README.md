@@ -22,6 +22,7 @@ dist/c/sunhours.h, describes every field and every refusal.
 | `sunhours_fill_sure_minutes` | Fills your grid of sure minutes |
 | `sunhours_rank_patches` | Lists patches, best first. Free the list with `sunhours_drop_PatchList` |
 | `sunhours_rank_sure_patches` | Lists them by sure minutes, given the least that each cell must have. Free the list with `sunhours_drop_SurePatchList` |
+| `sunhours_rank_keeping_sites` | Does the same, and keeps the sites that are already in use |
 
 - Grids are in rows from north to south, each from west to east, and cells are square.
 - Lengths are in millimeters. Turn your map's no-data value into `sunhours_missing`.
@@ -52,6 +53,24 @@ ground of that height at the nearest unknown place that it marks the cell for.
 - It's refused if it's below a known cell that shares a side with a hole, or, with a margin above 0,
   below any known cell on the map's edge. Other known ground may be higher. Nothing else checks it.
 
+**How to keep sites.** Give the column and row of each one's northwest cell, in any order. Each has
+the side that the request gives. This keeps two sites, and asks where to put two more:
+
+    sunhours_SiteInUse in_use[] = {{.x = 25, .y = 24}, {.x = 29, .y = 24}};
+    sunhours_Request request = {.side = 3, .max_relief = 5000, .count = 4};
+    sunhours_SurePatchListOrProblem ranked = sunhours_rank_keeping_sites(
+      &survey, &request, (sunhours_U16Slice){sure_minutes, CELLS}, LEAST_SURE_MINUTES,
+      (sunhours_SiteInUseSlice){in_use, 2});
+
+- Each site in use comes back with its figures from this call's grids, however little sun it gets,
+  even none. The other places go to the best sites that are left.
+- The whole list is best first, so tell the kept sites from the new ones by their column and row.
+- Sites in use count toward `count`, and giving more than that is a `bad_request`.
+- The call is refused, with the site's index, if one isn't wholly on the map (`site_off_map`), has
+  an excluded or missing cell (`site_unusable`), has more relief than the request allows
+  (`site_not_level`), or overlaps or repeats an earlier one (`site_overlaps`). Leave that site out,
+  or change the grid or the request, and call again. So don't mark your own sites as excluded.
+
 **Time and memory.** Horizons take two bytes for each cell and direction. On four cores, a map of
 2,500 x 2,500 cells is swept in about 3 s with 32 directions (450 MB), or 10 s with 64 (850 MB).
 The time grows with the square of the directions, to 40 s with 128 and 5 minutes with 360.
@@ -61,7 +80,8 @@ Totaling a day and ranking the best 20 patches then take about 0.3 s each, and r
 With a ceiling, horizons take six bytes (2.5 GB for that map in 64 directions), and sweeping takes
 about twice as long, or nearly three times on level ground, however many holes there are. Totaling
 sure minutes takes as long as totaling minutes, and ranking by them up to twice the other ranking's
-time and memory.
+time and memory. Keeping thousands of sites adds about a tenth to that time, and a byte for
+each cell.
 
 ## Limits
 - **A margin of 0 says that the land beyond the map is open.** A cell on the edge that looks outward
@@ -100,15 +120,18 @@ Proved, for every call that returns:
 - **Filled holes.** Wherever filling holes up to the ceiling changes the ground under a sight line,
   the new ground is no higher than the ceiling, and no nearer than where that angle was taken. That
   the cell then keeps its sure minutes also rests on floating point, and is only tested.
-- **Patches** are on the map, are level, get some sun, and never overlap each other, an excluded
-  cell or a missing one. Each has the right total and relief, and is marked exactly when one of its
-  cells is. Ranked by sure minutes, each also has the right sure total, and no cell below the least.
-  That's by the grids that you pass, since nothing checks that they came from this map.
-- **Ranking.** In both rankings, patches come best first, and are no more than were asked for. A
-  square that would do is left out only if it overlaps a better one in the list, or if the list is
-  full of better ones.
+- **Patches** are on the map, are level, and never overlap each other, an excluded cell or a missing
+  one. Each has the right total and relief, and is marked exactly when one of its cells is. Ranked
+  by sure minutes, each also has the right sure total. Unless it's in use, it gets some sun, and has
+  no cell below any least. That's by the grids that you pass, since nothing checks that they came
+  from this map.
+- **Ranking.** In every ranking, patches come best first, and are no more than were asked for. A
+  square that would do is left out only if it overlaps one in the list that's better or in use, or
+  if the list is full of those.
+- **Sites in use.** A list has every one. With none, it's exactly the list that
+  `sunhours_rank_sure_patches` gives.
 - **Refusals.** Sweeping, totaling and ranking each refuse bad input and nothing else, and a call
-  that fills grids then writes nothing.
+  that fills grids then writes nothing. Bad input includes the sites that can't be kept, as above.
 
 It's also proved that no index is out of range and no sum overflows, except as below.
 
@@ -121,10 +144,10 @@ Only tested:
 - Which way each direction runs (`step_of`), and the floating point that gives its azimuth, its
   step's length and a slope's angle, rounded up. The proofs take those as given. They're checked
   against tangents, tilted planes in every compass, and valleys whose sun is worked out by hand.
-- Which `sunhours_Problem` a refusal gives, and what `sunhours_Horizons_azimuth` returns.
+- Which `sunhours_Problem` and index a refusal gives, and what `sunhours_Horizons_azimuth` returns.
 - The C interface, and a map of real size, by test/hosts.sh. Time and memory were only measured.
 
-Horizons, minutes, sure minutes and both rankings are also compared with plain versions. For
+Horizons, minutes, sure minutes and all the rankings are also compared with plain versions. For
 horizons, that covers every direction of every compass, maps of up to 100 x 100, and cells of up to
 a kilometer. On small maps, horizons are also compared with every slope between two centers that
 their lines meet, marks with the line that each sun's azimuth gives, and sure minutes with the sun
