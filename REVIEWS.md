@@ -1,0 +1,44 @@
+# Reviews
+
+## 2027-01-08, at 2bf3571
+**No bug was found.** Everything was tried from C, against the library as README.md builds it.
+
+- **Keeping sites.** Two million random calls on four threads matched a separate plain ranking, in
+  each list and in each refusal's problem and index. They had many ties, repeated sites, and extreme
+  elevations, sides, counts and places. A list that's given back as the sites in use returns as is.
+- **Horizons and marks.** On 6,000 random maps, in up to 360 directions, horizons matched plain
+  geometry, and a cell was marked whenever its line to the sun met a hole.
+- **Sure minutes.** None was lost when those maps' holes were filled up to the ceiling, or when a
+  map with the largest margin was put inside a ring of ground at the ceiling.
+- **Size.** 5,000 sites in use weren't noticeably slower than none, on maps of up to 10,000 x 10,000
+  (25 s and 7.4 GB either way). A million sites, maps of 16,000,000 x 2 and a memory limit under
+  `sunhours_TRY` gave no trouble. Sweeping 2,500 x 2,500 in 64 directions took 15 s, or under 30 s
+  with a ceiling, even with half of the cells missing. Ranking that map takes about 1 s, but took up
+  to 10 s when the patches asked for would cover much of it.
+
+### For the owner to decide
+Each of these follows a rule or a limit that README.md or NOTES.md gives, but could hurt a crew.
+
+1. **The demo's sites are less sure than it says.** Its margin is 150 m, and its best three sites
+   lie just that far from the south edge. It prints 478 minutes, all sure, for (25, 24). With 32
+   more rows of the same valley, all below its ceiling, that site gets 381, and the others lose 75
+   to 102 each. With a margin of 600 m, none of the four has a sure minute. Callers are told to
+   start from the demo. Should it use a margin that covers its ridges, or warn that it doesn't?
+2. **One site that can't be kept costs the whole list** (NOTES.md's first question). On the ticket's
+   map with (9, 0) and (3, 0) in use, raising cell (3, 0) by 1 mm gives `site_not_level` at index 1.
+   If it's excluded or missing, that's `site_unusable`. The ticket has each site suggested again,
+   and gives neither refusal. A site that's given twice is refused too, as `site_overlaps`.
+3. **Leaving a refused site out, as README.md advises, can put a new site on its racks.** Take a
+   level 6 x 2 map with 60 sure minutes everywhere, a side of 2 and no relief allowed. With cell
+   (0, 0) 1 mm up, the site (0, 0) is refused. Without it, (1, 0) is suggested, which overlaps it.
+   Excluding its cells as well gives (2, 0). Should the advice say to do both?
+4. **Rule 9 has an exception, for a sun exactly on a swept azimuth.** Take a level 443 x 505 map of
+   10 m cells with (442, 0) missing, 64 directions, no margin, and 60 minutes of sun at 41.19°, 30°
+   up. The line from (0, 504) clips the hole's corner by 6 mm, yet the cell has 60 sure minutes and
+   no mark. That's harmless at this size, but the rule is stated without it.
+5. **Sun can be sure though known ground hides it,** by two limits that the owner has settled. These
+   have 10 m cells, 64 directions, no margin, and 60 minutes of sun 30° up. On a 41 x 41 map,
+   (20, 0) has all 60 sure at 177.14°, behind a 1 km spire at (22, 40). On a 4 x 4 map, (0, 0) has
+   all 60 sure at 135°, behind a diagonal of 100 m cells.
+6. **A ceiling that's far too low is accepted,** if the hole's rim is lower still. On a level 1 x 12
+   map with a hole at one end, a ceiling of 1 mm makes a sun 30° over the hole sure at the other.
