@@ -101,39 +101,45 @@ each cell.
   near a hole or an edge has few sure minutes from that side.
 
 ## What's proved, and what's tested
-Proved, for every call that returns:
-- **Horizons.** One is uncertain exactly when its sight line touches a missing cell (even at a
-  corner), passes between a missing cell's center and its neighbor's, or leaves the map within the
-  margin. Its angle comes from the steepest known ground in any column or row that the line
-  crosses, and is 0 if none rises. Nothing is claimed of the heights between two lines.
-- **Minutes.** A cell gets exactly the minutes in which the sun is above its computed horizon, in
-  the nearest direction on each side of the sun. It never gets more than the table contains, or any
+These are proved for every call that returns. Those about the sun rely on the computed directions
+and angles, whose accuracy is only tested.
+- **Horizons.** A horizon is the steepest known ground on its sight line, read wherever the line
+  crosses a column or a row. It's level if none rises, and overhead for a missing cell. It's
+  uncertain exactly when the line touches a missing cell (even at a corner), passes between a
+  missing cell's center and its neighbor's, or leaves the map within the margin.
+- **Minutes.** A cell gets exactly the minutes in which the sun is above its computed horizon, on
+  the nearest sight line on each side of the sun. It never gets more than the table contains, or any
   from a sun that isn't up. A missing cell gets none.
-- **Marks.** A cell is marked exactly when, while the sun is up, one of those sight lines is
+- **Marks.** A cell is marked exactly when, while the sun is up, one of those two sight lines is
   uncertain or a missing cell's center lies between them. So it's marked if any straight line
-  between the two touches a missing cell. proved.stet follows this from the map through both calls.
-  That the sun's own line lies between them rests on the azimuths, which are only tested.
-- **Ceilings.** One changes no horizon, and so no minute or mark. A cell's angle to it, for each
-  line and each wedge between two, is taken at the nearest unknown ground there.
-- **Sure minutes.** A cell gets exactly the rows that it's credited with, and that don't mark it or
-  are above that angle. They're never more than its minutes, and equal them if it has no mark.
-- **Filled holes.** Wherever filling holes up to the ceiling changes the ground under a sight line,
-  the new ground is no higher than the ceiling, and no nearer than where that angle was taken. That
-  the cell then keeps its sure minutes also rests on floating point, and is only tested.
+  between the two touches a missing cell. For a sun exactly on a direction's azimuth, only that
+  sight line counts, and the sun's own line can clip a distant hole without a mark.
+- **Ceilings.** A ceiling changes no horizon, minute or mark.
+- **Sure minutes.** A row of the table is sure for a cell exactly when the cell is credited with it,
+  and either the row doesn't mark the cell, or its sun clears the ceiling at the nearest unknown
+  ground that causes the mark. A cell's sure minutes are never more than its minutes, and equal them
+  if it has no mark.
 - **Patches** are on the map, are level, and never overlap each other, an excluded cell or a missing
-  one. Each has the right total and relief, and is marked exactly when one of its cells is. Ranked
-  by sure minutes, each also has the right sure total. Unless it's in use, it gets some sun, and has
-  no cell below any least. That's by the grids that you pass, since nothing checks that they came
-  from this map.
+  one. Each has the right totals and relief, and is marked exactly when one of its cells is. One
+  that isn't in use gets some sun, and each of its cells has the least sure minutes that you asked
+  for. That's by the grids that you pass, since nothing checks that they came from this map.
 - **Ranking.** In every ranking, patches come best first, and are no more than were asked for. A
-  square that would do is left out only if it overlaps one in the list that's better or in use, or
-  if the list is full of those.
+  square that meets the request is left out only if it overlaps a listed patch that's better or in
+  use, or if the list is full and each patch in it is better or in use.
 - **Sites in use.** A list has every one. With none, it's exactly the list that
   `sunhours_rank_sure_patches` gives.
-- **Refusals.** Sweeping, totaling and ranking each refuse bad input and nothing else, and a call
-  that fills grids then writes nothing. Bad input includes the sites that can't be kept, as above.
+- **Refusals.** Sweeping, totaling and ranking refuse bad input and sites that can't be kept, and
+  nothing else. A call that's refused writes nothing to your grids.
+- **Arithmetic.** In the library's own code, no index is out of range and no sum overflows, apart
+  from the checks below.
 
-It's also proved that no index is out of range and no sum overflows, except as below.
+Proved only in part:
+- **Filling the holes, up to the ceiling, takes away no sure minute.** It's proved that the new
+  ground under a sight line is no higher than the ceiling, and no nearer than was allowed for. That
+  the cell then keeps its sure minutes is only tested.
+
+Nothing is promised of known ground between two sight lines, or of land that's off the map and
+beyond the margin. Either can hide sun that's counted as sure, and leave no mark.
 
 Checked at run time, where a failure would abort the process:
 - The directions' azimuths start at north and go around in order. All 45 compasses are tested.
@@ -142,8 +148,8 @@ Checked at run time, where a failure would abort the process:
 
 Only tested:
 - Which way each direction runs (`step_of`), and the floating point that gives its azimuth, its
-  step's length and a slope's angle, rounded up. The proofs take those as given. They're checked
-  against tangents, tilted planes in every compass, and valleys whose sun is worked out by hand.
+  step's length and a slope's angle, rounded up. They're checked against tangents, tilted planes in
+  every compass, and valleys whose sun is worked out by hand.
 - Which `sunhours_Problem` and index a refusal gives, and what `sunhours_Horizons_azimuth` returns.
 - The C interface, and a map of real size, by test/hosts.sh. Time and memory were only measured.
 
