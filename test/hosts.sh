@@ -13,7 +13,10 @@ compile tests
 dist/tests
 
 compile demo
-dist/demo
+dist/demo > dist/demo.txt
+
+compile demo_tests
+dist/demo_tests < dist/demo.txt
 
 compile large
 dist/large

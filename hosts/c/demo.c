@@ -4,7 +4,8 @@
 #include "sunhours.h"
 #include "valley.h"
 
-enum { WIDTH = 64, HEIGHT = 32, CELLS = WIDTH * HEIGHT, SUN_ROWS = 288, SIDE = 3 };
+enum { WIDTH = 64, HEIGHT = 32, CELLS = WIDTH * HEIGHT, CELL_SIZE = 30000, SIDE = 3 };
+enum { SUN_ROWS = 288, LATITUDE = 28, DECLINATION = -10 };  // Late October.
 enum { DIRECTIONS = 64, EDGE_MARGIN = 150000, LEAST_SURE_MINUTES = 360 };
 
 // No ground in the map's hole, or beyond its edge within the margin, is above 6,500 m.
@@ -58,14 +59,14 @@ static void give_up(const char *job, sunhours_Problem problem) {
 int main(void) {
   load_map();
   sunhours_Terrain terrain = {
-    .width = WIDTH, .height = HEIGHT, .cell_size = 30000, .elevations = {elevations, CELLS},
+    .width = WIDTH, .height = HEIGHT, .cell_size = CELL_SIZE, .elevations = {elevations, CELLS},
   };
   sunhours_HorizonsOrProblem swept =
     sunhours_Horizons_with_ceiling(&terrain, DIRECTIONS, EDGE_MARGIN, CEILING);
   if (swept.kind == sunhours_HorizonsOrProblem_failed) give_up("sweep the map", swept.failed);
 
   sunhours_Sun suns[SUN_ROWS];
-  fill_sun_table(suns, SUN_ROWS, 28, -10);  // Late October.
+  fill_sun_table(suns, SUN_ROWS, LATITUDE, DECLINATION);
   sunhours_NothingOrProblem filled = sunhours_fill_sunlight(
     &swept.ok, (sunhours_SunSlice){suns, SUN_ROWS},
     (sunhours_MutableU16Slice){minutes, CELLS}, (sunhours_MutableBytes){uncertain, CELLS});
@@ -91,4 +92,5 @@ int main(void) {
 
   print_report(ranked.ok);
   sunhours_drop_SurePatchList(&ranked.ok);
+  return 0;
 }
