@@ -84,10 +84,22 @@ static void test_sites_under_ceiling(int ring) {
   }
 }
 
+static int32_t up_to_ceiling(void) { return rand() % 2 ? CEILING : CEILING - rand() % 1500000; }
+
+// The demo draws every cell's sure sun, and a caller who changes its request may be given any cell.
+static void test_every_cell_in_random_land(void) {
+  for (int round = 0; round < 40; round++) {
+    uint16_t credited[CELLS];
+    total_in_ring(1 + rand() % 40, up_to_ceiling, credited);
+    for (int cell = 0; cell < CELLS; cell++) EXPECT(credited[cell] >= sure_minutes[cell]);
+  }
+}
+
 int main(void) {
   run_demo();  // This fills the demo's grids.
   read_report();
   test_what_it_shows();
+  test_every_cell_in_random_land();
   test_sites_under_ceiling(2);
   test_sites_under_ceiling(32);
   puts("The demo's tests passed.");
