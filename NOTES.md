@@ -27,6 +27,8 @@
 13. A ceiling changes no horizon, minute or mark.
 14. A list that comes back has every site in use, and is no longer than was asked for.
 15. With no sites in use, the list is exactly that of the plain ranking by sure minutes.
+16. No site that the demo suggests loses a sure minute to unknown ground that's no higher than its
+    ceiling, in its hole or anywhere beyond its map.
 
 ## Other rules that a user would notice
 - A sight line starts on the ground at a cell's center. Where it passes between two neighbors in a

@@ -9,8 +9,9 @@ ranks square patches outside the excluded ground. It reads no files, and the gri
     dist/demo
 
 The demo draws a day's sure sun in a made-up valley, suggests four sites by it, and prints each
-one's minutes and sure minutes. Start from its source, hosts/c/demo.c. The header,
-dist/c/sunhours.h, describes every field and every refusal.
+one's minutes and sure minutes. What it calls sure allows for any land beyond its map, up to its
+ceiling. Start from its source, hosts/c/demo.c. The header, dist/c/sunhours.h, describes every field
+and every refusal.
 
 ## The calls
 | Call | What it does |
@@ -43,6 +44,16 @@ the higher horizon holds, so too few understate the sun. In an east-west valley 
 the wall for all of its 720 minutes, 32 directions credit 596 of them, 64 credit 652 and 128 credit
 684. With 64 directions, the lines are up to 125 m apart for each kilometer from the cell.
 
+**How wide a margin?** If you don't know how far off a ridge could matter, give `INT64_MAX`, as the
+demo does, or any margin that's longer than the map's diagonal. A margin is measured from each cell,
+and wherever the edge is farther off than that, the land beyond it is taken to be open.
+- With such a margin, every sun that's up marks every cell, and is sure only if it clears the
+  ceiling. So give a ceiling that holds for all the land beyond the map, and rank by sure minutes.
+- The map must then reach well past the sites, on each side that the sun shines from. Under a
+  ceiling 1,200 m above a site, a sun that's 45° up needs over 1.2 km of map, and one that's 20° up
+  needs 3.3 km. That's counted in whole columns or rows, so allow half as much again on a diagonal.
+- If too little sun is sure, get a larger map. A shorter margin only hides the doubt.
+
 **How high a ceiling?** Give the highest that the ground could be in any hole, or beyond the map
 within your margin, in millimeters above the map's own datum. A sun clears it if it would shine over
 ground of that height at the nearest unknown place that it marks the cell for.
@@ -54,9 +65,9 @@ ground of that height at the nearest unknown place that it marks the cell for.
   below any known cell on the map's edge. Other known ground may be higher. Nothing else checks it.
 
 **How to keep sites.** Give the column and row of each one's northwest cell, in any order. Each has
-the side that the request gives. This keeps two sites, and asks where to put two more:
+the side that the request gives. This keeps two of the demo's sites, and asks for two more:
 
-    sunhours_SiteInUse in_use[] = {{.x = 25, .y = 24}, {.x = 29, .y = 24}};
+    sunhours_SiteInUse in_use[] = {{.x = 33, .y = 0}, {.x = 30, .y = 0}};
     sunhours_Request request = {.side = 3, .max_relief = 5000, .count = 4};
     sunhours_SurePatchListOrProblem ranked = sunhours_rank_keeping_sites(
       &survey, &request, (sunhours_U16Slice){sure_minutes, CELLS}, LEAST_SURE_MINUTES,
@@ -86,7 +97,7 @@ each cell.
 ## Limits
 - **A margin of 0 says that the land beyond the map is open.** A cell on the edge that looks outward
   is then unshaded, and isn't marked for that. So a valley can seem sunniest where it runs off the
-  map. Unless that land is open, give the distance at which a ridge could still matter.
+  map. A short margin does the same to the cells farther in, so see "How wide a margin?" above.
 - **Heights are read only on the swept lines.** A known peak that lies wholly between two of them
   takes no sun and leaves no mark. The remedy is more directions.
 - **Raised cells that touch only at their corners aren't a whole wall.** A line between two of them
@@ -152,6 +163,8 @@ Only tested:
   every compass, and valleys whose sun is worked out by hand.
 - Which `sunhours_Problem` and index a refusal gives, and what `sunhours_Horizons_azimuth` returns.
 - The C interface, and a map of real size, by test/hosts.sh. Time and memory were only measured.
+- That no cell of the demo loses a sure minute to land beyond its map, up to its ceiling, and that
+  the example above fits the demo.
 
 Horizons, minutes, sure minutes and all the rankings are also compared with plain versions. For
 horizons, that covers every direction of every compass, maps of up to 100 x 100, and cells of up to

@@ -35,7 +35,8 @@ pub data CeilingAngles { on_line: List<u16>, in_wedge: List<u16> }
 //
 // The land beyond the map hides no sun, so cells near an edge can look sunnier than they are. A
 // sight line that leaves the map within `edge_margin` millimeters counts as crossing missing
-// terrain. Pass the distance at which a ridge could still matter, or 0 if the map has them all.
+// terrain. Pass the distance at which a ridge could still matter, or 0 if the map has them all. If
+// you don't know it, pass INT64_MAX to `with_ceiling`, with a map that reaches well past the sites.
 export fn Horizons.new(terrain: Terrain, directions: Int, edge_margin: Int) -> Horizons
     fails Problem {
   // Every cell's horizon in every direction is what its sight line and its wedge show.

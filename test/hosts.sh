@@ -15,6 +15,7 @@ dist/tests
 compile demo
 dist/demo > dist/demo.txt
 
+sed -n '/^    sunhours_SiteInUse/,/^$/p' README.md > dist/c/readme_example.h
 compile demo_tests
 dist/demo_tests < dist/demo.txt
 

@@ -4,11 +4,16 @@
 #include "sunhours.h"
 #include "valley.h"
 
-enum { WIDTH = 64, HEIGHT = 32, CELLS = WIDTH * HEIGHT, CELL_SIZE = 30000, SIDE = 3 };
+// The map has to reach well past the sites on each side that the sun shines from, or little of
+// their sun is sure. This one goes on for about 2 km or more to their east, south and west.
+enum { WIDTH = 64, HEIGHT = 32, CELLS = WIDTH * HEIGHT, CELL_SIZE = 90000, SIDE = 3 };
 enum { SUN_ROWS = 288, LATITUDE = 28, DECLINATION = -10 };  // Late October.
-enum { DIRECTIONS = 64, EDGE_MARGIN = 150000, LEAST_SURE_MINUTES = 360 };
+enum { DIRECTIONS = 64, LEAST_SURE_MINUTES = 360 };
 
-// No ground in the map's hole, or beyond its edge within the margin, is above 6,500 m.
+// The land beyond the map is unknown, so a ridge could matter however far off the edge is.
+static const int64_t EDGE_MARGIN = INT64_MAX;
+
+// No ground in the map's hole, or anywhere beyond its edge, is above 6,500 m.
 enum { CEILING = 6500000 };
 
 static int32_t elevations[CELLS];

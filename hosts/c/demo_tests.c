@@ -95,6 +95,22 @@ static void test_every_cell_in_random_land(void) {
   }
 }
 
+// test/hosts.sh copies the example out of README.md. It keeps two of the demo's own sites.
+static void test_readme_example(void) {
+  sunhours_Survey survey = {
+    .terrain = {WIDTH, HEIGHT, CELL_SIZE, {elevations, CELLS}},
+    .minutes = {minutes, CELLS},
+    .uncertain = {uncertain, CELLS},
+    .excluded = {excluded, CELLS},
+  };
+#include "readme_example.h"
+  EXPECT(ranked.kind == sunhours_SurePatchListOrProblem_ok && ranked.ok.size == SITES);
+  for (int i = 0; i < SITES; i++) {
+    EXPECT(ranked.ok.data[i].patch.x == printed[i].x && ranked.ok.data[i].patch.y == printed[i].y);
+  }
+  sunhours_drop_SurePatchList(&ranked.ok);
+}
+
 int main(void) {
   run_demo();  // This fills the demo's grids.
   read_report();
@@ -102,5 +118,6 @@ int main(void) {
   test_every_cell_in_random_land();
   test_sites_under_ceiling(2);
   test_sites_under_ceiling(32);
+  test_readme_example();
   puts("The demo's tests passed.");
 }
