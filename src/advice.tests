@@ -1,8 +1,10 @@
 // Tests README.md's advice, by a caller who does just what it says. Change the two together.
 
+import random
 import /sunhours { rank_keeping_sites }
 import ./kept { SiteInUse }
 import ./patches { Request }
+import ./samples { Sample }
 import ./sure_patches { SurePatch }
 import ./survey { Survey }
 import ./terrain { Terrain }
@@ -14,6 +16,7 @@ data Tool {
   elevations: List<i32>,
   excluded: List<u8>,
   request: Request,
+  rack_side: Int = 2,
   minutes: List<u16>,
   uncertain: List<u8>,
   sure: List<u16>,
@@ -55,8 +58,10 @@ fn corners(sites: [SurePatch]) -> List<SiteInUse> {
   sites.map(site => at(site.patch.x, site.patch.y))
 }
 
+data Plan { in_use: List<SiteInUse>, added: List<SiteInUse> }
+
 // Racks stand on all these sites. This follows the advice for each one that's refused.
-fn Tool.ranked_around(self, standing: [SiteInUse]) -> List<SiteInUse> {
+fn Tool.ranked_around(self, standing: [SiteInUse]) -> Plan {
   var in_use = copy standing
   loop {
     sites = @ranked(in_use) catch problem {
@@ -69,7 +74,7 @@ fn Tool.ranked_around(self, standing: [SiteInUse]) -> List<SiteInUse> {
       }
     }
 
-    return corners(sites)
+    return Plan { in_use, added: corners(sites).filter(site => not in_use.has(site)) }
   }
 }
 
@@ -78,11 +83,37 @@ test "no new site is put on the racks of one that isn't level" {
   tool.elevations[0] = 1
   expect tool.ranked([at(0, 0)]) fails :site_not_level(0)
   expect corners(tool.ranked([])) == [at(1, 0)]
-  expect tool.ranked_around([at(0, 0)]) == [at(2, 0)]
+  expect tool.ranked_around([at(0, 0)]) == Plan { in_use: [], added: [at(2, 0)] }
 }
 
 test "of two sites that overlap, one is kept, and no new site is put on the other's racks" {
   tool = level_tool(6, 2, count: 2)
   expect tool.ranked([at(0, 0), at(1, 0)]) fails :site_overlaps(1)
-  expect tool.ranked_around([at(0, 0), at(1, 0)]) == [at(0, 0), at(3, 0)]
+  expect tool.ranked_around([at(0, 0), at(1, 0)]) == Plan { in_use: [at(0, 0)], added: [at(3, 0)] }
+}
+
+test "no new site is on any racks, and none in use is refused for another's" (sample: Sample) {
+  var rng = random.new(u64(sample.seed) + 1)
+  var tool = level_tool(sample.width, sample.height, count: 50)
+  tool.elevations = sample.elevations()
+  tool.excluded = tool.excluded.map(_ => u8(rng.below(30) / 29))
+  for _ in 0..10 {
+    // The racks may be off the map, or have been built for a request with another side.
+    tool.rack_side = 2 + rng.below(2)
+    tool.request.side = 2 + rng.below(2)
+    tool.request.max_relief = [500, 3000, Int.max_value()][rng.below(3)]
+    standing = List.filled_by(rng.below(8), _ => {
+      at(rng.below(sample.width + 1) - 1, rng.below(sample.height + 1) - 1)
+    })
+
+    plan = tool.ranked_around(standing)
+    for racks in standing {
+      if not plan.in_use.has(racks) { expect tool.ranked(plan.in_use + [racks]) fails _ }
+      for site in plan.added {
+        expect [site.x - racks.x, site.y - racks.y].any(
+          offset => offset >= tool.rack_side or -offset >= tool.request.side
+        )
+      }
+    }
+  }
 }
