@@ -29,6 +29,8 @@
 15. With no sites in use, the list is exactly that of the plain ranking by sure minutes.
 16. No site that the demo suggests loses a sure minute to unknown ground that's no higher than its
     ceiling, in its hole or anywhere beyond its map.
+17. A caller who follows README.md's advice gets no new site on standing racks, and gets no other
+    site in use refused by it.
 
 ## Other rules that a user would notice
 - A sight line starts on the ground at a cell's center. Where it passes between two neighbors in a

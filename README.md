@@ -79,8 +79,19 @@ the side that the request gives. This keeps two of the demo's sites, and asks fo
 - Sites in use count toward `count`, and giving more than that is a `bad_request`.
 - The call is refused, with the site's index, if one isn't wholly on the map (`site_off_map`), has
   an excluded or missing cell (`site_unusable`), has more relief than the request allows
-  (`site_not_level`), or overlaps or repeats an earlier one (`site_overlaps`). Leave that site out,
-  or change the grid or the request, and call again. So don't mark your own sites as excluded.
+  (`site_not_level`), or overlaps or repeats an earlier one (`site_overlaps`).
+
+**If a site is refused,** leave it out, or correct the grids or the request. The library knows only
+of the sites that you give it, and may put a new site on any other racks. So for this ranking and
+each later one:
+1. Start from a fresh copy of your excluded ground.
+2. Also exclude each cell of the map on which racks still stand, **unless it's in a site that you
+   give in that call.** Excluding such a cell would get that site refused too.
+
+Say that (0, 0) and (1, 0) have a side of 2, and you leave out (1, 0). Exclude its two cells in
+column 2, but not those in column 1, which (0, 0) already keeps clear. A repeat of a site that you
+still give needs nothing excluded. Take the same steps if you make the side smaller than your racks,
+or use a ranking that takes no sites.
 
 **Time and memory.** Horizons take two bytes for each cell and direction. On four cores, a map of
 2,500 x 2,500 cells is swept in about 3 s with 32 directions (450 MB), or 10 s with 64 (850 MB).

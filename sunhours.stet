@@ -192,7 +192,8 @@ export fn rank_sure_patches(
 // Suggests patches as `rank_sure_patches` does, but keeps the sites in use, however little sun they
 // get. They count toward the number wanted, and being in use moves no site up or down the list.
 // A site is refused if it's off the map, has an excluded or missing cell, isn't level, or overlaps
-// another, since no suggested patch may.
+// another, since no suggested patch may. If you then leave it out while its racks stand, exclude
+// those of its cells that are on the map and aren't in any site that you still give.
 export fn rank_keeping_sites(
   survey: Survey,
   request: Request,

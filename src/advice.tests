@@ -58,13 +58,29 @@ fn corners(sites: [SurePatch]) -> List<SiteInUse> {
   sites.map(site => at(site.patch.x, site.patch.y))
 }
 
+fn covers(site: SiteInUse, side: Int, x: Int, y: Int) -> Bool {
+  0 <= x - site.x < side and 0 <= y - site.y < side
+}
+
+fn Tool.excluding_racks(self, standing: [SiteInUse], in_use: [SiteInUse]) -> Tool {
+  var excluded = @excluded
+  for cell in 0..excluded.size {
+    (x, y) = (cell % @width, cell / @width)
+    has_racks = standing.any(site => covers(site, @rack_side, x, y))
+    is_given = in_use.any(site => covers(site, @request.side, x, y))
+    if has_racks and not is_given { excluded[cell] = 1 }
+  }
+
+  Tool { ..self, excluded }
+}
+
 data Plan { in_use: List<SiteInUse>, added: List<SiteInUse> }
 
 // Racks stand on all these sites. This follows the advice for each one that's refused.
 fn Tool.ranked_around(self, standing: [SiteInUse]) -> Plan {
   var in_use = copy standing
   loop {
-    sites = @ranked(in_use) catch problem {
+    sites = @excluding_racks(standing, in_use).ranked(in_use) catch problem {
       match problem {
         :site_off_map(i) | :site_unusable(i) | :site_not_level(i) | :site_overlaps(i) => {
           in_use.remove(i)
