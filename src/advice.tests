@@ -1,10 +1,12 @@
 // Tests README.md's advice, by a caller who does just what it says. Change the two together.
 
 import random
-import /sunhours { rank_keeping_sites }
+import /sunhours { fill_sunlight, fill_sure_minutes, rank_keeping_sites }
+import ./horizons { Horizons }
 import ./kept { SiteInUse }
 import ./patches { Request }
 import ./samples { Sample }
+import ./sunlight { Sun }
 import ./sure_patches { SurePatch }
 import ./survey { Survey }
 import ./terrain { Terrain }
@@ -17,6 +19,7 @@ data Tool {
   excluded: List<u8>,
   request: Request,
   rack_side: Int = 2,
+  suns: List<Sun> = [],
   minutes: List<u16>,
   uncertain: List<u8>,
   sure: List<u16>,
@@ -132,4 +135,36 @@ test "no new site is on any racks, and none in use is refused for another's" (sa
       }
     }
   }
+}
+
+fn Tool.swept(self, directions: Int = 8) -> Horizons { Horizons.new(@terrain(), directions, 0) }
+
+fn Tool.fill_grids(edit self, horizons: Horizons) {
+  fill_sunlight(horizons, @suns, edit @minutes, edit @uncertain)
+  fill_sure_minutes(horizons, @suns, edit @sure)
+}
+
+type Change = elevations | sun_table | excluded_ground | request
+
+// Repeats the calls that the advice puts between a change and the next ranking.
+fn Tool.catch_up(edit self, edit horizons: Horizons, change: Change) {
+  match change {
+    :sun_table => @fill_grids(horizons)
+    :elevations | :excluded_ground | :request => {}
+  }
+}
+
+test "a site that corrected elevations put in the shade is no longer suggested" {
+  var tool = level_tool(2, 12, count: 9)
+  tool.suns = [Sun { azimuth: 18_000, altitude: 3000, minutes: 60 }]
+  var horizons = tool.swept()
+  tool.fill_grids(horizons)
+
+  tool.elevations[11 * 2..].fill(100_000)
+  stale = tool.ranked([])
+  expect corners(stale)[0] == at(0, 0) and stale[0].sure_minutes == 240
+
+  tool.catch_up(edit horizons, :elevations)
+  expect tool.minutes[0] == 0
+  expect tool.ranked([]) == []
 }
