@@ -168,3 +168,27 @@ test "a site that corrected elevations put in the shade is no longer suggested" 
   expect tool.minutes[0] == 0
   expect tool.ranked([]) == []
 }
+
+type Changes = List<Change> where it.size <= 8
+
+test "after any changes, the list is what starting over gives" (sample: Sample, changes: Changes) {
+  var rng = random.new(sample.seed)
+  var tool = level_tool(sample.width, sample.height, count: 9)
+  tool.suns = [Sun { azimuth: 18_000, altitude: 3000, minutes: 60 }]
+  var horizons = tool.swept()
+  tool.fill_grids(horizons)
+  for change in changes {
+    cell = rng.below(sample.width * sample.height)
+    match change {
+      :elevations => tool.elevations[cell] = sample.elevations()[cell]
+      :sun_table => tool.suns.push(Sun { azimuth: rng.below(36_001), altitude: 2000, minutes: 5 })
+      :excluded_ground => tool.excluded[cell] = 1 - tool.excluded[cell]
+      :request => tool.request = Request { side: 2 + rng.below(2), max_relief: 500, count: 5 }
+    }
+
+    tool.catch_up(edit horizons, change)
+    var fresh = copy tool
+    fresh.fill_grids(tool.swept())
+    expect tool.ranked([]) == fresh.ranked([])
+  }
+}
