@@ -81,9 +81,9 @@ the side that the request gives. This keeps two of the demo's sites, and asks fo
   an excluded or missing cell (`site_unusable`), has more relief than the request allows
   (`site_not_level`), or overlaps or repeats an earlier one (`site_overlaps`).
 
-**If a site is refused,** leave it out, or correct the grids or the request. The library knows only
-of the sites that you give it, and may put a new site on any other racks. So for this ranking and
-each later one:
+**If a site is refused,** leave it out, or correct the grids or the request, and then repeat the
+calls that "After a change" gives below. The library knows only of the sites that you give it, and
+may put a new site on any other racks. So for that ranking and each later one:
 1. Start from a fresh copy of your excluded ground.
 2. Also exclude each cell of the map on which racks still stand, **unless it's in a site that you
    give in that call.** Excluding such a cell would get that site refused too.
@@ -92,6 +92,15 @@ Say that (0, 0) and (1, 0) have a side of 2, and you leave out (1, 0). Exclude i
 column 2, but not those in column 1, which (0, 0) already keeps clear. A repeat of a site that you
 still give needs nothing excluded. Take the same steps if you make the side smaller than your racks,
 or use a ranking that takes no sites.
+
+**After a change,** repeat these calls in order. The library can't tell that horizons or grids are
+old, and by old ones it may suggest a site in full shade as sure.
+
+| What changed | What to repeat |
+|-|-|
+| Any elevation, even of a hole or far from the sites. Or the cell size, directions, margin or ceiling | Free the old horizons, and sweep again with `sunhours_Horizons_new` or `sunhours_Horizons_with_ceiling`. Then `sunhours_fill_sunlight`, `sunhours_fill_sure_minutes` and the ranking |
+| The sun table | `sunhours_fill_sunlight`, `sunhours_fill_sure_minutes` and the ranking. The horizons still serve |
+| The excluded ground, the request, the least or the sites in use | Only the ranking |
 
 **Time and memory.** Horizons take two bytes for each cell and direction. On four cores, a map of
 2,500 x 2,500 cells is swept in about 3 s with 32 directions (450 MB), or 10 s with 64 (850 MB).

@@ -149,8 +149,12 @@ type Change = elevations | sun_table | excluded_ground | request
 // Repeats the calls that the advice puts between a change and the next ranking.
 fn Tool.catch_up(edit self, edit horizons: Horizons, change: Change) {
   match change {
+    :elevations => {
+      horizons = @swept()
+      @fill_grids(horizons)
+    }
     :sun_table => @fill_grids(horizons)
-    :elevations | :excluded_ground | :request => {}
+    :excluded_ground | :request => {}
   }
 }
 

@@ -7,7 +7,7 @@ import ./terrain { Terrain, missing }
 // All that's known about a map. Each grid has one item for each of the terrain's cells.
 pub data Survey {
   terrain: Terrain,
-  // These two are what `fill_sunlight` wrote.
+  // These two are what `fill_sunlight` wrote. If an elevation changes, sweep and fill them again.
   minutes: [u16],
   uncertain: [u8],
   // Anything but 0 excludes a cell.
