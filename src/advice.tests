@@ -196,3 +196,23 @@ test "after any changes, the list is what starting over gives" (sample: Sample, 
     expect tool.ranked([]) == fresh.ranked([])
   }
 }
+
+// The fewest directions that the advice allows for choosing sites.
+const fewest_directions = 8
+
+// Returns the minutes, the sure minutes and the mark in the middle of a 3 x 3 plane, which rises by
+// that many millimeters for each column and row.
+fn on_plane(per_column: i16, per_row: i16, suns: [Sun], directions: Int) -> (u16, u16, u8) {
+  var tool = level_tool(3, 3, count: 1)
+  tool.elevations = List.filled_by(9, cell => i32(cell % 3 * per_column + cell / 3 * per_row))
+  tool.suns = suns
+  tool.fill_grids(tool.swept(directions))
+  (tool.minutes[4], tool.sure[4], tool.uncertain[4])
+}
+
+test "a sun behind a plain slope is sure with 8 directions, but not with as many as are advised" {
+  // The ground rises at 47.12° that way.
+  suns = [Sun { azimuth: 15_820, altitude: 4600, minutes: 60 }]
+  expect on_plane(4000, 10_000, suns, 8) == (60, 60, 0)
+  expect on_plane(4000, 10_000, suns, each(16, fewest_directions)) == (0, 0, 0)
+}
