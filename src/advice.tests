@@ -2,6 +2,7 @@
 
 import random
 import /sunhours { fill_sunlight, fill_sure_minutes, rank_keeping_sites }
+import ./compass { DirectionCount }
 import ./horizons { Horizons }
 import ./kept { SiteInUse }
 import ./patches { Request }
@@ -215,4 +216,19 @@ test "a sun behind a plain slope is sure with 8 directions, but not with as many
   suns = [Sun { azimuth: 15_820, altitude: 4600, minutes: 60 }]
   expect on_plane(4000, 10_000, suns, 8) == (60, 60, 0)
   expect on_plane(4000, 10_000, suns, each(16, fewest_directions)) == (0, 0, 0)
+}
+
+test "with as many as are advised, no sun counts from over 0.06° behind any plane" (
+  per_column: i16,
+  per_row: i16,
+  count: DirectionCount,
+) {
+  suns = List.filled_by(360, degrees => {
+    toward = F64(degrees).to_radians()
+    slope = (F64(per_column) * toward.sin() - F64(per_row) * toward.cos()) / 10_000.0
+    skyline = (slope.atan().to_degrees() * 100.0).floor().to_int() else panic("it's finite")
+    Sun { azimuth: 100 * degrees, altitude: skyline - 6, minutes: 1 }
+  })
+
+  expect on_plane(per_column, per_row, suns, max(count, fewest_directions)) == (0, 0, 0)
 }
