@@ -39,10 +39,15 @@ and every refusal.
 - Bad input is refused with a `sunhours_Problem`. Running out of memory, or passing an output grid
   that overlaps another argument, aborts the process unless the call is inside `sunhours_TRY`.
 
-**How many directions?** Any multiple of 8 up to 360, and 64 is a good start. Between two directions
-the higher horizon holds, so too few understate the sun. In an east-west valley where the sun skims
-the wall for all of its 720 minutes, 32 directions credit 596 of them, 64 credit 652 and 128 credit
-684. With 64 directions, the lines are up to 125 m apart for each kilometer from the cell.
+**How many directions?** Any multiple of 8 up to 360 is allowed, but use at least 64 for choosing
+sites. Too few can be wrong either way.
+- They can overstate both minutes and sure minutes, with no mark, even on smooth ground, since the
+  ground between two directions may rise more steeply than along either. With 8, a sun that's 46° up
+  can count as sure from behind a plain slope of 47°. With 64, no sun counts from more than 0.06°
+  behind a plain slope, but the lines are still up to 125 m apart for each kilometer from the cell.
+- They can understate the sun, since between two directions the higher horizon holds. In an
+  east-west valley where the sun skims the wall for all of its 720 minutes, 32 directions credit 596
+  of them, 64 credit 652 and 128 credit 684.
 
 **How wide a margin?** If you don't know how far off a ridge could matter, give `INT64_MAX`, as the
 demo does, or any margin that's longer than the map's diagonal. A margin is measured from each cell,
@@ -119,7 +124,7 @@ each cell.
   is then unshaded, and isn't marked for that. So a valley can seem sunniest where it runs off the
   map. A short margin does the same to the cells farther in, so see "How wide a margin?" above.
 - **Heights are read only on the swept lines.** A known peak that lies wholly between two of them
-  takes no sun and leaves no mark. The remedy is more directions.
+  takes no sun and leaves no mark, and a slope may be steepest there. The remedy is more directions.
 - **Raised cells that touch only at their corners aren't a whole wall.** A line between two of them
   sees as little as half their height, or none at the very corner. Draw a wall two cells thick.
 - **Between two directions, the higher horizon holds,** which can understate the sun. A sun whose

@@ -199,7 +199,7 @@ test "after any changes, the list is what starting over gives" (sample: Sample, 
 }
 
 // The fewest directions that the advice allows for choosing sites.
-const fewest_directions = 8
+const fewest_directions = 64
 
 // Returns the minutes, the sure minutes and the mark in the middle of a 3 x 3 plane, which rises by
 // that many millimeters for each column and row.

@@ -31,7 +31,8 @@ pub type Horizons {
 pub data CeilingAngles { on_line: List<u16>, in_wedge: List<u16> }
 
 // Sweeps the terrain in `directions` directions, which is a multiple of 8. Direction 0 is north,
-// and the others follow clockwise.
+// and the others follow clockwise. Use at least 64 for choosing sites, since too few can overstate
+// the sun as well as understate it.
 //
 // The land beyond the map hides no sun, so cells near an edge can look sunnier than they are. A
 // sight line that leaves the map within `edge_margin` millimeters counts as crossing missing
