@@ -3,6 +3,8 @@
 #include <math.h>
 #include "sunhours.h"
 
+static const double PI = 3.14159265358979323846;
+
 // The ground in millimeters, where `east` and `south` run from 0 to 1 across the map. The valley
 // winds from north to south, with a peak on its east side.
 static int32_t valley_elevation(double east, double south) {
@@ -15,15 +17,15 @@ static int32_t valley_elevation(double east, double south) {
 // Fills a table with the sun's positions at even intervals from midnight to midnight. The latitude
 // and the sun's declination are in degrees, and `rows` has to divide 1,440.
 static void fill_sun_table(sunhours_Sun *suns, int rows, double latitude, double declination) {
-  double lat = latitude * M_PI / 180, dec = declination * M_PI / 180;
+  double lat = latitude * PI / 180, dec = declination * PI / 180;
   for (int row = 0; row < rows; row++) {
-    double hour_angle = 2 * M_PI * (row + 0.5) / rows - M_PI;
+    double hour_angle = 2 * PI * (row + 0.5) / rows - PI;
     double up = sin(lat) * sin(dec) + cos(lat) * cos(dec) * cos(hour_angle);
     double north = cos(lat) * sin(dec) - sin(lat) * cos(dec) * cos(hour_angle);
     double east = -cos(dec) * sin(hour_angle);
     suns[row] = (sunhours_Sun){
-      .azimuth = lround(18000 + atan2(-east, -north) * 18000 / M_PI),
-      .altitude = lround(asin(up) * 18000 / M_PI),
+      .azimuth = lround(18000 + atan2(-east, -north) * 18000 / PI),
+      .altitude = lround(asin(up) * 18000 / PI),
       .minutes = 1440 / rows,
     };
   }
