@@ -1,12 +1,7 @@
 # Notes
 
 ## Open questions
-- **Should a site in use be kept if it has an excluded or missing cell, isn't level by the request,
-  or overlaps another?** The ticket says that each is suggested again, and waives only the rules on
-  sun. Listing such a site would break one of rules 4 to 7, and leaving it out would break rule 14.
-  So for now the call is refused, with that site's index.
-- **Is a site that's given twice one site or two?** For now it's two, which overlap, since merging
-  them would hide a slip in the caller's list and suggest one more new site than was meant.
+None.
 
 ## Rules that must always hold
 1. A cell is never credited with sun that is below its computed horizon.

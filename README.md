@@ -132,6 +132,8 @@ each cell.
   0.005°, which is 9 cm for each kilometer.
 - **An uncertain patch may be suggested,** with its mark, and may even come first. To go by the
   sun that isn't in doubt, rank by sure minutes, as the demo does.
+- **A short list doesn't mean that there's no room.** Each patch is the best that's left, so one
+  better square in the middle of a terrace can take the place of two.
 - **Sure minutes allow only for holes and the margin.** The limits above hold for them too.
 - **One ceiling stands over all unknown ground,** and rises sheer at the map's edge. So a low cell
   near a hole or an edge has few sure minutes from that side.
@@ -190,6 +192,7 @@ Only tested:
 - The C interface, and a map of real size, by test/hosts.sh. Time and memory were only measured.
 - That no cell of the demo loses a sure minute to land beyond its map, up to its ceiling, and that
   the example above fits the demo.
+- The advice on directions, on a refused site and on what to repeat, by src/advice.tests.
 
 Horizons, minutes, sure minutes and all the rankings are also compared with plain versions. For
 horizons, that covers every direction of every compass, maps of up to 100 x 100, and cells of up to

@@ -88,3 +88,6 @@ The six above are still open. None of these breaks a rule either.
 10. **The demo doesn't compile with `-std=c99`, `c11` or `c17`,** where `M_PI` is undeclared.
     README.md's command works, and so does the library's header under all three. But callers are
     told to start from the demo.
+
+## 2027-01-08, the owner's decisions
+Points 1, 3, 7, 8 and 10 are mended, in the demo and in README.md. The others stand as limits.
