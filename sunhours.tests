@@ -3,7 +3,8 @@
 import math { pi }
 import random
 import ./src/compass { DirectionCount }
-import ./src/samples { Sample, terrain_of }
+import ./src/lands { Day, Land, certain, day_of, hour, land_of, level_land, marked }
+import ./src/samples { Sample }
 import ./src/terrain { Terrain, missing }
 
 const size = 21
@@ -35,10 +36,7 @@ fn floor_minutes(runs_north: Bool, directions: Int) -> Int {
     i32(1000 * (across - middle).abs())
   })
 
-  horizons = Horizons.new(terrain_of(size, elevations), directions, 0)
-  var minutes = List.filled(size * size, u16(0)), uncertain = List.filled(size * size, u8(0))
-  fill_sunlight(horizons, equinox(), edit minutes, edit uncertain)
-  minutes[middle * size + middle]
+  land_of(size, elevations, 1000, directions).day_at(middle, middle, equinox()).minutes
 }
 
 test "a north-south valley gets no more than its true sun, and nears it with more directions" {
@@ -75,11 +73,8 @@ test "on a tilted plane, each horizon is the plane's slope toward its azimuth" {
   }
 }
 
-fn day_on(terrain: Terrain, suns: [Sun]) -> (List<u16>, List<u8>) {
-  cells = terrain.elevations.size
-  var minutes = List.filled(cells, u16(0)), uncertain = List.filled(cells, u8(0))
-  fill_sunlight(Horizons.new(terrain, 64, 0), suns, edit minutes, edit uncertain)
-  (minutes, uncertain)
+fn yard(width: Int, elevations: [i32]) -> Land {
+  land_of(width, elevations, cell_size: 1000, directions: 64)
 }
 
 test "filling in the holes only takes sun away, and only from marked cells" (
@@ -95,8 +90,8 @@ test "filling in the holes only takes sun away, and only from marked cells" (
 
   holed = sample.elevations()
   whole = holed.map(elevation => if elevation == missing { hidden } else { elevation })
-  (minutes, uncertain) = day_on(terrain_of(sample.width, holed), suns)
-  (truth, _) = day_on(terrain_of(sample.width, whole), suns)
+  Day { minutes, uncertain, .. } = day_of(yard(sample.width, holed).swept(), suns)
+  truth = day_of(yard(sample.width, whole).swept(), suns).minutes
   for cell, elevation in holed {
     if elevation == missing {
       expect minutes[cell] == 0 and uncertain[cell] == 1
@@ -109,119 +104,94 @@ test "filling in the holes only takes sun away, and only from marked cells" (
 test "a hole on the map's edge marks a cell that looks at the sun across it" {
   // From the northwest cell, a sun at 124° is straight across the hole.
   corner: List<i32> = [0, 0, 0, 0, 0, missing]
-  (_, inland) = day_on(terrain_of(3, corner), [Sun { azimuth: 12_400, altitude: 100, minutes: 1 }])
+  inland = yard(3, corner).day_at(0, 0, hour(12_400, altitude: 100))
 
   // This cell is on the edge too, and the sun is a little south of its missing neighbor's center.
   row: List<i32> = [0, missing]
-  (_, on_edge) = day_on(terrain_of(2, row), [Sun { azimuth: 10_000, altitude: 100, minutes: 1 }])
+  on_edge = yard(2, row).day_at(0, 0, hour(10_000, altitude: 100))
 
-  expect (inland[0], on_edge[0]) == (1, 1)
+  expect (inland.mark, on_edge.mark) == (1, 1)
 }
 
 test "the sun doesn't shine through a wall or a tower that it meets at a slant" {
   // Toward 129°, the top of this wall is 6.36 m from the northwest cell, and so 25.3° up.
   wall = List.filled_by(8 * 8, cell => i32(if cell / 8 == 4 { 3000 } else { 0 }))
-  (by_wall, _) = day_on(terrain_of(8, wall), [Sun { azimuth: 12_900, altitude: 2200, minutes: 1 }])
+  by_wall = yard(8, wall).day_at(0, 0, hour(12_900, altitude: 2200))
 
   // Toward 124°, the line reaches the last row halfway up the tower's side, which is 70° up.
   tower: List<i32> = [0, 0, 0, 0, 0, 10_000]
-  (by_tower, _) = day_on(terrain_of(3, tower), [Sun { azimuth: 12_400, altitude: 100, minutes: 1 }])
+  by_tower = yard(3, tower).day_at(0, 0, hour(12_400, altitude: 100))
 
-  expect [by_wall[0], by_tower[0]] == [0, 0]
+  expect [by_wall.minutes, by_tower.minutes] == [0, 0]
 }
 
-// Level ground on a square map, with holes in these columns and rows.
-fn level_ground(side: Int, holes: [(Int, Int)]) -> List<i32> {
-  List.filled_by(side * side, cell => if holes.has((cell % side, cell / side)) {
-    missing
-  } else {
-    0
-  })
-}
-
-fn square_map(elevations: [i32]) -> Terrain {
-  side = elevations.size.isqrt()
-  Terrain { width: side, height: side, cell_size: 10_000, elevations }
-}
-
-// Returns the minutes and the marks that an hour of one sun gives.
-fn hour_on(horizons: Horizons, azimuth: Int, altitude: Int = 3000) -> (List<u16>, List<u8>) {
-  cells = horizons.width * horizons.height
-  var minutes = List.filled(cells, u16(0)), uncertain = List.filled(cells, u8(0))
-  fill_sunlight(horizons, [Sun { azimuth, altitude, minutes: 60 }], edit minutes, edit uncertain)
-  (minutes, uncertain)
-}
-
-fn hour_at(horizons: Horizons, x: Int, y: Int, azimuth: Int, altitude: Int = 3000) -> (u16, u8) {
-  (minutes, uncertain) = hour_on(horizons, azimuth, altitude)
-  (minutes[y * horizons.width + x], uncertain[y * horizons.width + x])
-}
-
-fn horizon_toward(horizons: Horizons, x: Int, y: Int, azimuth: Int) -> (u16, Bool) {
+fn Land.horizon_toward(self, x: Int, y: Int, azimuth: Int) -> (u16, Bool) {
+  horizons = @swept()
   direction = horizons.azimuths.find(azimuth) else panic("it was swept")
   horizon = horizons.at(x, y, direction) else panic("it's on the map")
   (horizon.angle, horizon.is_uncertain)
 }
 
 test "a sight line doesn't slip through a diagonal row of holes" {
-  horizons = Horizons.new(square_map(level_ground(4, [(3, 0), (2, 1), (1, 2), (0, 3)])), 8, 0)
+  land = level_land(4, 4, [(3, 0), (2, 1), (1, 2), (0, 3)])
   for at in [0, 1] {
-    expect hour_at(horizons, at, at, 13_500) == (60, 1)
-    expect horizon_toward(horizons, at, at, 13_500) == (0, true)
+    expect land.day_at(at, at, hour(13_500)) == marked(60, 0)
+    expect land.horizon_toward(at, at, 13_500) == (0, true)
   }
 
-  expect hour_at(horizons, 2, 2, 13_500) == (60, 0)
+  expect land.day_at(2, 2, hour(13_500)) == certain(60)
 }
 
 test "a hole's corner marks a line that touches it, even on the map's outline" {
-  horizons = Horizons.new(square_map(level_ground(2, [(1, 0)])), 8, 0)
+  land = level_land(2, 2, [(1, 0)])
   known = [(0, 0), (0, 1), (1, 1)]
-  expect known.map(((x, y)) => hour_at(horizons, x, y, 13_500)) == [(60, 1), (60, 0), (60, 0)]
-  expect known.map(((x, y)) => hour_at(horizons, x, y, 4500)) == [(60, 1), (60, 1), (60, 1)]
+  expect known.map(((x, y)) => land.day_at(x, y, hour(13_500)))
+    == [marked(60, 0), certain(60), certain(60)]
+  expect known.map(((x, y)) => land.day_at(x, y, hour(4500)))
+    == [marked(60, 0), marked(60, 0), marked(60, 0)]
 }
 
 // From (20, 0), this hole is between the sight lines at 172.87° and 180°, and touches neither.
-fn far_hole() -> List<i32> { level_ground(41, [(22, 40)]) }
+fn far_hole() -> Land { level_land(41, 41, [(22, 40)], directions: 64) }
 
 test "a hole between two sight lines marks the cell, but neither horizon" {
-  horizons = Horizons.new(square_map(far_hole()), 64, 0)
-  expect hour_at(horizons, 20, 0, 17_714) == (60, 1)
-  for azimuth in [17_287, 18_000] {
-    expect horizon_toward(horizons, 20, 0, azimuth) == (0, false)
-  }
+  land = far_hole()
+  expect land.day_at(20, 0, hour(17_714)) == marked(60, 0)
+  for azimuth in [17_287, 18_000] { expect land.horizon_toward(20, 0, azimuth) == (0, false) }
 }
 
 test "it does so for any sun that's up between those lines, and for no other" {
-  horizons = Horizons.new(square_map(far_hole()), 64, 0)
-  for azimuth in [17_288, 17_999] { expect hour_at(horizons, 20, 0, azimuth) == (60, 1) }
-  for azimuth in [17_287, 18_000, 18_001] { expect hour_at(horizons, 20, 0, azimuth) == (60, 0) }
-  expect hour_at(horizons, 20, 0, 17_714, altitude: 0) == (0, 0)
+  land = far_hole()
+  for azimuth in [17_288, 17_999] { expect land.day_at(20, 0, hour(azimuth)) == marked(60, 0) }
+  for azimuth in [17_287, 18_000, 18_001] {
+    expect land.day_at(20, 0, hour(azimuth)) == certain(60)
+  }
+
+  expect land.day_at(20, 0, hour(17_714, altitude: 0)) == certain(0)
 }
 
 test "it does so between the last direction and north" {
-  horizons = Horizons.new(square_map(level_ground(41, [(18, 0)])), 64, 0)
-  expect hour_at(horizons, 20, 40, 35_714) == (60, 1)
-  for azimuth in [36_000, 0] { expect hour_at(horizons, 20, 40, azimuth) == (60, 0) }
+  land = level_land(41, 41, [(18, 0)], directions: 64)
+  expect land.day_at(20, 40, hour(35_714)) == marked(60, 0)
+  for azimuth in [36_000, 0] { expect land.day_at(20, 40, hour(azimuth)) == certain(60) }
 }
 
 test "it does so from behind a ridge" {
-  var elevations = far_hole()
-  elevations[10 * 41..11 * 41].fill(100_000)
-  horizons = Horizons.new(square_map(elevations), 64, 0)
-  expect hour_at(horizons, 20, 0, 17_714) == (0, 1)
-  expect horizon_toward(horizons, 20, 0, 18_000) == (4500, false)
+  var land = far_hole()
+  land.elevations[10 * 41..11 * 41].fill(100_000)
+  expect land.day_at(20, 0, hour(17_714)) == marked(0, 0)
+  expect land.horizon_toward(20, 0, 18_000) == (4500, false)
 }
 
 test "a patch whose sun passes over a hole is marked, and so loses a tie" {
-  elevations = far_hole()
-  terrain = square_map(elevations)
-  (minutes, uncertain) = hour_on(Horizons.new(terrain, 64, 0), 17_714)
-  excluded = List.filled_by(
+  var land = far_hole()
+  land.day = day_of(land.swept(), hour(17_714))
+  land.excluded = List.filled_by(
     41 * 41,
     cell => u8(if cell / 41 < 2 and cell % 41 is 20 | 21 | 30 | 31 { 0 } else { 1 }),
   )
   request = Request { side: 2, max_relief: 0, count: 5 }
-  expect rank_patches(Survey { terrain, minutes, uncertain, excluded }, request) == [
+  expect rank_patches(land.survey(), request) == [
     Patch { x: 30, y: 0, total_minutes: 240, relief: 0, is_uncertain: false },
     Patch { x: 20, y: 0, total_minutes: 240, relief: 0, is_uncertain: true },
   ]
@@ -251,17 +221,16 @@ test "a cell whose line to the sun goes through a hole is marked, and so is its 
   var rng = random.new(seed)
   holes = List.filled_by(1 + rng.below(3), _ => rng.below(width * height))
   elevations = List.filled_by(width * height, cell => if holes.has(cell) { missing } else { 0 })
-  terrain = terrain_of(width, elevations)
-  excluded = List.filled(width * height, u8(0))
 
   // A coarse compass has the widest gaps.
-  horizons = Horizons.new(terrain, if seed % 4 == 0 { count } else { 8 + count % 32 }, 0)
+  var land = land_of(width, elevations, 1000, if seed % 4 == 0 { count } else { 8 + count % 32 })
+  horizons = land.swept()
   for _ in 0..8 {
     azimuth = rng.below(36_001)
-    (minutes, uncertain) = hour_on(horizons, azimuth, 1 + rng.below(9000))
+    land.day = day_of(horizons, hour(azimuth, 1 + rng.below(9000)))
     request = Request { side: 2, max_relief: 0, count: width * height }
-    sites = rank_patches(Survey { terrain, minutes, uncertain, excluded }, request)
-    for cell, mark in uncertain {
+    sites = rank_patches(land.survey(), request)
+    for cell, mark in land.day.uncertain {
       (x, y) = (cell % width, cell / width)
       if holes.any(hole => goes_through(azimuth, hole % width - x, y - hole / width)) {
         expect mark == 1

@@ -1,18 +1,9 @@
 import random
 import /sunhours { fill_sunlight }
 import ./compass { DirectionCount }
+import ./lands { Day, day_of }
 import ./samples { Landscape, Sample, terrain_of }
 import ./terrain { missing }
-
-data Day { minutes: List<u16>, uncertain: List<u8> }
-
-// The grids start out with leftovers in them, as a C caller's may.
-fn day_of(horizons: Horizons, suns: [Sun]) -> Day {
-  cells = horizons.width * horizons.height
-  var day = Day { minutes: List.filled(cells, u16(777)), uncertain: List.filled(cells, u8(77)) }
-  fill_sunlight(horizons, suns, edit day.minutes, edit day.uncertain)
-  day
-}
 
 fn swept(width: Int, elevations: [i32]) -> Horizons {
   Horizons.new(terrain_of(width, elevations), 8, 0)
@@ -46,23 +37,26 @@ test "the sun passes north without a break" {
 
 test "night and an empty table give no sun and no doubt, even on a summit" {
   summit = swept(3, [9000, missing, 0])
-  nothing = Day { minutes: [0, 0, 0], uncertain: [0, 0, 0] }
+  nothing = Day { minutes: [0, 0, 0], uncertain: [0, 0, 0], sure: [0, 0, 0] }
   expect day_of(summit, [sun_at(9000, each(0, -1, -9000))]) == nothing
   expect day_of(summit, []) == nothing
 }
 
 test "a hole gets no sun, and marks only the cells that look across it at the sun" {
   day = day_of(swept(3, [0, missing, 0]), [sun_at(9000, 9000)])
-  expect day == Day { minutes: [10, 0, 10], uncertain: [1, 1, 0] }
+  expect day.minutes == [10, 0, 10] and day.uncertain == [1, 1, 0]
+}
+
+// This makes the one call, since `day_of` would fail even if only its other call refused.
+fn expect_too_long(horizons: Horizons, suns: [Sun]) {
+  var day = day_of(horizons, [])
+  expect fill_sunlight(horizons, suns, edit day.minutes, edit day.uncertain) fails :too_many_minutes
 }
 
 test "a cell can hold the longest table" {
   suns = [sun_at(0, 100, max_minutes - 1), sun_at(0, 100, 1)]
   expect day_of(swept(1, [0]), suns).minutes == [65_535]
-  expect day_of(swept(1, [0]), [
-    sun_at(0, 100, each(max_minutes, Int.max_value())),
-    suns[1],
-  ]) fails :too_many_minutes
+  expect_too_long(swept(1, [0]), [sun_at(0, 100, each(max_minutes, Int.max_value())), suns[1]])
 }
 
 test "a bad row is named, and nothing is written" {
@@ -104,7 +98,7 @@ fn lies_between(horizons: Horizons, flanks: [Int], cell: Int, other: Int) -> Boo
 
 fn expect_plain_day(horizons: Horizons, elevations: [i32], suns: [Sun]) {
   if suns.sum(sun => sun.minutes) > 65_535 {
-    expect day_of(horizons, suns) fails :too_many_minutes
+    expect_too_long(horizons, suns)
     return
   }
 

@@ -1,57 +1,10 @@
 import random
-import /sunhours { fill_sunlight, fill_sure_minutes }
+import /sunhours { fill_sure_minutes }
 import ./ceiling { is_too_low }
 import ./compass { DirectionCount, Step }
+import ./lands { Land, Totals, certain, day_of, land_of, level_land, marked }
 import ./samples { Landscape }
-import ./terrain { Terrain, missing }
-
-// A map that owns its ground, with what it's swept by.
-data Land {
-  width: Int,
-  elevations: List<i32>,
-  cell_size: Int = 10_000,
-  directions: Int = 8,
-  margin: Int = 0,
-  ceiling: i32? = none,
-}
-
-fn level_land(width: Int, height: Int, holes: [(Int, Int)]) -> Land {
-  var elevations = List.filled(width * height, i32(0))
-  for (x, y) in holes { elevations[y * width + x] = missing }
-  Land { width, elevations }
-}
-
-fn Land.swept(self) -> Horizons {
-  height = @elevations.size / @width
-  terrain = Terrain { width: @width, height, cell_size: @cell_size, elevations: @elevations }
-  ceiling = @ceiling else return Horizons.new(terrain, @directions, @margin)
-  Horizons.with_ceiling(terrain, @directions, @margin, ceiling)
-}
-
-fn Land.under(self, ceiling: i32) -> Land { Land { ..self, ceiling } }
-
-data Totals { minutes: Int, sure: Int, is_marked: Bool }
-
-// The grids start out with leftovers in them, as a C caller's may.
-fn day_of(horizons: Horizons, suns: [Sun]) -> List<Totals> {
-  cells = horizons.width * horizons.height
-  var minutes = List.filled(cells, u16(777)), sure = List.filled(cells, u16(777))
-  var marks = List.filled(cells, u8(77))
-  fill_sunlight(horizons, suns, edit minutes, edit marks)
-  fill_sure_minutes(horizons, suns, edit sure)
-  List.filled_by(cells, i => Totals {
-    minutes: minutes[i],
-    sure: sure[i],
-    is_marked: marks[i] == 1,
-  })
-}
-
-fn Land.day_at(self, x: Int, y: Int, suns: [Sun]) -> Totals {
-  day_of(@swept(), suns)[y * @width + x]
-}
-
-fn marked(minutes: Int, sure: Int) -> Totals { Totals { minutes, sure, is_marked: true } }
-fn certain(minutes: Int) -> Totals { Totals { minutes, sure: minutes, is_marked: false } }
+import ./terrain { missing }
 
 // One sun is exactly on an angle of 45°, and the other is just above it.
 fn pair(azimuth: Int) -> List<Sun> {
@@ -64,6 +17,8 @@ fn south_and_north() -> List<Sun> {
     Sun { azimuth: 0, altitude: 3000, minutes: 80 },
   ]
 }
+
+fn wide_land(holes: [(Int, Int)]) -> Land { level_land(41, 41, holes, directions: 64) }
 
 test "a marked cell is still sure of the suns that don't mark it" {
   land = level_land(1, 12, [(0, 11)])
@@ -78,7 +33,7 @@ test "a hole between two sight lines leaves a sun on either of them sure" {
 }
 
 test "a sun isn't sure if its line leaves the map within the margin" {
-  land = Land { ..level_land(11, 11, []), margin: 100_000 }
+  land = Land { ..level_land(11, 11), margin: 100_000 }
   for (x, y) in [(6, 5), (5, 5), (4, 4)] { expect land.day_at(x, y, pair(13_500)) == marked(60, 0) }
   expect land.day_at(2, 2, pair(13_500)) == certain(60)
 }
@@ -86,7 +41,8 @@ test "a sun isn't sure if its line leaves the map within the margin" {
 test "a sun is sure if it's above the ceiling at the hole, which is overhead for a neighbor" {
   (ceiling, far, near) = each((100_000, 120, 80), (1, 150, 80), (0, 150, 150))
   day = day_of(level_land(1, 12, [(0, 11)]).under(i32(ceiling)).swept(), south_and_north())
-  expect [day[0], day[10], day[11]] == [marked(150, far), marked(150, near), marked(0, 0)]
+  expect [0, 10, 11].map(cell => day.at(cell))
+    == [marked(150, far), marked(150, near), marked(0, 0)]
 }
 
 test "the ceiling is seen from the cell's own ground, and a ridge still hides the sun" {
@@ -97,8 +53,6 @@ test "the ceiling is seen from the cell's own ground, and a ridge still hides th
   expect land.under(120_001).day_at(0, 0, south_and_north()) == marked(120, 80)
   expect land.day_at(0, 0, south_and_north()) == marked(120, 80)
 }
-
-fn wide_land(holes: [(Int, Int)]) -> Land { Land { ..level_land(41, 41, holes), directions: 64 } }
 
 test "between two sight lines, the nearest hole counts, of those that mark the cell" {
   suns = pair(17_714)
@@ -114,7 +68,7 @@ test "between two sight lines, the nearest hole counts, of those that mark the c
 }
 
 test "the ceiling stands where a line leaves the map, or at a nearer hole that it grazes" {
-  land = Land { ..level_land(11, 11, []), margin: 100_000, ceiling: 50_000 }
+  land = Land { ..level_land(11, 11), margin: 100_000, ceiling: 50_000 }
   expect [(6, 5), (5, 5), (4, 4), (2, 2)].map(((x, y)) => land.day_at(x, y, pair(13_500)))
     == [marked(60, 0), marked(60, 40), marked(60, 60), certain(60)]
 
@@ -124,14 +78,14 @@ test "the ceiling stands where a line leaves the map, or at a nearer hole that i
 }
 
 test "night and an empty table give nothing, and the longest table may all be sure" {
-  land = level_land(1, 1, [])
+  land = level_land(1, 1)
   expect land.day_at(0, 0, []) == certain(0)
   expect land.day_at(0, 0, [Sun { azimuth: 0, altitude: each(0, -9000), minutes: 9 }]) == certain(0)
   expect land.day_at(0, 0, [Sun { azimuth: 0, altitude: 1, minutes: 65_535 }]) == certain(65_535)
 }
 
 test "a bad grid or table is refused as it is for minutes, and nothing is written" {
-  horizons = level_land(1, 1, []).swept()
+  horizons = level_land(1, 1).swept()
   bad = pair(0) + pair(36_001)
   long = pair(0) + [Sun { azimuth: 0, altitude: 1, minutes: 65_476 }]
   var grid = [u16(7)], too_large = [u16(7), 7]
@@ -201,10 +155,12 @@ fn Land.expect_plain_day(self, suns: [Sun]) {
   expect horizons.grids == unbounded.grids
 
   usual = day_of(unbounded, suns)
-  for cell, totals in day_of(horizons, suns) {
+  day = day_of(horizons, suns)
+  for cell in 0..@elevations.size {
+    totals = day.at(cell)
     sure = suns.sum(sun => if @is_plainly_sure(horizons, cell, sun) { sun.minutes } else { 0 })
-    expect totals == Totals { ..usual[cell], sure }
-    expect if totals.is_marked { sure <= totals.minutes } else { sure == totals.minutes }
+    expect totals == Totals { ..usual.at(cell), sure }
+    expect if totals.mark == 1 { sure <= totals.minutes } else { sure == totals.minutes }
   }
 }
 
@@ -223,11 +179,11 @@ fn Scene.land(self, edit rng: random.Rng) -> Land {
   elevations = @landscape.elevations(@width * @height, [3, 20, 100][rng.below(3)], @seed)
   directions = if rng.below(8) == 0 { @directions } else { 8 + @directions % 64 }
   margin = rng.below(2) * rng.below(20) * 500
-  terrain = Terrain { width: @width, height: @height, cell_size: 1000, elevations }
+  land = land_of(@width, elevations, 1000, directions)
   heights = elevations.sorted()
-  lowest = heights[heights.partition_point(height => is_too_low(terrain, margin, height))]
+  lowest = heights[heights.partition_point(height => is_too_low(land.terrain(), margin, height))]
   ceiling = if rng.below(5) == 0 { none } else { i32.of(lowest + rng.below(2) * rng.below(9000)) }
-  Land { width: @width, elevations, cell_size: 1000, directions, margin, ceiling }
+  Land { ..land, margin, ceiling }
 }
 
 // Each has a bit of its own in a total, and half of them stand on swept directions.
@@ -251,7 +207,7 @@ test "they are so on a map of several tiles, and for a sun on each side of north
     List.filled_by(3 * 2777, i => if i % 4100 == 0 { missing } else { i32(i * i % 1999) })
   suns =
     [35_999, 36_000, 0, 1].map(azimuth => Sun { azimuth, altitude: 300, minutes: 1 + azimuth % 7 })
-  Land { width: 3, elevations, ceiling: 200_000 }.expect_plain_day(suns)
+  land_of(3, elevations).under(200_000).expect_plain_day(suns)
 }
 
 test "filling in the holes, up to any ceiling, takes away no row that was sure" (scene: Scene) {
@@ -265,8 +221,8 @@ test "filling in the holes, up to any ceiling, takes away no row that was sure" 
   for fillings in [[top, top, top], [top, min(top, 0), missing]] {
     elevations =
       land.elevations.map(known => if known == missing { fillings[rng.below(3)] } else { known })
-    for cell, later in day_of(Land { ..land, elevations, ceiling: none }.swept(), suns) {
-      expect (later.minutes & first_day[cell].sure) == first_day[cell].sure
+    for cell, later in day_of(Land { ..land, elevations, ceiling: none }.swept(), suns).minutes {
+      expect (later & first_day.sure[cell]) == first_day.sure[cell]
     }
   }
 }
