@@ -160,7 +160,7 @@ test "a hole between two sight lines marks the cell, but neither horizon" {
   for azimuth in [17_287, 18_000] { expect land.horizon_toward(20, 0, azimuth) == (0, false) }
 }
 
-test "it does so for any sun that's up between those lines, and for no other" {
+test "a hole between two sight lines marks the cell only for a sun that's up between them" {
   land = far_hole()
   for azimuth in [17_288, 17_999] { expect land.day_at(20, 0, hour(azimuth)) == marked(60, 0) }
   for azimuth in [17_287, 18_000, 18_001] {
@@ -170,13 +170,13 @@ test "it does so for any sun that's up between those lines, and for no other" {
   expect land.day_at(20, 0, hour(17_714, altitude: 0)) == certain(0)
 }
 
-test "it does so between the last direction and north" {
+test "a hole between the last sight line and north marks the cell" {
   land = level_land(41, 41, [(18, 0)], directions: 64)
   expect land.day_at(20, 40, hour(35_714)) == marked(60, 0)
   for azimuth in [36_000, 0] { expect land.day_at(20, 40, hour(azimuth)) == certain(60) }
 }
 
-test "it does so from behind a ridge" {
+test "a hole between two sight lines marks the cell even from behind a ridge" {
   var land = far_hole()
   land.elevations[10 * 41..11 * 41].fill(100_000)
   expect land.day_at(20, 0, hour(17_714)) == marked(0, 0)

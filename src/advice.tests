@@ -133,7 +133,10 @@ test "a site that corrected elevations put in the shade is no longer suggested" 
 
 type Changes = List<Change> where it.size <= 8
 
-test "after any changes, the list is what starting over gives" (sample: Sample, changes: Changes) {
+test "the advice after any changes gives the list that starting over does" (
+  sample: Sample,
+  changes: Changes,
+) {
   var rng = random.new(sample.seed)
   var land = level_land(sample.width, sample.height), suns = hour(18_000), request = wanting(9)
   var horizons = land.swept()
@@ -170,7 +173,7 @@ test "a sun behind a plain slope is sure with 8 directions, but not with as many
   expect on_plane(4000, 10_000, suns, each(16, fewest_directions)) == certain(0)
 }
 
-test "with as many as are advised, no sun counts from over 0.06° behind any plane" (
+test "with the advised directions, no sun counts from over 0.06° behind any plane" (
   per_column: i16,
   per_row: i16,
   count: DirectionCount,

@@ -5,16 +5,16 @@ fn angles_east(elevations: [i32], edge_margin: Int, ceiling: i32) -> List<u16> {
   angles_in(terrain, fan.on_line(2, 8), edge_margin, ceiling)
 }
 
-test "the angle is overhead beside a hole, falls with distance, and is rounded up" {
+test "the angle to the ceiling is overhead beside a hole, falls with distance, and is rounded up" {
   // Across three meters it's 18.4349 degrees.
   expect angles_east([0, 0, 0, 0, missing], 0, 1000) == [1844, 2657, 4500, 9000, 9000]
 }
 
-test "it's level from a cell that's as high as the ceiling, even beside a hole" {
+test "the angle to the ceiling is level from a cell that's as high, even beside a hole" {
   expect angles_east([1001, 999, 1000, missing], 0, 1000)[..3] == [0, 6, 0]
 }
 
-test "the edge counts where it's within the margin, unless a hole is nearer" {
+test "the ceiling stands at an edge that's within the margin, unless a hole is nearer" {
   expect angles_east([0, 0, 0, 0], 2000, 1000) == [9000, 9000, 4500, 9000]
   expect angles_east([0, 0, 0, 0], 2001, 1000) == [9000, 2657, 4500, 9000]
   expect angles_east([0, 0, missing, 0], Int.max_value(), 1000)[0] == 4500

@@ -43,7 +43,7 @@ test "the nearest hole is the nearest of those that mark the cell, in every dire
 // Even the longest step fits on this twice.
 type WideSide = Int where 1 <= it <= max_directions / 4 + 5
 
-test "it is so for any compass, on a wide map" (
+test "the nearest hole is the nearest of those that mark the cell, in any compass on a wide map" (
   width: WideSide,
   height: WideSide,
   count: DirectionCount,

@@ -4,7 +4,7 @@ import ./terrain { missing }
 // It's three cells wide and two high, with a tower in its southeast corner.
 const yard: List<i32> = [0, 0, 0, 0, 0, 1000]
 
-test "each cell sees the tower in the direction where it stands" {
+test "each cell sees a tower in the direction where it stands" {
   horizons = Horizons.new(terrain_of(3, yard), 8, 0)
   angles_from = [(2, 0), (1, 0), (0, 1)].map(((x, y)) => {
     List.filled_by(8, direction => horizons.at(x, y, direction)?.angle else panic("on the map"))
@@ -40,7 +40,7 @@ test "a ceiling is refused if it's below the known ground beside the unknown" {
   expect Horizons.with_ceiling(terrain, 8, 1, 8999) fails :ceiling_too_low
 }
 
-test "the other refusals come before a ceiling's" {
+test "a bad terrain, number of directions or margin is refused before a low ceiling" {
   holed: List<i32> = [1, missing, 1]
   expect Horizons.with_ceiling(terrain_of(2, holed), 8, 0, 0) fails :wrong_grid_size
   expect Horizons.with_ceiling(terrain_of(3, holed), 12, 0, 0) fails :bad_direction_count

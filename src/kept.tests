@@ -1,6 +1,7 @@
 import random
 import /sunhours { rank_keeping_sites }
 import ./lands { Land, level_land }
+import ./patches { Patch }
 import ./plain_ranking { cells_of, plain_site, plainly_ranked }
 import ./sample_sites {
   at_0, at_3, at_6, at_9, at_12, five_flat, five_squares, random_land, strip, surely_ranked, usual,
@@ -22,7 +23,7 @@ fn ranked_keeping(corners: [(Int, Int)], count: Int = 5, least: Int = 0) -> List
   keeping(five_squares(), corners, Request { ..five_flat, count }, least)
 }
 
-test "with no sites in use, the list is the usual one" {
+test "with no sites in use, the list is that of the ranking by sure minutes" {
   expect ranked_keeping([]) == [at_9, at_6, at_3, at_0]
   expect ranked_keeping([], count: 2) == [at_9, at_6]
 }
@@ -51,9 +52,9 @@ test "a site in use has its own relief, and loses a tie to a flatter one" {
   land.elevations[1] = 300
   land.excluded[2 * 2..3 * 2].fill(1)
 
-  flat = patches.Patch { x: 0, y: 3, total_minutes: 240, relief: 0, is_uncertain: false }
+  flat = Patch { x: 0, y: 3, total_minutes: 240, relief: 0, is_uncertain: false }
   new = SurePatch { patch: flat, sure_minutes: 240 }
-  kept = SurePatch { patch: patches.Patch { ..flat, y: 0, relief: 300 }, sure_minutes: 240 }
+  kept = SurePatch { patch: Patch { ..flat, y: 0, relief: 300 }, sure_minutes: 240 }
   request = Request { side: 2, max_relief: 500, count: 1 }
   expect keeping(land, [(0, 0)], request) == [kept]
   expect keeping(land, [(0, 0)], Request { ..request, count: 2 }) == [new, kept]
@@ -74,7 +75,7 @@ test "the first site in use that's off the map is refused" {
   expect keeping(land, [(0, 0)], too_wide) fails :site_off_map(0)
 }
 
-test "too many sites in use is a bad request, after the other refusals and before a site's" {
+test "too many sites in use is a bad request, after a bad sure grid and before a bad site" {
   expect ranked_keeping([(3, 0)], count: 0) fails :bad_request
   expect ranked_keeping([(3, 0), (13, 0)], count: 1) fails :bad_request
 

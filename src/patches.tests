@@ -36,13 +36,13 @@ test "a tie goes to the certain patch, then the flattest, then the first" {
   expect ranked(land)[3].is_uncertain
 }
 
-test "there may be nothing to suggest" {
+test "no patch is suggested if there's no sun or no room, or if none is wanted" {
   expect ranked(strip([0, 0, 0])) == []
   expect ranked(strip([9, 9, 9]), Request { ..usual, side: each(3, Int.max_value()) }) == []
   expect ranked(strip([9, 9, 9]), Request { ..usual, count: 0 }) == []
 }
 
-test "a bad request or a grid of the wrong size is refused" {
+test "ranking by minutes refuses a bad request or a grid of the wrong size" {
   land = strip([9, 9])
   expect ranked(land, Request { ..usual, side: each(1, 0, -1) }) fails :bad_request
   expect ranked(land, Request { ..usual, max_relief: -1 }) fails :bad_request

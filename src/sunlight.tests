@@ -59,7 +59,7 @@ test "a cell can hold the longest table" {
   expect_too_long(swept(1, [0]), [sun_at(0, 100, each(max_minutes, Int.max_value())), suns[1]])
 }
 
-test "a bad row is named, and nothing is written" {
+test "a bad row of the sun table is named, and nothing is written" {
   bad = each(sun_at(-1, 0), sun_at(36001, 0), sun_at(0, 9001), sun_at(0, -9001), sun_at(0, 0, -1))
   var minutes = [u16(7)], uncertain = [u8(7)]
   expect fill_sunlight(
@@ -71,7 +71,7 @@ test "a bad row is named, and nothing is written" {
   expect minutes == [7] and uncertain == [7]
 }
 
-test "a grid of the wrong size is refused" {
+test "a grid of minutes or marks that has the wrong size is refused" {
   (first, second) = each((1, 2), (2, 1), (3, 3))
   var minutes = List.filled(first, u16(0)), uncertain = List.filled(second, u8(0))
   expect fill_sunlight(swept(2, [0, 0]), [], edit minutes, edit uncertain) fails :wrong_grid_size
@@ -122,18 +122,13 @@ fn expect_plain_day(horizons: Horizons, elevations: [i32], suns: [Sun]) {
   }
 }
 
-test "the totals follow from the horizons" (sample: Sample, rows: List<(u8, u8, u8)>) {
+test "minutes and marks follow from the horizons" (sample: Sample, rows: List<(u8, u8, u8)>) {
   suns = rows.map(((a, b, c)) => sun_at(Int(a) * 141, 9000 - Int(b) * 40, c))
   elevations = sample.elevations()
   expect_plain_day(Horizons.new(terrain_of(sample.width, elevations), 16, 1500), elevations, suns)
 }
 
-test "many short rows may add up to the limit, and no further" {
-  suns = List.filled(284, sun_at(0, 9000, 230)) + [sun_at(0, 9000, each(215, 216))]
-  expect_plain_day(swept(1, [0]), [0], suns)
-}
-
-test "they do so in a fine compass too, for a sun on each direction and just beside it" {
+test "minutes and marks follow from a fine compass's horizons, on and beside each direction" {
   elevations = Landscape.rugged.elevations(4 * 3, 10, 2)
   horizons = Horizons.new(terrain_of(4, elevations), each(64, 360), 1200)
   for azimuth in horizons.azimuths {
@@ -141,6 +136,11 @@ test "they do so in a fine compass too, for a sun on each direction and just bes
       expect_plain_day(horizons, elevations, [sun_at((azimuth + offset).floor_mod(36_000), 3000)])
     }
   }
+}
+
+test "a table's many short rows may add up to 65,535 minutes, and no further" {
+  suns = List.filled(284, sun_at(0, 9000, 230)) + [sun_at(0, 9000, each(215, 216))]
+  expect_plain_day(swept(1, [0]), [0], suns)
 }
 
 type WideSide = Int where 1 <= it <= 40
@@ -160,7 +160,7 @@ test "a few holes on a wide map mark just the cells that the rules give" (
   }
 }
 
-test "a map of several tiles is filled to its last cell" {
+test "a map of several tiles gets minutes and marks up to its last cell" {
   elevations = List.filled_by(3 * 2777, i => if i == 5000 { missing } else { i32(i * i % 1999) })
   expect_plain_day(swept(3, elevations), elevations, [
     sun_at(10000, 3000, 1),

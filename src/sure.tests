@@ -84,7 +84,7 @@ test "night and an empty table give nothing, and the longest table may all be su
   expect land.day_at(0, 0, [Sun { azimuth: 0, altitude: 1, minutes: 65_535 }]) == certain(65_535)
 }
 
-test "a bad grid or table is refused as it is for minutes, and nothing is written" {
+test "totaling sure minutes refuses a bad grid or table, and writes nothing" {
   horizons = level_land(1, 1).swept()
   bad = pair(0) + pair(36_001)
   long = pair(0) + [Sun { azimuth: 0, altitude: 1, minutes: 65_476 }]
@@ -202,7 +202,7 @@ test "the sure minutes are what the rules give, and a ceiling changes nothing el
   land.expect_plain_day(land.random_suns(edit rng))
 }
 
-test "they are so on a map of several tiles, and for a sun on each side of north" {
+test "sure minutes follow the rules on a map of several tiles, for a sun on each side of north" {
   elevations =
     List.filled_by(3 * 2777, i => if i % 4100 == 0 { missing } else { i32(i * i % 1999) })
   suns =

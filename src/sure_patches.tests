@@ -17,14 +17,14 @@ fn columns_with(least: Int, count: Int = 5) -> List<Int> {
   surely_ranked(five_squares(), least, Request { ..five_flat, count }).map(site => site.patch.x)
 }
 
-test "one cell below the least rules a patch out, and leaves its place to another" {
+test "one cell with too few sure minutes rules a patch out, and leaves its place to another" {
   expect columns_with(1) == [9, 6, 3]
   expect columns_with(70, count: each(5, 2)) == [9, 3]
   expect columns_with(71) == [9]
   expect columns_with(each(76, 65_536, Int.max_value())) == []
 }
 
-test "a negative least or a bad sure grid is refused, as is all that the other ranking refuses" {
+test "ranking by sure minutes refuses a negative least, a bad grid or a bad request" {
   land = five_squares()
   var too_sure = five_squares(), too_short = five_squares()
   too_sure.day.sure[2] = 1

@@ -30,7 +30,7 @@ test "a far peak shows over a near ridge only if it looks higher" {
   expect angles_of(4, [0, 1000, 0, 6000], east)[0] == 6344
 }
 
-test "the first row is the north edge" {
+test "a map's first row is its north edge" {
   expect angles_of(1, [1000, 0], Step { east: 0, north: 1 }) == [0, 4500]
   expect angles_of(1, [1000, 0], Step { east: 0, north: -1 }) == [0, 0]
 }
@@ -129,7 +129,7 @@ type CellSize = Int where 1 <= it <= 1_000_000
 
 data WideSample { width: WideSide, height: WideSide, landscape: Landscape, seed: u32 }
 
-test "it does so for any compass, cell size and margin" (
+test "a sweep matches the plain version for any compass, cell size and margin" (
   sample: WideSample,
   count: DirectionCount,
   cell_size: CellSize,
@@ -142,7 +142,7 @@ test "it does so for any compass, cell size and margin" (
   expect_plain_sweep(Terrain { width, height, cell_size, elevations }, step, edge_margin, 7)
 }
 
-test "it does so in every direction of every compass" {
+test "a sweep matches the plain version in every direction of every compass" {
   elevations = Landscape.rugged.elevations(7 * 6, 20, 1)
   terrain = Terrain { ..terrain_of(7, elevations), cell_size: 2500 }
   count = 8 * each(1..=max_directions / 8)
@@ -152,7 +152,7 @@ test "it does so in every direction of every compass" {
 }
 
 // A dome makes long hulls, and its spires cut them short. Even the longest step fits on it twice.
-test "it does so on a wide dome with spires and holes, in 64 and in 360 directions" {
+test "a sweep matches the plain version on a dome with spires and holes, in 64 and 360 directions" {
   (width, height) = (96, 92)
   elevations = List.filled_by(width * height, cell => {
     dome = 6_000_000 - 300 * ((cell % width - 40).pow(2) + (cell / width - 50).pow(2))
