@@ -197,6 +197,31 @@ test "a patch whose sun passes over a hole is marked, and so loses a tie" {
   ]
 }
 
+test "a spire between two sight lines takes no sun, until more directions find it" {
+  var land = level_land(41, 41, directions: 64)
+  land.elevations[40 * 41 + 22] = 1_000_000
+  expect land.day_at(20, 0, hour(17_714)) == certain(60)
+  land.directions = 160
+  expect land.day_at(20, 0, hour(17_714)) == certain(0)
+}
+
+test "the sun passes between raised cells that touch at their corners, but not a thicker wall" {
+  (diagonals, minutes) = each((1, 60), (2, 0))
+  wall = List.filled_by(4 * 4, cell => {
+    i32(if 3 <= cell % 4 + cell / 4 < 3 + diagonals { 100_000 } else { 0 })
+  })
+
+  expect land_of(4, wall, directions: 64).day_at(0, 0, hour(13_500)) == certain(minutes)
+}
+
+test "a sun on a swept azimuth goes by that sight line, though its own line clips a far hole" {
+  land = level_land(443, 505, [(442, 0)], directions: 64)
+  horizons = land.swept()
+  expect horizons.azimuths.has(4119) and goes_through(4119, 442, 504)
+  expect day_of(horizons, hour(4119)).at(504 * 443) == certain(60)
+  expect day_of(horizons, hour(4120)).at(504 * 443) == marked(60, 0)
+}
+
 // The straight line from a cell's center toward an azimuth goes through the square of the cell
 // that's `east` columns and `north` rows away. It's there while it's in both that column and row.
 fn goes_through(azimuth: Int, east: Int, north: Int) -> Bool {
@@ -240,4 +265,21 @@ test "a cell whose line to the sun goes through a hole is marked, and so is its 
       }
     }
   }
+}
+
+test "each ranking refuses a bad side, then a cell size, then a grid's size, then a request" {
+  (width, cell_size, cells, problem) = each(
+    (0, 0, 3, Problem.bad_side),
+    (2, 0, 3, Problem.bad_cell_size),
+    (2, 10_000, 3, Problem.wrong_grid_size),
+    (2, 10_000, 4, Problem.bad_request),
+  )
+
+  land = level_land(2, 2)
+  terrain = Terrain { ..land.terrain(), width, cell_size }
+  survey = Survey { ..land.survey(), terrain, minutes: land.day.minutes[..cells] }
+  request = Request { side: 1, max_relief: 0, count: 1 }
+  expect rank_patches(survey, request) fails problem
+  expect rank_sure_patches(survey, request, land.day.sure, 0) fails problem
+  expect rank_keeping_sites(survey, request, land.day.sure, 0, []) fails problem
 }

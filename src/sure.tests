@@ -77,6 +77,13 @@ test "the ceiling stands where a line leaves the map, or at a nearer hole that i
   expect holed.under(20_000).day_at(5, 5, pair(13_500)) == marked(60, 40)
 }
 
+test "the widest margin marks every cell, and only a sun that clears the ceiling is sure" {
+  land = Land { ..level_land(1, 13, directions: 64), cell_size: 100_000, margin: Int.max_value() }
+  day = day_of(land.under(1_200_000).swept(), pair(18_000))
+  expect day.at(0) == marked(60, 40)
+  for cell in 1..13 { expect day.at(cell) == marked(60, 0) }
+}
+
 test "night and an empty table give nothing, and the longest table may all be sure" {
   land = level_land(1, 1)
   expect land.day_at(0, 0, []) == certain(0)

@@ -2,7 +2,7 @@ import random
 import ./lands { Land }
 import ./plain_ranking { plainly_ranked }
 import ./sample_sites {
-  at_0, at_3, at_6, at_9, five_flat, five_squares, random_land, ranked, ranked_columns,
+  at_0, at_3, at_6, at_9, five_flat, five_squares, random_land, ranked, ranked_columns, strip,
   surely_ranked, usual,
 }
 import ./samples { Sample }
@@ -11,6 +11,16 @@ test "the most sure minutes come first, and a tie goes to the sunnier patch" {
   land = five_squares()
   expect surely_ranked(land, 0, five_flat) == [at_9, at_6, at_3, at_0]
   expect ranked_columns(land, five_flat) == [0, 6, 9, 3]
+}
+
+test "one better square in the middle of a terrace takes the place of two" {
+  lists = [strip([60, 61, 61, 60]), strip([60, 60, 60, 60])].map(land => {
+    surely_ranked(land, 0, Request { ..five_flat, count: 2 })
+      .map(site => (site.patch.x, site.patch.y, site.sure_minutes))
+  })
+
+  expect lists[0] == [(1, 0, 244)]
+  expect lists[1] == [(0, 0, 240), (2, 0, 240)]
 }
 
 fn columns_with(least: Int, count: Int = 5) -> List<Int> {

@@ -1,4 +1,5 @@
 // Tests what the demo tells a caller. It reads the demo's report on its standard input.
+#include <string.h>
 #include "expect.h"
 
 #define main run_demo
@@ -7,7 +8,7 @@
 
 enum { SITES = 4 };
 
-typedef struct { int x, y, sure_minutes; } PrintedSite;
+typedef struct { int x, y, minutes, sure_minutes; } PrintedSite;
 
 static PrintedSite printed[SITES];
 
@@ -15,15 +16,22 @@ static void read_report(void) {
   int count = 0;
   for (char line[256]; fgets(line, sizeof line, stdin);) {
     PrintedSite site;
-    const char *format = "%*c: column %d, row %d, %*d minutes of sun, %d of them sure";
-    if (sscanf(line, format, &site.x, &site.y, &site.sure_minutes) != 3) continue;
+    const char *format = "%*c: column %d, row %d, %d minutes of sun, %d of them sure";
+    if (sscanf(line, format, &site.x, &site.y, &site.minutes, &site.sure_minutes) != 4) continue;
     EXPECT(count < SITES);
     printed[count++] = site;
   }
   EXPECT(count == SITES);
 }
 
-static void test_what_it_shows(void) {
+static void test_printed_sites(void) {
+  const PrintedSite expected[SITES] = {
+    {33, 0, 568, 456}, {30, 0, 563, 456}, {27, 0, 551, 453}, {34, 7, 566, 452},
+  };
+  EXPECT(memcmp(printed, expected, sizeof printed) == 0);
+}
+
+static void test_demo_has_hole_tents_and_sure_sun(void) {
   bool has_hole = false, has_excluded = false;
   for (int cell = 0; cell < CELLS; cell++) {
     has_hole |= elevations[cell] == sunhours_missing;
@@ -114,7 +122,8 @@ static void test_readme_example(void) {
 int main(void) {
   run_demo();  // This fills the demo's grids.
   read_report();
-  test_what_it_shows();
+  test_printed_sites();
+  test_demo_has_hole_tents_and_sure_sun();
   test_every_cell_in_random_land();
   test_sites_under_ceiling(2);
   test_sites_under_ceiling(32);

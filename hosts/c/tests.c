@@ -118,6 +118,39 @@ static void test_sure_minutes(void) {
   EXPECT(swept.failed.kind == sunhours_Problem_ceiling_too_low);
 }
 
+static void test_horizons_outlive_elevations(void) {
+  const int32_t row[] = {0, 0, 10000, sunhours_missing};
+  int32_t *ground = malloc(sizeof row);
+  EXPECT(ground != NULL);
+  memcpy(ground, row, sizeof row);
+  sunhours_Terrain map = {.width = 4, .height = 1, .cell_size = 10000, .elevations = {ground, 4}};
+  sunhours_HorizonsOrProblem swept = sunhours_Horizons_with_ceiling(&map, 8, 0, 20000);
+  EXPECT(swept.kind == sunhours_HorizonsOrProblem_ok);
+
+  // A compiler may drop a plain write to memory that's about to be freed.
+  for (int cell = 0; cell < 4; cell++) ((volatile int32_t *)ground)[cell] = 0;
+  free(ground);
+
+  sunhours_Sun suns[] = {
+    {.azimuth = 9000, .altitude = 3000, .minutes = 20},
+    {.azimuth = 9000, .altitude = 5000, .minutes = 40},
+  };
+  sunhours_SunSlice table = {suns, COUNT(suns)};
+  uint16_t minutes[4], sure[4];
+  uint8_t uncertain[4];
+  sunhours_NothingOrProblem filled = sunhours_fill_sunlight(
+    &swept.ok, table,
+    (sunhours_MutableU16Slice){minutes, 4}, (sunhours_MutableBytes){uncertain, 4});
+  EXPECT(filled.kind == sunhours_NothingOrProblem_ok);
+  filled = sunhours_fill_sure_minutes(&swept.ok, table, (sunhours_MutableU16Slice){sure, 4});
+  EXPECT(filled.kind == sunhours_NothingOrProblem_ok);
+  sunhours_drop_Horizons(&swept.ok);
+
+  EXPECT(memcmp(minutes, (uint16_t[]){60, 40, 60, 0}, sizeof minutes) == 0);
+  EXPECT(memcmp(sure, (uint16_t[]){40, 0, 0, 0}, sizeof sure) == 0);
+  EXPECT(memcmp(uncertain, (uint8_t[]){1, 1, 1, 1}, sizeof uncertain) == 0);
+}
+
 static void test_sure_patches(void) {
   const uint16_t minutes[CELLS] = {9, 9, 5, 9, 9, 8, 5, 9, 1, 1, 1, 0};
   uint16_t sure[CELLS] = {1, 4, 5, 0, 1, 4, 5, 0, 1, 1, 1, 0};
@@ -196,6 +229,7 @@ int main(void) {
   test_sunlight();
   test_patches();
   test_sure_minutes();
+  test_horizons_outlive_elevations();
   test_sure_patches();
   test_keeping_sites();
   test_bad_terrain();
