@@ -4,8 +4,9 @@ import ./src/ceiling { Outlook, is_high_enough }
 import ./src/compass { DirectionCount, Step, is_beside, is_in_wedge }
 import ./src/fan { Fan }
 import ./src/horizons { Horizons }
-import ./src/patches { Request, are_apart, are_ranked, is_accounted_for, is_crowded_out }
+import ./src/patches { Request, are_apart }
 import ./src/problem { Problem }
+import ./src/ranking { are_ranked, has_its_due }
 import ./src/sight { Sight }
 import ./src/sunlight { Sun, credit, is_in_doubt, is_valid_table }
 import ./src/sure_patches { SurePatch, is_valid_input }
@@ -423,13 +424,8 @@ pub fn keeping_nothing_changes_nothing(
 proof fn rankings_agree(a: [SurePatch], b: [SurePatch], side: Int, count: Int, length: Int) {
   require 0 <= length <= min(a.size, b.size), a.size <= count, b.size <= count
   require are_ranked(a), are_ranked(b), are_apart(a, side), are_apart(b, side)
-  require every site in a {
-    is_accounted_for(site, b, side) or is_crowded_out(site, b, count)
-  }
-
-  require every site in b {
-    is_accounted_for(site, a, side) or is_crowded_out(site, a, count)
-  }
+  require every site in a { has_its_due(site, b, [], side, count) }
+  require every site in b { has_its_due(site, a, [], side, count) }
 
   claim every i in 0..length { a[i] == b[i] }
   claim (a.size == length) == (b.size == length)

@@ -3,9 +3,11 @@
 // The tool sweeps its map with `Horizons.new`, in src/horizons.stet, and then makes these calls.
 
 import ./src/horizons { Horizons }
-import ./src/kept { Kept, SiteInUse, is_at, is_in_use }
-import ./src/patches { Patch, Request, are_apart, are_ranked, avoids, is_on_map, is_site }
+import ./src/kept { SiteInUse, is_at, is_in_use }
+import ./src/layout { Layout }
+import ./src/patches { Patch, Request, are_apart, avoids, is_on_map, is_site }
 import ./src/problem { Problem }
+import ./src/ranking { are_ranked, choose, has_its_due }
 import ./src/sunlight { Sun, credit, is_in_doubt, is_valid_table }
 import ./src/sure { sure_credit }
 import ./src/sure_patches { SurePatch, is_sure_site }
@@ -102,10 +104,7 @@ export fn rank_patches(survey: Survey, request: Request) -> List<Patch> fails Pr
   claim if succeeds { are_ranked(result) }
   claim if succeeds {
     every site: Patch {
-      if is_site(site, survey, request) {
-        patches.is_accounted_for(site, result, side)
-          or patches.is_crowded_out(site, result, request.count)
-      }
+      if is_site(site, survey, request) { has_its_due(site, result, [], side, request.count) }
     }
   }
 
@@ -116,11 +115,9 @@ export fn rank_patches(survey: Survey, request: Request) -> List<Patch> fails Pr
   if survey.problem() is some(problem) { fail problem }
   if not request.is_valid() { fail :bad_request }
 
-  patches.choose(
+  choose(
     patches.candidates(survey, request),
-    survey.terrain.width,
-    survey.terrain.height,
-    request.side,
+    Layout.new(survey.terrain, request.side),
     request.count,
   )
 }
@@ -160,8 +157,7 @@ export fn rank_sure_patches(
   claim if succeeds {
     every site: SurePatch {
       if is_sure_site(site, survey, request, sure_minutes, least) {
-        patches.is_accounted_for(site, result, side)
-          or patches.is_crowded_out(site, result, request.count)
+        has_its_due(site, result, [], side, request.count)
       }
     }
   }
@@ -180,11 +176,9 @@ export fn rank_sure_patches(
     fail problem
   }
 
-  patches.choose(
+  choose(
     sure_patches.candidates(survey, request, sure_minutes, least),
-    survey.terrain.width,
-    survey.terrain.height,
-    request.side,
+    Layout.new(survey.terrain, request.side),
     request.count,
   )
 }
@@ -238,7 +232,13 @@ export fn rank_keeping_sites(
   claim if succeeds {
     every site: SurePatch {
       if is_sure_site(site, survey, request, sure_minutes, least) {
-        kept.has_its_due(site, result, in_use, side, request.count)
+        has_its_due(
+          site,
+          result,
+          result.filter(other => is_in_use(other, in_use)),
+          side,
+          request.count,
+        )
       }
     }
   }
@@ -255,6 +255,6 @@ export fn rank_keeping_sites(
 
   if in_use.size > request.count { fail :bad_request }
 
-  Kept.new(survey, request, sure_minutes, in_use)
-    .with_best_of(sure_patches.candidates(survey, request, sure_minutes, least), request.count)
+  layout = kept.lay_out(in_use, survey, request, sure_minutes)
+  choose(sure_patches.candidates(survey, request, sure_minutes, least), layout, request.count)
 }

@@ -1,10 +1,10 @@
-// Keeps the sites that are in use, and fills the other places in a ranking around them.
+// Checks the sites that are in use, and lays them out for a ranking to keep.
 
-import ./patches { Request, are_apart, are_ranked, is_ground_of, is_on_map, overlap }
+import ./layout { Layout }
+import ./patches { Request }
 import ./problem { Problem }
 import ./sure_patches { SurePatch }
 import ./survey { Survey }
-import ./terrain { Side, Terrain }
 
 // A site that the crew already has. Its side is the one that the request gives.
 pub data SiteInUse {
@@ -57,43 +57,17 @@ pub spec fn can_all_be_kept(in_use: [SiteInUse], survey: Survey, request: Reques
   }
 }
 
-// It's in the list, or it gives way to a patch that has some of its ground, or to a whole full
-// list. It only gives way to a patch that's better or is in use.
-pub spec fn has_its_due(
-  site: SurePatch,
-  list: [SurePatch],
+// Returns the sites in use, with their figures from these grids.
+pub fn lay_out(
   in_use: [SiteInUse],
-  side: Int,
-  count: Int,
-) -> Bool {
-  patches.is_accounted_for(site, list, side)
-    or (any other in list {
-      is_in_use(other, in_use) and overlap(other.patch, site.patch, side)
-    })
-    or (list.size == count
-      and every other in list { is_in_use(other, in_use) or other.ranks_above(site) })
-}
-
-// The sites in use, with their figures, and the cells that they cover.
-pub type Kept {
-  pub readonly sites: List<SurePatch>,
-  pub readonly width: Side,
-  pub readonly height: Side,
-  pub readonly side: Int,
-  taken: List<Bool>,
-}
-  claim @side >= 1 and are_apart(@sites, @side)
-  claim @taken.size == @width * @height and is_ground_of(@taken, @sites, @side, @width)
-
-pub fn Kept.new(survey: Survey, request: Request, sure: [u16], in_use: [SiteInUse]) -> Kept
-    fails Problem {
+  survey: Survey,
+  request: Request,
+  sure: [u16],
+) -> Layout<SurePatch> fails Problem {
   proved require survey.is_valid(), request.side >= 1, sure.size == survey.minutes.size
   claim succeeds == can_all_be_kept(in_use, survey, request)
   claim if succeeds {
-    result.width == survey.terrain.width
-      and result.height == survey.terrain.height
-      and result.side == request.side
-      and result.sites.size == in_use.size
+    result.is_for(survey.terrain, request.side) and result.sites.size == in_use.size
   }
 
   claim if succeeds {
@@ -102,41 +76,29 @@ pub fn Kept.new(survey: Survey, request: Request, sure: [u16], in_use: [SiteInUs
     }
   }
 
-  Terrain { width, height, .. } = survey.terrain
-  side = request.side
+  var layout = Layout<SurePatch>.new(survey.terrain, request.side)
   for index, SiteInUse { x, y } in in_use {
-    if not lies_within(x, y, side, width, height) { fail :site_off_map(index) }
+    if not layout.contains(x, y) { fail :site_off_map(index) }
   }
 
   // This stops at the first overlap, so it reads each of the map's cells for two sites at most.
-  var sites = List<SurePatch>(), taken = List.filled(width * height, false)
   for index, used in in_use {
-    invariant sites.size == index and are_apart(sites, side)
-    invariant every i, site in sites {
+    invariant layout.sites.size == index
+    invariant every i, site in layout.sites {
       is_at(site, in_use[i])
         and would_do_but_for_sun(site, survey, request, sure)
         and can_be_kept(in_use[i], survey, request)
     }
 
-    site = site_at(used, index, survey, request, sure)
-    proof patches.corners_show_overlap(taken, sites, site.patch, side, width, height)
-    if not patches.is_free(taken, width, site.patch, side) { fail :site_overlaps(index) }
-
-    patches.occupy(edit taken, width, site.patch, side)
-    sites.push(site)
+    site = measured(used, index, survey, request, sure)
+    if not layout.place(site) { fail :site_overlaps(index) }
   }
 
-  Kept { sites, width, height, side, taken }
-}
-
-fn lies_within(x: Int, y: Int, side: Int, width: Side, height: Side) -> Bool {
-  proved require side >= 1
-
-  0 <= x <= width - side and 0 <= y <= height - side
+  layout
 }
 
 // Works out a site's figures. The index is for its refusal.
-fn site_at(used: SiteInUse, index: Int, survey: Survey, request: Request, sure: [u16]) -> SurePatch
+fn measured(used: SiteInUse, index: Int, survey: Survey, request: Request, sure: [u16]) -> SurePatch
     fails Problem {
   proved require survey.is_valid(), request.side >= 1, sure.size == survey.minutes.size
   proved require 0 <= used.x <= survey.terrain.width - request.side,
@@ -153,52 +115,4 @@ fn site_at(used: SiteInUse, index: Int, survey: Survey, request: Request, sure: 
 
   sure_square = Survey { ..survey, minutes: sure }.square_at(used.x, used.y, request.side)
   SurePatch { patch, sure_minutes: sure_square.minutes }
-}
-
-spec fn is_clear_of(site: SurePatch, others: [SurePatch], side: Int) -> Bool {
-  every other in others { not overlap(other.patch, site.patch, side) }
-}
-
-fn Kept.has_room_for(self, site: SurePatch) -> Bool {
-  claim result
-    == (is_on_map(site.patch, @side, @width, @height) and is_clear_of(site, @sites, @side))
-
-  // Every candidate is on the map, but a proof about `retain` needs an answer for any site.
-  if not lies_within(site.patch.x, site.patch.y, @side, @width, @height) { return false }
-  patches.is_free(@taken, @width, site.patch, @side)
-}
-
-// Returns the sites in use and the best candidates that leave them clear, best first.
-pub fn Kept.with_best_of(self, take candidates: List<SurePatch>, count: Int) -> List<SurePatch> {
-  spec offered = old candidates
-  proved require @sites.size <= count
-  proved require every site in candidates { is_on_map(site.patch, @side, @width, @height) }
-  claim result.size <= count and are_apart(result, @side) and are_ranked(result)
-  claim every site in @sites { result.has(site) }
-  claim every site in result { @sites.has(site) or offered.has(site) }
-  claim every site in offered {
-    patches.is_accounted_for(site, result, @side)
-      or not is_clear_of(site, @sites, @side)
-      or (result.size == count
-        and every other in result { @sites.has(other) or other.ranks_above(site) })
-  }
-
-  // Dropping these first saves the chooser from working through them one by one.
-  candidates.retain(site => @has_room_for(site))
-  added = patches.choose(candidates, @width, @height, @side, count - @sites.size)
-  merged(added, @sites, proof_only(@side))
-}
-
-// Returns the sites of both lists, best first.
-fn merged(take added: List<SurePatch>, kept: [SurePatch], side: ProofOnly<Int>) -> List<SurePatch> {
-  spec chosen = old added
-  proved require side >= 1, are_apart(added, side), are_apart(kept, side)
-  proved require every site in added { is_clear_of(site, kept, side) }
-  claim result.size == chosen.size + kept.size and are_apart(result, side) and are_ranked(result)
-  claim every site: SurePatch { result.has(site) == (chosen.has(site) or kept.has(site)) }
-
-  added.extend(kept)
-  prove are_apart(added, side)  // So no two tie, and sorting puts them in strict order.
-  added.sort_with(patches.is_better)
-  added
 }

@@ -1,8 +1,8 @@
-// Ranks level, sunny patches of ground.
+// Says what a patch of ground is, and which patches would do as sites.
 
 import ./squares { Summary }
 import ./survey { Strips, Survey }
-import ./terrain { Side, Terrain }
+import ./terrain { Terrain }
 
 // Which patches are wanted.
 pub data Request {
@@ -77,24 +77,6 @@ pub spec fn are_apart<T: Site>(patches: [T], side: Int) -> Bool {
   }
 }
 
-pub spec fn are_ranked<T: Site>(patches: [T]) -> Bool {
-  every j in 0..patches.size {
-    every i in 0..j { patches[i].ranks_above(patches[j]) }
-  }
-}
-
-// It's in the list, or a better patch that is has some of its ground.
-pub spec fn is_accounted_for<T: Site>(site: T, list: [T], side: Int) -> Bool {
-  any patch in list {
-    patch == site or (patch.ranks_above(site) and overlap(patch.ground(), site.ground(), side))
-  }
-}
-
-// The list is full of better patches.
-pub spec fn is_crowded_out<T: Site>(site: T, list: [T], count: Int) -> Bool {
-  list.size == count and every patch in list { patch.ranks_above(site) }
-}
-
 // It would do by itself.
 pub spec fn is_site(patch: Patch, survey: Survey, request: Request) -> Bool {
   opaque
@@ -160,119 +142,4 @@ pub fn patch_at(x: Int, y: Int, square: Summary) -> Patch {
 
   relief = u32(Int(square.highest) - square.lowest)
   Patch { x, y, total_minutes: square.minutes, relief, is_uncertain: square.has_uncertain }
-}
-
-pub fn is_better<T: Site>(a: T, b: T) -> Bool { a.is_better(b) }
-
-// Takes the best candidates whose ground is free.
-pub fn choose<T: Site>(
-  take candidates: List<T>,
-  width: Side,
-  height: Side,
-  side: Int,
-  count: Int,
-) -> List<T> {
-  spec sites = old candidates
-  proved require side >= 1, count >= 0
-  proved require every site in candidates { is_on_map(site.ground(), side, width, height) }
-  claim result.size <= count and are_apart(result, side) and are_ranked(result)
-  claim every patch in result { sites.has(patch) }
-  claim every site in sites {
-    is_accounted_for(site, result, side) or is_crowded_out(site, result, count)
-  }
-
-  var queue = Heap.of(candidates, is_better)
-  var taken = List.filled(width * height, false)
-  var chosen = List<T>()
-  while chosen.size < count {
-    invariant is_heap(queue.items(), is_better)
-    invariant chosen.size <= count and are_apart(chosen, side) and are_ranked(chosen)
-    invariant taken.size == width * height and is_ground_of(taken, chosen, side, width)
-    invariant every each in queue.items() { sites.has(each) }
-
-    // Nothing that's waiting beats a chosen patch, and no site has been dropped without cause.
-    invariant every each in chosen {
-      sites.has(each) and is_minimum(each, queue.items(), is_better)
-    }
-
-    invariant every site in sites {
-      queue.items().has(site) or is_accounted_for(site, chosen, side)
-    }
-
-    patch = queue.pop(is_better) else break
-    proof corners_show_overlap(taken, chosen, patch.ground(), side, width, height)
-    if is_free(taken, width, patch.ground(), side) {
-      occupy(edit taken, width, patch.ground(), side)
-      chosen.push(patch)
-    }
-  }
-
-  chosen
-}
-
-spec fn covers(patch: Patch, side: Int, width: Int, cell: Int) -> Bool {
-  opaque
-  width > 0
-    and patch.x <= cell % width < patch.x + side
-    and patch.y <= cell / width < patch.y + side
-}
-
-pub spec fn is_ground_of<T: Site>(taken: [Bool], patches: [T], side: Int, width: Int) -> Bool {
-  every cell, is_taken in taken {
-    is_taken == any patch in patches { covers(patch.ground(), side, width, cell) }
-  }
-}
-
-spec fn has_free_corners(taken: [Bool], width: Int, patch: Patch, side: Int) -> Bool {
-  opaque
-  every y in [patch.y, patch.y + side - 1] {
-    every x in [patch.x, patch.x + side - 1] { taken.get(y * width + x) == false }
-  }
-}
-
-// Squares of one size can't overlap without covering a corner.
-pub proof fn corners_show_overlap<T: Site>(
-  taken: [Bool],
-  chosen: [T],
-  patch: Patch,
-  side: Int,
-  width: Int,
-  height: Int,
-) {
-  require side >= 1, is_on_map(patch, side, width, height)
-  require taken.size == width * height, is_ground_of(taken, chosen, side, width)
-  claim has_free_corners(taken, width, patch, side)
-    == every other in chosen { not overlap(other.ground(), patch, side) }
-}
-
-spec fn fits(patch: Patch, side: Int, width: Int, grid: [Bool]) -> Bool {
-  side >= 1
-    and 0 <= patch.x <= width - side
-    and 0 <= patch.y
-    and (patch.y + side) * width <= grid.size
-}
-
-pub fn is_free(taken: [Bool], width: Side, patch: Patch, side: Int) -> Bool {
-  proved require fits(patch, side, width, taken)
-  claim result == has_free_corners(taken, width, patch, side)
-
-  for y in [patch.y, patch.y + side - 1] {
-    for x in [patch.x, patch.x + side - 1] {
-      if taken[y * width + x] { return false }
-    }
-  }
-
-  true
-}
-
-pub fn occupy(edit taken: [Bool], width: Side, patch: Patch, side: Int) {
-  proved require fits(patch, side, width, taken)
-  claim every cell, is_taken in taken {
-    is_taken == ((old taken)[cell] or covers(patch, side, width, cell))
-  }
-
-  for y in patch.y..patch.y + side {
-    start = y * width + patch.x
-    taken[start..start + side].fill(true)
-  }
 }
