@@ -1,8 +1,10 @@
 // Checks the sites that are in use, and lays them out for a ranking to keep.
 
+import ./area { Area }
 import ./layout { Layout }
 import ./patches { Request }
 import ./problem { Problem }
+import ./strips { square_at }
 import ./sure_patches { SurePatch }
 import ./survey { Survey }
 
@@ -29,21 +31,21 @@ pub spec fn would_do_but_for_sun(
   sure: [u16],
 ) -> Bool {
   opaque
-  area =
-    Survey { ..survey, minutes: sure }.area(site.patch.x, site.patch.y, request.side, request.side)
-  patches.is_level_ground(site.patch, survey, request) and site.sure_minutes == area.minutes()
+  area = Area(site.patch.x, site.patch.y, request.side, request.side)
+  patches.is_level_ground(site.patch, survey, request)
+    and site.sure_minutes == area.total(sure, survey.terrain.width)
 }
 
 // It's on the map, has no missing or excluded cell, and is level.
 spec fn can_be_kept(used: SiteInUse, survey: Survey, request: Request) -> Bool {
   opaque
-  area = survey.area(used.x, used.y, request.side, request.side)
+  area = Area(used.x, used.y, request.side, request.side)
   0 <= used.x <= survey.terrain.width - request.side
     and 0 <= used.y <= survey.terrain.height - request.side
-    and not area.has_unusable()
+    and not survey.has_unusable(area)
     and any lowest: i32 {
       any highest: i32 {
-        area.spans(lowest, highest) and Int(highest) - lowest <= request.max_relief
+        survey.spans(area, lowest, highest) and Int(highest) - lowest <= request.max_relief
       }
     }
 }
@@ -108,11 +110,11 @@ fn measured(used: SiteInUse, index: Int, survey: Survey, request: Request, sure:
     is_at(result, used) and would_do_but_for_sun(result, survey, request, sure)
   }
 
-  square = survey.square_at(used.x, used.y, request.side)
+  square = square_at(survey, used.x, used.y, request.side)
   patch = patches.patch_at(used.x, used.y, square)
   if square.has_unusable { fail :site_unusable(index) }
   if patch.relief > request.max_relief { fail :site_not_level(index) }
 
-  sure_square = Survey { ..survey, minutes: sure }.square_at(used.x, used.y, request.side)
+  sure_square = square_at(Survey { ..survey, minutes: sure }, used.x, used.y, request.side)
   SurePatch { patch, sure_minutes: sure_square.minutes }
 }

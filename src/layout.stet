@@ -32,7 +32,7 @@ pub fn Layout.new(terrain: Terrain, side: Int) -> Layout<T> {
   proved require terrain.is_valid(), side >= 1
   claim result.is_for(terrain, side) and result.sites.is_empty()
 
-  Terrain { width, height, .. } = terrain
+  (width, height) = terrain.sides()
   Layout { sites: [], width, height, side, taken: List.filled(width * height, false) }
 }
 

@@ -1,7 +1,8 @@
 // Says what a patch of ground is, and which patches would do as sites.
 
-import ./squares { Summary }
-import ./survey { Strips, Survey }
+import ./area { Area }
+import ./strips { Strips }
+import ./survey { Summary, Survey }
 import ./terrain { Terrain }
 
 // Which patches are wanted.
@@ -32,6 +33,9 @@ pub data Patch {
 // What a ranking lists. It has a patch of ground, and an order of its own.
 pub trait Site: Plain + Equal {
   ground(self) -> Patch
+    claim never panics
+    claim terminates
+
   is_better(self, other: Self) -> Bool
   spec ranks_above(self, other: Self) -> Bool
 }
@@ -86,13 +90,13 @@ pub spec fn is_site(patch: Patch, survey: Survey, request: Request) -> Bool {
 // It's level and has no missing or excluded cell, and its relief, total and mark are those of its
 // cells.
 pub spec fn is_level_ground(patch: Patch, survey: Survey, request: Request) -> Bool {
-  area = survey.area(patch.x, patch.y, request.side, request.side)
+  area = Area(patch.x, patch.y, request.side, request.side)
   is_on_map(patch, request.side, survey.terrain.width, survey.terrain.height)
-    and not area.has_unusable()
-    and (any lowest: i32 { area.spans(lowest, Int(lowest) + patch.relief) })
+    and not survey.has_unusable(area)
+    and (any lowest: i32 { survey.spans(area, lowest, Int(lowest) + patch.relief) })
     and patch.relief <= request.max_relief
-    and patch.total_minutes == area.minutes()
-    and patch.is_uncertain == area.has_uncertain()
+    and patch.total_minutes == survey.minutes_in(area)
+    and patch.is_uncertain == survey.has_uncertain(area)
 }
 
 // Returns every square that would do by itself.
@@ -127,7 +131,7 @@ pub fn site_at(
 ) -> Patch? {
   proved require 0 <= x <= survey.terrain.width - request.side,
     0 <= y <= survey.terrain.height - request.side
-  proved require survey.area(x, y, request.side, request.side).has_summary(square)
+  proved require survey.has_summary(Area(x, y, request.side, request.side), square)
   claim every patch: Patch {
     (result == patch) == (is_site(patch, survey, request) and patch.x == x and patch.y == y)
   }

@@ -1,9 +1,10 @@
 // Ranks patches by their sure minutes.
 
+import ./area { Area }
 import ./patches { Patch, Request, Site, is_site }
 import ./problem { Problem }
-import ./squares { Summary }
-import ./survey { Strips, Survey }
+import ./strips { Strips }
+import ./survey { Summary, Survey }
 import ./terrain { Terrain }
 
 pub data SurePatch {
@@ -38,11 +39,10 @@ pub spec fn is_sure_site(
   least: Int,
 ) -> Bool {
   opaque
-  area =
-    Survey { ..survey, minutes: sure }.area(site.patch.x, site.patch.y, request.side, request.side)
+  area = Area(site.patch.x, site.patch.y, request.side, request.side)
   is_site(site.patch, survey, request)
-    and area.has_throughout(least)
-    and site.sure_minutes == area.minutes()
+    and area.has_throughout(least, sure, survey.terrain.width)
+    and site.sure_minutes == area.total(sure, survey.terrain.width)
 }
 
 pub spec fn is_valid_input(survey: Survey, request: Request, sure: [u16], least: Int) -> Bool {
@@ -115,11 +115,12 @@ proof fn square_decides(
   square: Summary,
 ) {
   spec side = request.side
-  spec masked = Survey { ..survey, minutes: sure, excluded: below_least }.area(x, y, side, side)
+  spec masked = Survey { ..survey, minutes: sure, excluded: below_least }
+  spec area = Area(x, y, side, side)
 
   require survey.is_valid(), sure.size == survey.minutes.size, below_least.size == sure.size
   require every cell, minutes in sure { below_least[cell] == Int(minutes < least) }
-  require masked.has_summary(square)
+  require masked.has_summary(area, square)
 
   claim every site: SurePatch {
     if site.patch.x == x and site.patch.y == y {
@@ -130,8 +131,7 @@ proof fn square_decides(
     }
   }
 
-  spec area = Survey { ..survey, minutes: sure }.area(x, y, side, side)
-  prove if not survey.area(x, y, side, side).has_unusable() {
-    area.has_throughout(least) == not masked.has_unusable()
+  prove if not survey.has_unusable(area) {
+    area.has_throughout(least, sure, survey.terrain.width) == not masked.has_unusable(area)
   }
 }

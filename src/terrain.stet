@@ -45,6 +45,13 @@ pub fn Terrain.problem(self) -> Problem? {
   none
 }
 
+// Returns its width and its height.
+pub fn Terrain.sides(self) -> (Side, Side) {
+  proved require @is_valid()
+
+  (@width, @height)
+}
+
 // Returns the index of the cell in column x and row y, or none if that's off the map.
 pub fn Terrain.cell_at(self, x: Int, y: Int) -> Int? {
   proved require @is_valid()
