@@ -10,6 +10,7 @@ import ./src/ranking { are_ranked, has_its_due }
 import ./src/sight { Sight }
 import ./src/sunlight { Sun, credit, is_in_doubt, is_valid_table }
 import ./src/sure_patches { SurePatch, is_valid_input }
+import ./src/sure_survey { SureSurvey }
 import ./src/survey { Survey }
 import ./src/terrain { Terrain, max_side, missing }
 import ./src/way { Way, along, hole_is_in_wedge_or_on_its_side, only_a_diagonal_grazes, way_to }
@@ -410,7 +411,7 @@ pub fn keeping_nothing_changes_nothing(
   sure: [u16],
   least: Int,
 ) -> (List<SurePatch>, List<SurePatch>) fails Problem {
-  claim succeeds == is_valid_input(survey, request, sure, least)
+  claim succeeds == is_valid_input(SureSurvey { survey, sure_minutes: sure, least }, request)
   claim if succeeds { result.0 == result.1 }
 
   usual = rank_sure_patches(survey, request, sure, least)

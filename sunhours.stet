@@ -2,6 +2,7 @@
 //
 // The tool sweeps its map with `Horizons.new`, in src/horizons.stet, and then makes these calls.
 
+import ./src/candidates
 import ./src/horizons { Horizons }
 import ./src/kept { SiteInUse, is_at, is_in_use }
 import ./src/layout { Layout }
@@ -11,6 +12,7 @@ import ./src/ranking { are_ranked, choose, has_its_due }
 import ./src/sunlight { Sun, credit, is_in_doubt, is_valid_table }
 import ./src/sure { sure_credit }
 import ./src/sure_patches { SurePatch, is_sure_site }
+import ./src/sure_survey { SureSurvey }
 import ./src/survey { Survey }
 
 // A panic would abort the mapping tool, so every index and sum has to be proved safe.
@@ -116,7 +118,7 @@ export fn rank_patches(survey: Survey, request: Request) -> List<Patch> fails Pr
   if not request.is_valid() { fail :bad_request }
 
   choose(
-    patches.candidates(survey, request),
+    candidates.by_minutes(survey, request),
     Layout.new(survey.terrain, request.side),
     request.count,
   )
@@ -131,6 +133,7 @@ export fn rank_sure_patches(
   sure_minutes: [u16],
   least: Int,
 ) -> List<SurePatch> fails Problem {
+  spec given = SureSurvey { survey, sure_minutes, least }
   spec side = request.side
   spec width = survey.terrain.width
 
@@ -144,7 +147,7 @@ export fn rank_sure_patches(
 
   // Each would do for `rank_patches`, has no cell below the least, and has the right sure total.
   claim if succeeds {
-    every site in result { is_sure_site(site, survey, request, sure_minutes, least) }
+    every site in result { is_sure_site(site, given, request) }
   }
 
   // No two patches overlap.
@@ -156,9 +159,7 @@ export fn rank_sure_patches(
   claim if succeeds { are_ranked(result) }
   claim if succeeds {
     every site: SurePatch {
-      if is_sure_site(site, survey, request, sure_minutes, least) {
-        has_its_due(site, result, [], side, request.count)
-      }
+      if is_sure_site(site, given, request) { has_its_due(site, result, [], side, request.count) }
     }
   }
 
@@ -172,12 +173,11 @@ export fn rank_sure_patches(
       and sure_minutes.size == survey.minutes.size
       and every cell, total in sure_minutes { total <= survey.minutes[cell] })
 
-  if sure_patches.input_problem(survey, request, sure_minutes, least) is some(problem) {
-    fail problem
-  }
+  grids = SureSurvey { survey, sure_minutes, least }
+  if sure_patches.input_problem(grids, request) is some(problem) { fail problem }
 
   choose(
-    sure_patches.candidates(survey, request, sure_minutes, least),
+    candidates.by_sure_minutes(grids, request),
     Layout.new(survey.terrain, request.side),
     request.count,
   )
@@ -195,6 +195,7 @@ export fn rank_keeping_sites(
   least: Int,
   in_use: [SiteInUse],
 ) -> List<SurePatch> fails Problem {
+  spec given = SureSurvey { survey, sure_minutes, least }
   spec side = request.side
   spec width = survey.terrain.width
 
@@ -221,8 +222,8 @@ export fn rank_keeping_sites(
   // do for `rank_sure_patches`.
   claim if succeeds {
     every site in result {
-      kept.would_do_but_for_sun(site, survey, request, sure_minutes)
-        and (is_in_use(site, in_use) or is_sure_site(site, survey, request, sure_minutes, least))
+      kept.would_do_but_for_sun(site, given, request)
+        and (is_in_use(site, in_use) or is_sure_site(site, given, request))
     }
   }
 
@@ -231,7 +232,7 @@ export fn rank_keeping_sites(
   claim if succeeds { are_ranked(result) }
   claim if succeeds {
     every site: SurePatch {
-      if is_sure_site(site, survey, request, sure_minutes, least) {
+      if is_sure_site(site, given, request) {
         has_its_due(
           site,
           result,
@@ -245,16 +246,14 @@ export fn rank_keeping_sites(
 
   // Only bad input is refused, and sites that no list could have.
   claim succeeds
-    == (sure_patches.is_valid_input(survey, request, sure_minutes, least)
+    == (sure_patches.is_valid_input(given, request)
       and in_use.size <= request.count
       and kept.can_all_be_kept(in_use, survey, request))
 
-  if sure_patches.input_problem(survey, request, sure_minutes, least) is some(problem) {
-    fail problem
-  }
-
+  grids = SureSurvey { survey, sure_minutes, least }
+  if sure_patches.input_problem(grids, request) is some(problem) { fail problem }
   if in_use.size > request.count { fail :bad_request }
 
-  layout = kept.lay_out(in_use, survey, request, sure_minutes)
-  choose(sure_patches.candidates(survey, request, sure_minutes, least), layout, request.count)
+  layout = kept.lay_out(in_use, grids, request)
+  choose(candidates.by_sure_minutes(grids, request), layout, request.count)
 }

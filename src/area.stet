@@ -9,11 +9,11 @@ pub spec fn Area.new(x: Int, y: Int, columns: Int, rows: Int) -> Area {
 
 // Adds up its cells in a grid of that width.
 pub spec fn Area.total(self, grid: [u16], width: Int) -> Int {
-  range_list(@north, @south).sum(y => @total_in_row(y, grid, width))
+  range_list(@north, @south).sum(y => total_in_row(grid, width, y, @west, @east))
 }
 
-spec fn Area.total_in_row(self, y: Int, grid: [u16], width: Int) -> Int {
-  range_list(@west, @east).sum(x => value_at(grid, width, x, y))
+spec fn total_in_row(grid: [u16], width: Int, y: Int, west: Int, east: Int) -> Int {
+  range_list(west, east).sum(x => value_at(grid, width, x, y))
 }
 
 // Each of its cells has at least that much in the grid.
@@ -34,4 +34,28 @@ pub spec fn Band.part(self, start: Int, end: Int) -> Area {
     :row(y) => Area { west: start, east: end, north: y, south: y + 1 }
     :columns(west, east) => Area { west, east, north: start, south: end }
   }
+}
+
+pub proof fn totals_add_up(band: Band, start: Int, middle: Int, end: Int, width: Int) {
+  require start <= middle <= end
+  claim every grid: [u16] {
+    band.part(start, end).total(grid, width)
+      == band.part(start, middle).total(grid, width) + band.part(middle, end).total(grid, width)
+  } by {
+    if band is :row(y) { cells_add_up(grid, width, y, start, middle, end) }
+    if band is :columns(_, _) { rows_add_up(grid, width, band.part(start, end), middle) }
+  }
+}
+
+proof fn cells_add_up(grid: [u16], width: Int, y: Int, west: Int, middle: Int, east: Int) {
+  require west <= middle <= east
+  claim total_in_row(grid, width, y, west, east)
+    == total_in_row(grid, width, y, west, middle) + total_in_row(grid, width, y, middle, east)
+}
+
+proof fn rows_add_up(grid: [u16], width: Int, area: Area, middle: Int) {
+  require area.north <= middle <= area.south
+  claim area.total(grid, width)
+    == Area { ..area, south: middle }.total(grid, width)
+      + Area { ..area, north: middle }.total(grid, width)
 }

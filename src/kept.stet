@@ -5,7 +5,8 @@ import ./layout { Layout }
 import ./patches { Request }
 import ./problem { Problem }
 import ./strips { square_at }
-import ./sure_patches { SurePatch }
+import ./sure_patches { SurePatch, has_sure_total }
+import ./sure_survey { SureSurvey }
 import ./survey { Survey }
 
 // A site that the crew already has. Its side is the one that the request gives.
@@ -24,16 +25,10 @@ pub spec fn is_in_use(site: SurePatch, in_use: [SiteInUse]) -> Bool {
 }
 
 // It's level and has no missing or excluded cell, and all its figures are those of its cells.
-pub spec fn would_do_but_for_sun(
-  site: SurePatch,
-  survey: Survey,
-  request: Request,
-  sure: [u16],
-) -> Bool {
+pub spec fn would_do_but_for_sun(site: SurePatch, sure: SureSurvey, request: Request) -> Bool {
   opaque
-  area = Area(site.patch.x, site.patch.y, request.side, request.side)
-  patches.is_level_ground(site.patch, survey, request)
-    and site.sure_minutes == area.total(sure, survey.terrain.width)
+  patches.is_level_ground(site.patch, sure.survey, request)
+    and has_sure_total(site, sure, request.side)
 }
 
 // It's on the map, has no missing or excluded cell, and is level.
@@ -60,25 +55,21 @@ pub spec fn can_all_be_kept(in_use: [SiteInUse], survey: Survey, request: Reques
 }
 
 // Returns the sites in use, with their figures from these grids.
-pub fn lay_out(
-  in_use: [SiteInUse],
-  survey: Survey,
-  request: Request,
-  sure: [u16],
-) -> Layout<SurePatch> fails Problem {
-  proved require survey.is_valid(), request.side >= 1, sure.size == survey.minutes.size
-  claim succeeds == can_all_be_kept(in_use, survey, request)
+pub fn lay_out(in_use: [SiteInUse], sure: SureSurvey, request: Request) -> Layout<SurePatch>
+    fails Problem {
+  proved require sure.is_valid(), request.side >= 1
+  claim succeeds == can_all_be_kept(in_use, sure.survey, request)
   claim if succeeds {
-    result.is_for(survey.terrain, request.side) and result.sites.size == in_use.size
+    result.is_for(sure.survey.terrain, request.side) and result.sites.size == in_use.size
   }
 
   claim if succeeds {
     every i, site in result.sites {
-      is_at(site, in_use[i]) and would_do_but_for_sun(site, survey, request, sure)
+      is_at(site, in_use[i]) and would_do_but_for_sun(site, sure, request)
     }
   }
 
-  var layout = Layout<SurePatch>.new(survey.terrain, request.side)
+  var layout = Layout<SurePatch>.new(sure.survey.terrain, request.side)
   for index, SiteInUse { x, y } in in_use {
     if not layout.contains(x, y) { fail :site_off_map(index) }
   }
@@ -88,11 +79,11 @@ pub fn lay_out(
     invariant layout.sites.size == index
     invariant every i, site in layout.sites {
       is_at(site, in_use[i])
-        and would_do_but_for_sun(site, survey, request, sure)
-        and can_be_kept(in_use[i], survey, request)
+        and would_do_but_for_sun(site, sure, request)
+        and can_be_kept(in_use[i], sure.survey, request)
     }
 
-    site = measured(used, index, survey, request, sure)
+    site = measured(used, index, sure, request)
     if not layout.place(site) { fail :site_overlaps(index) }
   }
 
@@ -100,21 +91,20 @@ pub fn lay_out(
 }
 
 // Works out a site's figures. The index is for its refusal.
-fn measured(used: SiteInUse, index: Int, survey: Survey, request: Request, sure: [u16]) -> SurePatch
+fn measured(used: SiteInUse, index: Int, sure: SureSurvey, request: Request) -> SurePatch
     fails Problem {
-  proved require survey.is_valid(), request.side >= 1, sure.size == survey.minutes.size
-  proved require 0 <= used.x <= survey.terrain.width - request.side,
-    0 <= used.y <= survey.terrain.height - request.side
-  claim succeeds == can_be_kept(used, survey, request)
+  proved require sure.is_valid(), request.side >= 1
+  proved require 0 <= used.x <= sure.survey.terrain.width - request.side,
+    0 <= used.y <= sure.survey.terrain.height - request.side
+  claim succeeds == can_be_kept(used, sure.survey, request)
   claim if succeeds {
-    is_at(result, used) and would_do_but_for_sun(result, survey, request, sure)
+    is_at(result, used) and would_do_but_for_sun(result, sure, request)
   }
 
-  square = square_at(survey, used.x, used.y, request.side)
-  patch = patches.patch_at(used.x, used.y, square)
-  if square.has_unusable { fail :site_unusable(index) }
+  square = square_at(sure, used.x, used.y, request.side)
+  patch = patches.patch_at(used.x, used.y, square.ground)
+  if square.ground.has_unusable { fail :site_unusable(index) }
   if patch.relief > request.max_relief { fail :site_not_level(index) }
 
-  sure_square = square_at(Survey { ..survey, minutes: sure }, used.x, used.y, request.side)
-  SurePatch { patch, sure_minutes: sure_square.minutes }
+  SurePatch { patch, sure_minutes: square.sure_minutes }
 }

@@ -1,9 +1,7 @@
 // Says what a patch of ground is, and which patches would do as sites.
 
 import ./area { Area }
-import ./strips { Strips }
 import ./survey { Summary, Survey }
-import ./terrain { Terrain }
 
 // Which patches are wanted.
 pub data Request {
@@ -29,6 +27,8 @@ pub data Patch {
   // One of its cells is uncertain, so it may get less sun than this says.
   is_uncertain: Bool,
 }
+
+pub spec fn Patch.area(self, side: Int) -> Area { Area(@x, @y, side, side) }
 
 // What a ranking lists. It has a patch of ground, and an order of its own.
 pub trait Site: Plain + Equal {
@@ -90,55 +90,13 @@ pub spec fn is_site(patch: Patch, survey: Survey, request: Request) -> Bool {
 // It's level and has no missing or excluded cell, and its relief, total and mark are those of its
 // cells.
 pub spec fn is_level_ground(patch: Patch, survey: Survey, request: Request) -> Bool {
-  area = Area(patch.x, patch.y, request.side, request.side)
+  area = patch.area(request.side)
   is_on_map(patch, request.side, survey.terrain.width, survey.terrain.height)
     and not survey.has_unusable(area)
     and (any lowest: i32 { survey.spans(area, lowest, Int(lowest) + patch.relief) })
     and patch.relief <= request.max_relief
     and patch.total_minutes == survey.minutes_in(area)
     and patch.is_uncertain == survey.has_uncertain(area)
-}
-
-// Returns every square that would do by itself.
-pub fn candidates(survey: Survey, request: Request) -> List<Patch> {
-  proved require survey.is_valid(), request.side >= 1
-  claim every patch: Patch { result.has(patch) == is_site(patch, survey, request) }
-
-  Terrain { width, height, .. } = survey.terrain
-  if request.side > min(width, height) { return [] }
-
-  strips = Strips.new(survey, request.side)
-  var found = List<Patch>()
-  for x in 0..width - request.side + 1 {
-    for y, square in strips.squares_at(x) {
-      invariant every patch: Patch {
-        found.has(patch) == (is_site(patch, survey, request) and (patch.x, patch.y) < (x, y))
-      }
-
-      if site_at(x, y, square, proof_only(survey), request) is some(patch) { found.push(patch) }
-    }
-  }
-
-  found
-}
-
-pub fn site_at(
-  x: Int,
-  y: Int,
-  square: Summary,
-  survey: ProofOnly<Survey>,
-  request: Request,
-) -> Patch? {
-  proved require 0 <= x <= survey.terrain.width - request.side,
-    0 <= y <= survey.terrain.height - request.side
-  proved require survey.has_summary(Area(x, y, request.side, request.side), square)
-  claim every patch: Patch {
-    (result == patch) == (is_site(patch, survey, request) and patch.x == x and patch.y == y)
-  }
-
-  patch = patch_at(x, y, square)
-  if square.has_unusable or patch.relief > request.max_relief or square.minutes <= 0 { return none }
-  patch
 }
 
 pub fn patch_at(x: Int, y: Int, square: Summary) -> Patch {

@@ -1,13 +1,13 @@
 // Summarizes runs of cells, in time that doesn't depend on their length. Doing that along the rows
 // and then down the columns gives every square in a grid.
 
-import ./area { Area, Band }
+import ./area { Area, Band, totals_add_up }
 
 // A summary of some cells, which can be joined with that of their neighbors.
 pub trait Joinable: Plain + Equal { joined(self, other: Self) -> Self }
 
 // Some grids of one map, and what they say about its cells.
-pub trait Grids {
+pub trait Grids: Copy {
   type Summary: Joinable
 
   width(self) -> Int
@@ -95,7 +95,7 @@ internal proof fn neighbors_join<G: Grids>(
   require start < middle < end
   require grids.has_summary(band.part(start, middle), a),
     grids.has_summary(band.part(middle, end), b)
-  claim if a.joined(b) returns both { grids.has_summary(band.part(start, end), both) } by {
-    cases band
-  }
+  claim if a.joined(b) returns both { grids.has_summary(band.part(start, end), both) }
+
+  totals_add_up(band, start, middle, end, grids.width())
 }

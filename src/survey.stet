@@ -41,11 +41,15 @@ pub Summary is Joinable {
     Summary {
       lowest: min(@lowest, other.lowest),
       highest: max(@highest, other.highest),
-      minutes: @minutes.checked_add(other.minutes) else panic("no memory holds so many cells"),
+      minutes: add_minutes(@minutes, other.minutes),
       has_uncertain: @has_uncertain or other.has_uncertain,
       has_unusable: @has_unusable or other.has_unusable,
     }
   }
+}
+
+pub fn add_minutes(a: Int, b: Int) -> Int {
+  a.checked_add(b) else panic("no memory holds so many cells")
 }
 
 pub Survey is Grids {
