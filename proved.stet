@@ -9,7 +9,7 @@ import ./src/problem { Problem }
 import ./src/ranking { are_ranked, has_its_due }
 import ./src/sight { Sight }
 import ./src/sunlight { Sun, credit, is_in_doubt, is_valid_table }
-import ./src/sure_patches { SurePatch, is_valid_input }
+import ./src/sure_patches { SurePatch, is_valid_sure_input }
 import ./src/sure_survey { SureSurvey }
 import ./src/survey { Survey }
 import ./src/terrain { Terrain, max_side, missing }
@@ -411,7 +411,7 @@ pub fn keeping_nothing_changes_nothing(
   sure: [u16],
   least: Int,
 ) -> (List<SurePatch>, List<SurePatch>) fails Problem {
-  claim succeeds == is_valid_input(SureSurvey { survey, sure_minutes: sure, least }, request)
+  claim succeeds == is_valid_sure_input(SureSurvey { survey, sure_minutes: sure, least }, request)
   claim if succeeds { result.0 == result.1 }
 
   usual = rank_sure_patches(survey, request, sure, least)

@@ -4,14 +4,14 @@
 
 import ./src/candidates
 import ./src/horizons { Horizons }
-import ./src/kept { SiteInUse, is_at, is_in_use }
+import ./src/kept { SiteInUse, can_all_be_kept, is_at, is_in_use, would_do_if_kept }
 import ./src/layout { Layout }
-import ./src/patches { Patch, Request, are_apart, avoids, is_on_map, is_site }
+import ./src/patches { Patch, Request, are_apart, is_site, is_valid_input }
 import ./src/problem { Problem }
 import ./src/ranking { are_ranked, choose, has_its_due }
 import ./src/sunlight { Sun, credit, is_in_doubt, is_valid_table }
 import ./src/sure { sure_credit }
-import ./src/sure_patches { SurePatch, is_sure_site }
+import ./src/sure_patches { SurePatch, is_sure_site, is_valid_sure_input }
 import ./src/sure_survey { SureSurvey }
 import ./src/survey { Survey }
 
@@ -81,28 +81,22 @@ export fn fill_sure_minutes(horizons: Horizons, suns: [Sun], edit sure_minutes: 
 // A tie goes to one that's certain, then to the flattest, and then to the first in the grid.
 export fn rank_patches(survey: Survey, request: Request) -> List<Patch> fails Problem {
   spec side = request.side
-  spec width = survey.terrain.width
 
-  // Every patch is on the map, and none of its cells is excluded.
+  // No patch overlaps another, or an excluded cell.
+  claim if succeeds { are_apart(result, side) }
   claim if succeeds {
-    every patch in result {
-      is_on_map(patch, side, width, survey.terrain.height)
-        and avoids(patch, side, width, survey.excluded)
-    }
+    every patch in result { not survey.has_excluded(patch.area(side)) }
   }
 
-  // Each is level, gets some sun and has no missing cell. It's marked exactly when one of its cells
-  // is uncertain, and its total and its relief are right.
+  // Each is on the map, is level, gets some sun and has no missing cell. It's marked exactly when
+  // one of its cells is uncertain, and its total and its relief are right.
   claim if succeeds {
     every patch in result { is_site(patch, survey, request) }
   }
 
-  // No two patches overlap.
-  claim if succeeds { are_apart(result, side) }
-  claim if succeeds { result.size <= request.count }
-
   // They come best first. A site is left out only if it overlaps a better one that's in the list,
   // or if the list is full of better ones.
+  claim if succeeds { result.size <= request.count }
   claim if succeeds { are_ranked(result) }
   claim if succeeds {
     every site: Patch {
@@ -111,8 +105,7 @@ export fn rank_patches(survey: Survey, request: Request) -> List<Patch> fails Pr
   }
 
   // Only bad input is refused.
-  claim succeeds
-    == (survey.is_valid() and side >= 2 and request.max_relief >= 0 and request.count >= 0)
+  claim succeeds == is_valid_input(survey, request)
 
   if survey.problem() is some(problem) { fail problem }
   if not request.is_valid() { fail :bad_request }
@@ -135,14 +128,11 @@ export fn rank_sure_patches(
 ) -> List<SurePatch> fails Problem {
   spec given = SureSurvey { survey, sure_minutes, least }
   spec side = request.side
-  spec width = survey.terrain.width
 
-  // Every patch is on the map, and none of its cells is excluded.
+  // No patch overlaps another, or an excluded cell.
+  claim if succeeds { are_apart(result, side) }
   claim if succeeds {
-    every site in result {
-      is_on_map(site.patch, side, width, survey.terrain.height)
-        and avoids(site.patch, side, width, survey.excluded)
-    }
+    every site in result { not survey.has_excluded(site.patch.area(side)) }
   }
 
   // Each would do for `rank_patches`, has no cell below the least, and has the right sure total.
@@ -150,12 +140,9 @@ export fn rank_sure_patches(
     every site in result { is_sure_site(site, given, request) }
   }
 
-  // No two patches overlap.
-  claim if succeeds { are_apart(result, side) }
-  claim if succeeds { result.size <= request.count }
-
   // They come best first. A site is left out only if it overlaps a better one that's in the list,
   // or if the list is full of better ones.
+  claim if succeeds { result.size <= request.count }
   claim if succeeds { are_ranked(result) }
   claim if succeeds {
     every site: SurePatch {
@@ -164,14 +151,7 @@ export fn rank_sure_patches(
   }
 
   // Only bad input is refused.
-  claim succeeds
-    == (survey.is_valid()
-      and side >= 2
-      and request.max_relief >= 0
-      and request.count >= 0
-      and least >= 0
-      and sure_minutes.size == survey.minutes.size
-      and every cell, total in sure_minutes { total <= survey.minutes[cell] })
+  claim succeeds == is_valid_sure_input(given, request)
 
   grids = SureSurvey { survey, sure_minutes, least }
   if sure_patches.input_problem(grids, request) is some(problem) { fail problem }
@@ -197,58 +177,47 @@ export fn rank_keeping_sites(
 ) -> List<SurePatch> fails Problem {
   spec given = SureSurvey { survey, sure_minutes, least }
   spec side = request.side
-  spec width = survey.terrain.width
 
-  // The list has every site in use, and is no longer than was asked for.
+  // No patch overlaps another, or an excluded cell.
+  claim if succeeds { are_apart(result, side) }
+  claim if succeeds {
+    every site in result { not survey.has_excluded(site.patch.area(side)) }
+  }
+
+  // The list has every site in use.
   claim if succeeds {
     every used in in_use {
       any site in result { is_at(site, used) }
     }
   }
 
-  claim if succeeds { result.size <= request.count }
-
-  // Every patch is on the map, and none of its cells is excluded. No two overlap.
+  // Each is on the map, is level, has no missing cell and has the right figures. One that isn't in
+  // use would also do for `rank_sure_patches`.
   claim if succeeds {
     every site in result {
-      is_on_map(site.patch, side, width, survey.terrain.height)
-        and avoids(site.patch, side, width, survey.excluded)
-    }
-  }
-
-  claim if succeeds { are_apart(result, side) }
-
-  // Each is level, has no missing cell and has the right figures. One that isn't in use would also
-  // do for `rank_sure_patches`.
-  claim if succeeds {
-    every site in result {
-      kept.would_do_but_for_sun(site, given, request)
+      would_do_if_kept(site, given, request)
         and (is_in_use(site, in_use) or is_sure_site(site, given, request))
     }
   }
 
   // They come best first. A site is left out only if it overlaps a better one that's in the list or
   // one that's in use, or if the list is full of those.
+  spec kept_sites = result.filter(site => is_in_use(site, in_use))
+  claim if succeeds { result.size <= request.count }
   claim if succeeds { are_ranked(result) }
   claim if succeeds {
     every site: SurePatch {
       if is_sure_site(site, given, request) {
-        has_its_due(
-          site,
-          result,
-          result.filter(other => is_in_use(other, in_use)),
-          side,
-          request.count,
-        )
+        has_its_due(site, result, kept_sites, side, request.count)
       }
     }
   }
 
   // Only bad input is refused, and sites that no list could have.
   claim succeeds
-    == (sure_patches.is_valid_input(given, request)
+    == (is_valid_sure_input(given, request)
       and in_use.size <= request.count
-      and kept.can_all_be_kept(in_use, survey, request))
+      and can_all_be_kept(in_use, survey, request))
 
   grids = SureSurvey { survey, sure_minutes, least }
   if sure_patches.input_problem(grids, request) is some(problem) { fail problem }

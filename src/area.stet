@@ -7,6 +7,14 @@ pub spec fn Area.new(x: Int, y: Int, columns: Int, rows: Int) -> Area {
   Area { west: x, east: x + columns, north: y, south: y + rows }
 }
 
+pub spec fn Area.is_on_map(self, width: Int, height: Int) -> Bool {
+  0 <= @west and @east <= width and 0 <= @north and @south <= height
+}
+
+pub spec fn Area.overlaps(self, other: Area) -> Bool {
+  @west < other.east and other.west < @east and @north < other.south and other.north < @south
+}
+
 // Adds up its cells in a grid of that width.
 pub spec fn Area.total(self, grid: [u16], width: Int) -> Int {
   range_list(@north, @south).sum(y => total_in_row(grid, width, y, @west, @east))

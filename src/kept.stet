@@ -2,7 +2,7 @@
 
 import ./area { Area }
 import ./layout { Layout }
-import ./patches { Request }
+import ./patches { Request, is_level_ground, would_do_but_for_sun }
 import ./problem { Problem }
 import ./strips { square_at }
 import ./sure_patches { SurePatch, has_sure_total }
@@ -24,33 +24,21 @@ pub spec fn is_in_use(site: SurePatch, in_use: [SiteInUse]) -> Bool {
   any used in in_use { is_at(site, used) }
 }
 
-// It's level and has no missing or excluded cell, and all its figures are those of its cells.
-pub spec fn would_do_but_for_sun(site: SurePatch, sure: SureSurvey, request: Request) -> Bool {
+// It's what `is_sure_site` asks for, but needs neither any sun nor the least.
+pub spec fn would_do_if_kept(site: SurePatch, sure: SureSurvey, request: Request) -> Bool {
   opaque
-  patches.is_level_ground(site.patch, sure.survey, request)
+  would_do_but_for_sun(site.patch, sure.survey, request)
     and has_sure_total(site, sure, request.side)
 }
 
-// It's on the map, has no missing or excluded cell, and is level.
-spec fn can_be_kept(used: SiteInUse, survey: Survey, request: Request) -> Bool {
-  opaque
-  area = Area(used.x, used.y, request.side, request.side)
-  0 <= used.x <= survey.terrain.width - request.side
-    and 0 <= used.y <= survey.terrain.height - request.side
-    and not survey.has_unusable(area)
-    and any lowest: i32 {
-      any highest: i32 {
-        survey.spans(area, lowest, highest) and Int(highest) - lowest <= request.max_relief
-      }
-    }
-}
+spec fn SiteInUse.area(self, side: Int) -> Area { Area(@x, @y, side, side) }
 
-// Each can be kept by itself, and no two overlap.
+// Each is on level ground, and no two overlap.
 pub spec fn can_all_be_kept(in_use: [SiteInUse], survey: Survey, request: Request) -> Bool {
-  every j, b in in_use {
-    can_be_kept(b, survey, request) and every i in 0..j {
-      (in_use[i].x - b.x).abs() >= request.side or (in_use[i].y - b.y).abs() >= request.side
-    }
+  every j, used in in_use {
+    area = used.area(request.side)
+    is_level_ground(area, survey, request)
+      and every i in 0..j { not in_use[i].area(request.side).overlaps(area) }
   }
 }
 
@@ -65,7 +53,7 @@ pub fn lay_out(in_use: [SiteInUse], sure: SureSurvey, request: Request) -> Layou
 
   claim if succeeds {
     every i, site in result.sites {
-      is_at(site, in_use[i]) and would_do_but_for_sun(site, sure, request)
+      is_at(site, in_use[i]) and would_do_if_kept(site, sure, request)
     }
   }
 
@@ -79,8 +67,8 @@ pub fn lay_out(in_use: [SiteInUse], sure: SureSurvey, request: Request) -> Layou
     invariant layout.sites.size == index
     invariant every i, site in layout.sites {
       is_at(site, in_use[i])
-        and would_do_but_for_sun(site, sure, request)
-        and can_be_kept(in_use[i], sure.survey, request)
+        and would_do_if_kept(site, sure, request)
+        and is_level_ground(in_use[i].area(request.side), sure.survey, request)
     }
 
     site = measured(used, index, sure, request)
@@ -96,13 +84,14 @@ fn measured(used: SiteInUse, index: Int, sure: SureSurvey, request: Request) -> 
   proved require sure.is_valid(), request.side >= 1
   proved require 0 <= used.x <= sure.survey.terrain.width - request.side,
     0 <= used.y <= sure.survey.terrain.height - request.side
-  claim succeeds == can_be_kept(used, sure.survey, request)
+  claim succeeds == is_level_ground(used.area(request.side), sure.survey, request)
   claim if succeeds {
-    is_at(result, used) and would_do_but_for_sun(result, sure, request)
+    is_at(result, used) and would_do_if_kept(result, sure, request)
   }
 
   square = square_at(sure, used.x, used.y, request.side)
   patch = patches.patch_at(used.x, used.y, square.ground)
+  prove sure.survey.has_relief(used.area(request.side), patch.relief)
   if square.ground.has_unusable { fail :site_unusable(index) }
   if patch.relief > request.max_relief { fail :site_not_level(index) }
 

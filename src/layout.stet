@@ -1,6 +1,6 @@
 // Places sites on a map so that no two overlap.
 
-import ./patches { Patch, Site, are_apart, is_on_map, overlap }
+import ./patches { Patch, Site, are_apart, overlap }
 import ./terrain { Side, Terrain }
 
 // The sites that have been placed so far, in that order, and the cells that they cover.
@@ -51,7 +51,7 @@ pub fn Layout.has_room_for(self, patch: Patch) -> Bool {
 }
 
 fn Layout.is_free(self, patch: Patch) -> Bool {
-  proved require is_on_map(patch, @side, @width, @height)
+  proved require patch.area(@side).is_on_map(@width, @height)
   claim result == is_clear_of(patch, @sites, @side)
 
   // Squares of one size can't overlap without covering a corner.
@@ -66,7 +66,7 @@ fn Layout.is_free(self, patch: Patch) -> Bool {
 
 // Adds a site, or returns false if it would overlap another.
 pub fn Layout.place(edit self, site: T) -> Bool {
-  proved require is_on_map(site.ground(), @side, @width, @height)
+  proved require site.ground().area(@side).is_on_map(@width, @height)
   claim result == is_clear_of(site.ground(), old @sites, @side)
   claim @sites == if result { old @sites + [site] } else { old @sites }
 
@@ -79,7 +79,7 @@ pub fn Layout.place(edit self, site: T) -> Bool {
 }
 
 fn occupy(edit taken: [Bool], width: Side, patch: Patch, side: Int) {
-  proved require side >= 1, is_on_map(patch, side, width, taken.size / width)
+  proved require side >= 1, patch.area(side).is_on_map(width, taken.size / width)
   claim every cell, is_taken in taken {
     is_taken == ((old taken)[cell] or covers(patch, side, width, cell))
   }

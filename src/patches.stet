@@ -16,6 +16,11 @@ pub data Request {
 
 pub fn Request.is_valid(self) -> Bool { @side >= 2 and @max_relief >= 0 and @count >= 0 }
 
+// What every ranking needs of its input.
+pub spec fn is_valid_input(survey: Survey, request: Request) -> Bool {
+  survey.is_valid() and request.side >= 2 and request.max_relief >= 0 and request.count >= 0
+}
+
 pub data Patch {
   // The column and the row of its northwest cell.
   x: Int,
@@ -58,22 +63,7 @@ pub Patch is Site {
   }
 }
 
-pub spec fn is_on_map(patch: Patch, side: Int, width: Int, height: Int) -> Bool {
-  0 <= patch.x <= width - side and 0 <= patch.y <= height - side
-}
-
-// What's outside the grid counts as marked.
-spec fn mark_at(mask: [u8], width: Int, x: Int, y: Int) -> u8 { mask.get(y * width + x) else 1 }
-
-pub spec fn avoids(patch: Patch, side: Int, width: Int, mask: [u8]) -> Bool {
-  every y in patch.y..patch.y + side {
-    every x in patch.x..patch.x + side { mark_at(mask, width, x, y) == 0 }
-  }
-}
-
-pub spec fn overlap(a: Patch, b: Patch, side: Int) -> Bool {
-  (a.x - b.x).abs() < side and (a.y - b.y).abs() < side
-}
+pub spec fn overlap(a: Patch, b: Patch, side: Int) -> Bool { a.area(side).overlaps(b.area(side)) }
 
 pub spec fn are_apart<T: Site>(patches: [T], side: Int) -> Bool {
   every i, a in patches {
@@ -81,22 +71,29 @@ pub spec fn are_apart<T: Site>(patches: [T], side: Int) -> Bool {
   }
 }
 
-// It would do by itself.
-pub spec fn is_site(patch: Patch, survey: Survey, request: Request) -> Bool {
+// It's on the map, has no excluded or missing cell, and is as level as the request asks.
+pub spec fn is_level_ground(area: Area, survey: Survey, request: Request) -> Bool {
   opaque
-  is_level_ground(patch, survey, request) and patch.total_minutes > 0
+  area.is_on_map(survey.terrain.width, survey.terrain.height)
+    and not survey.has_unusable(area)
+    and any relief: u32 {
+      survey.has_relief(area, relief) and relief <= request.max_relief
+    }
 }
 
-// It's level and has no missing or excluded cell, and its relief, total and mark are those of its
-// cells.
-pub spec fn is_level_ground(patch: Patch, survey: Survey, request: Request) -> Bool {
+// It's on such ground, and its relief, total and mark are those of its cells.
+pub spec fn would_do_but_for_sun(patch: Patch, survey: Survey, request: Request) -> Bool {
   area = patch.area(request.side)
-  is_on_map(patch, request.side, survey.terrain.width, survey.terrain.height)
-    and not survey.has_unusable(area)
-    and (any lowest: i32 { survey.spans(area, lowest, Int(lowest) + patch.relief) })
-    and patch.relief <= request.max_relief
+  is_level_ground(area, survey, request)
+    and survey.has_relief(area, patch.relief)
     and patch.total_minutes == survey.minutes_in(area)
     and patch.is_uncertain == survey.has_uncertain(area)
+}
+
+// It also gets some sun, and so would do by itself.
+pub spec fn is_site(patch: Patch, survey: Survey, request: Request) -> Bool {
+  opaque
+  would_do_but_for_sun(patch, survey, request) and patch.total_minutes > 0
 }
 
 pub fn patch_at(x: Int, y: Int, square: Summary) -> Patch {

@@ -1,7 +1,7 @@
 // Chooses the best of a ranking's candidates. All three rankings do it this way.
 
 import ./layout { Layout }
-import ./patches { Site, are_apart, is_on_map, overlap }
+import ./patches { Site, are_apart, overlap }
 
 pub spec fn are_ranked<T: Site>(sites: [T]) -> Bool {
   every j in 0..sites.size {
@@ -36,7 +36,7 @@ pub fn choose<T: Site>(take candidates: List<T>, take layout: Layout<T>, count: 
   spec side = old layout.side
   proved require layout.sites.size <= count
   proved require every site in candidates {
-    is_on_map(site.ground(), layout.side, layout.width, layout.height)
+    site.ground().area(layout.side).is_on_map(layout.width, layout.height)
   }
 
   claim result.size <= count and are_apart(result, side) and are_ranked(result)

@@ -1,6 +1,6 @@
 // Says what a ranking by sure minutes lists, and which patches would do for it.
 
-import ./patches { Patch, Request, Site, is_site }
+import ./patches { Patch, Request, Site, is_site, is_valid_input }
 import ./problem { Problem }
 import ./sure_survey { SureSurvey }
 
@@ -38,17 +38,15 @@ pub spec fn is_sure_site(site: SurePatch, sure: SureSurvey, request: Request) ->
     and sure.has_least_throughout(site.patch.area(request.side))
 }
 
-pub spec fn is_valid_input(sure: SureSurvey, request: Request) -> Bool {
-  sure.is_valid()
-    and request.side >= 2
-    and request.max_relief >= 0
-    and request.count >= 0
+pub spec fn is_valid_sure_input(sure: SureSurvey, request: Request) -> Bool {
+  is_valid_input(sure.survey, request)
     and sure.least >= 0
+    and sure.sure_minutes.size == sure.survey.minutes.size
     and every cell, total in sure.sure_minutes { total <= sure.survey.minutes[cell] }
 }
 
 pub fn input_problem(sure: SureSurvey, request: Request) -> Problem? {
-  claim (result is none) == is_valid_input(sure, request)
+  claim (result is none) == is_valid_sure_input(sure, request)
 
   SureSurvey { survey, sure_minutes, least } = sure
   if survey.problem() is some(problem) { return problem }

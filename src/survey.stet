@@ -99,19 +99,27 @@ pub spec fn Survey.has_uncertain(self, area: Area) -> Bool {
   }
 }
 
-spec fn Survey.is_unusable(self, x: Int, y: Int) -> Bool {
-  @terrain.elevation(x, y) == missing or @excluded.get(y * @terrain.width + x) != 0
+spec fn Survey.is_excluded(self, x: Int, y: Int) -> Bool {
+  @excluded.get(y * @terrain.width + x) != 0
 }
 
-// One of the area's cells is missing or excluded.
-pub spec fn Survey.has_unusable(self, area: Area) -> Bool {
+pub spec fn Survey.has_excluded(self, area: Area) -> Bool {
   any y in area.north..area.south {
-    any x in area.west..area.east { @is_unusable(x, y) }
+    any x in area.west..area.east { @is_excluded(x, y) }
   }
 }
 
+pub spec fn Survey.has_unusable(self, area: Area) -> Bool {
+  @has_excluded(area) or @has_elevation(area, missing)
+}
+
+// The area's highest cell is that far above its lowest.
+pub spec fn Survey.has_relief(self, area: Area, relief: Int) -> Bool {
+  any lowest: i32 { @spans(area, lowest, Int(lowest) + relief) }
+}
+
 // These are the elevations of the area's lowest and highest cells.
-pub spec fn Survey.spans(self, area: Area, lowest: Int, highest: Int) -> Bool {
+spec fn Survey.spans(self, area: Area, lowest: Int, highest: Int) -> Bool {
   @has_elevation(area, lowest)
     and @has_elevation(area, highest)
     and every y in area.north..area.south {
