@@ -1,4 +1,5 @@
 import ./compass { max_directions }
+import ./packing { toward_sun }
 import ./samples { Landscape, terrain_of }
 import ./sweep
 
@@ -19,7 +20,7 @@ fn expect_plain_paces(fan: Fan, width: Int, elevations: [i32]) {
     lefts = sweep.sweep(terrain_of(width, alone), fan.left, fan.right, 0)
     rights = sweep.sweep(terrain_of(width, alone), fan.right, fan.right, 0)
     for cell in 0..elevations.size {
-      if sweep.merged(lefts[cell], rights[cell], true).is_uncertain {
+      if toward_sun(lefts[cell], rights[cell], true).is_uncertain {
         paces = max((hole % width - cell % width).abs(), (hole / width - cell / width).abs())
         nearest[cell] = min(nearest[cell], paces)
       }

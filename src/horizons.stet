@@ -4,9 +4,10 @@ import parallel
 import ./ceiling { angles_in, are_angles, is_high_enough, is_too_low }
 import ./compass { Azimuths, DirectionCount }
 import ./fan { Fan }
+import ./packing { Horizon, Packed }
 import ./problem { Problem }
 import ./sight { Sight }
-import ./sweep { Horizon, Packed }
+import ./sweep
 import ./terrain { Side, Terrain }
 
 // Every cell's horizon in every direction. It takes two bytes for each, or six with a ceiling, and
@@ -146,20 +147,20 @@ export fn Horizons.at(self, x: Int, y: Int, direction: Int) -> Horizon? {
 
   if not (0 <= x < @width and 0 <= y < @height) { return none }
   grid = try @grids.get(direction)
-  sweep.unpack(grid[y * @width + x])
+  packing.unpack(grid[y * @width + x])
 }
 
 // A cell's computed horizon, as claims speak of it.
 pub spec fn Horizons.angle(self, cell: Int, direction: Int) -> Int {
-  sweep.angle_in(@grids[direction][cell])
+  packing.angle_in(@grids[direction][cell])
 }
 
 pub spec fn Horizons.is_marked(self, cell: Int, direction: Int) -> Bool {
-  sweep.is_marked(@grids[direction][cell])
+  packing.is_marked(@grids[direction][cell])
 }
 
 pub spec fn Horizons.is_wedge_marked(self, cell: Int, direction: Int) -> Bool {
-  sweep.is_wedge_marked(@grids[direction][cell])
+  packing.is_wedge_marked(@grids[direction][cell])
 }
 
 pub spec fn Horizons.sight(self, terrain: Terrain, cell: Int, direction: Int) -> Sight {

@@ -4,8 +4,8 @@ import parallel
 import ./angles { full_turn, right_angle }
 import ./compass { is_beside, is_in_wedge }
 import ./horizons { Horizons }
+import ./packing { Packed }
 import ./problem { Problem }
-import ./sweep { Packed }
 
 // The most that a cell of the minutes grid can hold.
 export const max_minutes = 65_535
@@ -170,7 +170,7 @@ simd fn add_sun(
   proved require every total in minutes { total + duration <= max_minutes }
 
   for i in 0..minutes.size {
-    horizon = sweep.merged(before[i], after[i], is_between)
+    horizon = packing.toward_sun(before[i], after[i], is_between)
     minutes[i] += if altitude > horizon.angle { duration } else { 0 }
     uncertain[i] = if horizon.is_uncertain { 1 } else { uncertain[i] }
   }

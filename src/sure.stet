@@ -4,8 +4,8 @@ import parallel
 import ./angles { right_angle }
 import ./compass { Flanks, is_in_wedge }
 import ./horizons { Horizons }
+import ./packing { Packed }
 import ./sunlight { Sun, is_in_doubt, is_lit, is_valid_table, max_minutes, tile_size }
-import ./sweep { Packed }
 
 // There's a ceiling, and the sun is above the cell's angle to it, on the line or in the wedge where
 // the sun stands.
@@ -114,7 +114,7 @@ simd fn add_sun(
   proved require every total in minutes { total + duration <= max_minutes }
 
   for i in 0..minutes.size {
-    horizon = sweep.merged(before[i], after[i], is_between)
+    horizon = packing.toward_sun(before[i], after[i], is_between)
     highest = if horizon.is_uncertain { max(horizon.angle, ceiling[i]) } else { horizon.angle }
     minutes[i] += if altitude > highest { duration } else { 0 }
   }

@@ -16,57 +16,17 @@ import ./angles { right_angle }
 import ./compass { Offset, Step }
 import ./hull { Hull, Point }
 import ./margin
+import ./packing { Packed, angle_in, is_marked, is_wedge_marked, pack, raised }
 import ./sight { Sight }
 import ./terrain { Side, Terrain, max_side, missing }
 
 part proofs/frame, proofs/line, proofs/wedge
-
-// What a cell sees in one direction.
-pub data Horizon {
-  // How far the skyline is above level, in hundredths of a degree, rounded up.
-  angle: u16,
-  // The sight line touches a missing cell, or leaves the map within the edge margin. So the true
-  // skyline may be higher.
-  is_uncertain: Bool,
-}
-
-// A Horizon in two bytes, since one is kept for every cell and direction. Its flag is the low bit,
-// and the next says whether the wedge beside it has a hole.
-pub type Packed = u16
-
-// Claims read one by these, which the code doesn't use.
-pub spec fn angle_in(packed: Packed) -> Int { packed / 4 }
-pub spec fn is_marked(packed: Packed) -> Bool { packed % 2 == 1 }
-pub spec fn is_wedge_marked(packed: Packed) -> Bool { packed % 4 >= 2 }
 
 pub spec fn is_horizon(packed: Packed, sight: Sight, next: Step, edge_margin: Int) -> Bool {
   require sight.terrain.width > 0
 
   sight.has_horizon(angle_in(packed), is_marked(packed), edge_margin)
     and sight.has_wedge(next, is_wedge_marked(packed))
-}
-
-fn pack(angle: Int, is_uncertain: Bool, wedge_has_hole: Bool) -> Packed {
-  require 0 <= angle <= right_angle
-
-  u16(4 * angle + 2 * Int(wedge_has_hole) + Int(is_uncertain))
-}
-
-pub fn unpack(packed: Packed) -> Horizon {
-  claim result.angle == angle_in(packed) and result.is_uncertain == is_marked(packed)
-
-  Horizon { angle: packed / 4, is_uncertain: packed % 2 == 1 }
-}
-
-// The horizon that holds for a sun, given those in the nearest direction on each side of it. The
-// flags are merged as bits, since this runs for every cell and sun.
-pub fn merged(before: Packed, after: Packed, is_in_wedge: Bool) -> Horizon {
-  claim result.angle == max(angle_in(before), angle_in(after))
-  claim result.is_uncertain
-    == (is_marked(before) or is_marked(after) or (is_in_wedge and is_wedge_marked(before)))
-
-  flags: u16 = if is_in_wedge { 0b11 } else { 0b01 }
-  Horizon { angle: max(before, after) / 4, is_uncertain: ((before & flags) | (after & 0b01)) != 0 }
 }
 
 // Returns the horizon of each cell, looking along `step`. It's uncertain if the sight line touches
@@ -95,9 +55,6 @@ pub fn sweep(terrain: Terrain, step: Step, next: Step, edge_margin: Int) -> List
 
   horizons
 }
-
-// Keeps a horizon's marks, and takes the other's angle if that's higher.
-fn raised(packed: Packed, other: Packed) -> Packed { max(packed, other) / 4 * 4 + packed % 4 }
 
 // This is to the right of every cell.
 const no_hole = Int.max_value()

@@ -1,5 +1,6 @@
 import random
 import ./compass { DirectionCount, max_directions }
+import ./packing { Horizon, unpack }
 import ./samples { Landscape, Sample, SmallSide, terrain_of }
 
 const east = Step { east: 1, north: 0 }
