@@ -386,7 +386,7 @@ proof fn hole_under_line_is_counted(line: Sight, pace: Int, outlook: Outlook, x:
   require line.step == outlook.fan.left or line.step == outlook.fan.right
 
   spec center = Way { east: x - line.x, north: line.y - y }
-  spec gap = center.paces() - 1
+  spec gap = center.extent() - 1
   claim 0 <= gap < max_side and outlook.has_unknown_at(gap)
   claim gap * line.paces < pace * line.step.paces()
 

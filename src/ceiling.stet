@@ -2,7 +2,7 @@
 
 import ./angles { right_angle }
 import ./compass { Offset, Step }
-import ./fan { Fan, no_hole }
+import ./fan { Fan, out_of_reach }
 import ./margin
 import ./sight { Sight }
 import ./terrain { Side, Terrain, max_side, missing }
@@ -62,7 +62,7 @@ pub spec data Outlook { terrain: Terrain, x: Int, y: Int, fan: Fan, edge_margin:
 pub spec fn Outlook.has_unknown_at(self, gap: Int) -> Bool {
   opaque
   (any center: Way {
-    @fan.sees_hole(@terrain, @x, @y, center) and center.paces() == gap + 1
+    @fan.sees_hole(@terrain, @x, @y, center) and center.extent() == gap + 1
   })
     or @sight(@fan.left).ends_after(gap, @edge_margin)
     or @sight(@fan.right).ends_after(gap, @edge_margin)
@@ -140,7 +140,12 @@ pub fn angles_in(terrain: Terrain, fan: Fan, edge_margin: Int, ceiling: i32) -> 
       cell = y * terrain.width + x
       if terrain.elevations[cell] == missing { continue }
 
-      to_hole = if paces_to_holes[cell] == no_hole { no_gap } else { Int(paces_to_holes[cell]) - 1 }
+      to_hole = if paces_to_holes[cell] == out_of_reach {
+        no_gap
+      } else {
+        Int(paces_to_holes[cell]) - 1
+      }
+
       to_left_edge = gap_to_edge(terrain, x, y, fan.left, left_margin, proof_only(edge_margin))
       to_right_edge = gap_to_edge(terrain, x, y, fan.right, right_margin, proof_only(edge_margin))
       gap = min(to_hole, min(to_left_edge, to_right_edge))

@@ -41,10 +41,10 @@ pub spec fn Fan.sees_hole(self, terrain: Terrain, x: Int, y: Int, center: Way) -
 pub spec fn Fan.is_nearest_hole(self, paces: Int, terrain: Terrain, x: Int, y: Int) -> Bool {
   opaque
   (every center: Way {
-    if @sees_hole(terrain, x, y, center) { paces <= center.paces() }
+    if @sees_hole(terrain, x, y, center) { paces <= center.extent() }
   })
-    and (paces == no_hole or any center: Way {
-      @sees_hole(terrain, x, y, center) and center.paces() == paces
+    and (paces == out_of_reach or any center: Way {
+      @sees_hole(terrain, x, y, center) and center.extent() == paces
     })
 }
 
@@ -94,7 +94,7 @@ fn Fan.tip(self, terrain: Terrain) -> List<Shift> {
   reach = @left.paces() + @right.paces()
   (columns, rows) = (min(reach, terrain.width - 1), min(reach, terrain.height - 1))
   prove every center: Way {
-    if @is_in_tip(center) { center.paces() <= reach }
+    if @is_in_tip(center) { center.extent() <= reach }
   } by {
     way.fan_repeats(along(@left), along(@right), center)
   }
@@ -122,11 +122,12 @@ fn Fan.tip(self, terrain: Terrain) -> List<Shift> {
   tip
 }
 
-// This is farther than any cell is from another.
-pub const no_hole = max_side
+// This is farther than any cell is from another, so it stands for the paces to a hole where there's
+// none.
+pub const out_of_reach = max_side
 
 // Returns how many columns or rows each cell is from the nearest hole in its fan, whichever is
-// more, or `no_hole`. That's 0 for a missing cell.
+// more, or `out_of_reach`. That's 0 for a missing cell.
 pub fn Fan.paces_to_holes(self, terrain: Terrain) -> List<u32> {
   proved require @is_narrow(), terrain.is_valid()
   claim result.size == terrain.elevations.size
@@ -182,12 +183,12 @@ inline fn Fan.paces_from(
     return 0
   }
 
-  var nearest = no_hole
+  var nearest = out_of_reach
   for at, shift in tip {
-    invariant 0 <= nearest <= no_hole
-    invariant nearest == no_hole or @has_hole_within(nearest, terrain, x, y)
+    invariant 0 <= nearest <= out_of_reach
+    invariant nearest == out_of_reach or @has_hole_within(nearest, terrain, x, y)
     invariant every each in tip[..at] {
-      if @sees_hole(terrain, x, y, each.way()) { nearest <= each.way().paces() }
+      if @sees_hole(terrain, x, y, each.way()) { nearest <= each.way().extent() }
     }
 
     if terrain.has_hole_at(x + shift.east, y - shift.north) {
@@ -213,7 +214,7 @@ inline fn Fan.paces_after(
   proved require @is_found(found, terrain, x + step.east, y - step.north)
   claim @bounds_after(step, result, terrain, x, y)
 
-  ahead = terrain.cell_at(x + step.east, y - step.north) else return no_hole
+  ahead = terrain.cell_at(x + step.east, y - step.north) else return out_of_reach
   proof step_carries_hole(self, step, found[ahead], terrain, x, y)
   step.paces() + found[ahead]
 }

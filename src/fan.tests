@@ -7,12 +7,12 @@ test "a hole is as many paces away as the more of its columns and rows" {
   east_to_southeast = in_wedge(2, 8)
   elevations: List<i32> = [0, 0, 0, 0, missing, 0, 0, missing, 0, 0]
   expect east_to_southeast.paces_to_holes(terrain_of(5, elevations))
-    == [2, 1, 1, 1, 0, 2, 1, 0, no_hole, no_hole]
+    == [2, 1, 1, 1, 0, 2, 1, 0, out_of_reach, out_of_reach]
 }
 
 // The plain version asks the sweep which cells each hole would mark, if it were the only one.
 fn expect_plain_paces(fan: Fan, width: Int, elevations: [i32]) {
-  var nearest = List.filled(elevations.size, no_hole)
+  var nearest = List.filled(elevations.size, out_of_reach)
   for hole, elevation in elevations {
     if elevation != missing { continue }
 

@@ -56,20 +56,20 @@ pub fn sweep(terrain: Terrain, step: Step, next: Step, edge_margin: Int) -> List
   horizons
 }
 
-// This is to the right of every cell.
-const no_hole = Int.max_value()
+// This drift is to the right of every cell, so it stands for the leftmost hole until one is met.
+const far_right = Int.max_value()
 
 // Makes one pass over the map.
 fn sweep_frame(frame: Frame) -> List<Packed> {
   spec terrain = frame.terrain
   claim result.size == terrain.elevations.size
-  claim every cell in 0..result.size { frame.is_right(result, cell) }
+  claim every cell in 0..result.size { frame.is_correct(result, cell) }
 
   // A missing cell is never visited, so it keeps this horizon, which no sun clears.
   var horizons = List.filled(frame.terrain.elevations.size, pack(right_angle, true, false))
   var hull = Hull.new()
   prove every cell in 0..horizons.size {
-    if terrain.elevations[cell] == missing { frame.is_right(horizons, cell) }
+    if terrain.elevations[cell] == missing { frame.is_correct(horizons, cell) }
   } by {
     hole_is_overhead(frame, cell)
   }
@@ -78,11 +78,11 @@ fn sweep_frame(frame: Frame) -> List<Packed> {
     cell_is_on_a_line(frame, cell)
   }
 
-  var leftmost_hole = no_hole
+  var leftmost_hole = far_right
   for turn in 0..frame.last_line() - frame.first_line() + 1 {
     invariant every cell in 0..horizons.size {
       if terrain.elevations[cell] == missing or frame.turn_of(frame.line_of(cell)) < turn {
-        frame.is_right(horizons, cell)
+        frame.is_correct(horizons, cell)
       }
     }
 
@@ -261,7 +261,7 @@ fn sweep_line(
   // falls along the line, so only the first hole's center can be the leftmost.
   first_drift = line * across.drift
   drift_stride = parts * along.drift + across.reach * across.drift
-  var has_gap = frame.skirts_hole(line, start)
+  var has_passed_hole = frame.skirts_hole(line, start)
   var leftmost_hole = earlier_hole, has_met_hole = false
   hull.clear()
   spec var lane = place / parts
@@ -273,7 +273,7 @@ fn sweep_line(
 
   for at in start..end {
     invariant cell == frame.cell(at, lane) and 0 <= part < parts
-    invariant has_gap == any earlier in 0..at { frame.is_by_hole(line, earlier) }
+    invariant has_passed_hole == any earlier in 0..at { frame.is_by_hole(line, earlier) }
     invariant frame.is_leftmost_hole(leftmost_hole, turn, at)
     invariant if has_met_hole { leftmost_hole <= frame.drift(line, at) }
 
@@ -289,7 +289,7 @@ fn sweep_line(
     far = if part == 0 { near } else { elevations[cell + across.stride] }
     if near == missing or far == missing {
       prove frame.under(line, at) is none
-      has_gap = true
+      has_passed_hole = true
       if not has_met_hole and part == 0 {
         has_met_hole = true
         leftmost_hole = min(leftmost_hole, first_drift + at * drift_stride)
@@ -301,18 +301,18 @@ fn sweep_line(
       spec passed = hull.passed
       peak = hull.advance(point)
       if part == 0 {
-        has_gap = has_gap or frame.grazes_hole(line, at, cell)
-        is_uncertain = has_gap or at - start < margin_paces
+        has_passed_hole = has_passed_hole or frame.grazes_hole(line, at, cell)
+        is_uncertain = has_passed_hole or at - start < margin_paces
         angle = skyline_angle(peak, point, step_length)
         drift = first_drift + at * drift_stride
         prove frame.finds(cell, angle, is_uncertain) by {
           spec walk = Walk { frame, line, start, at, lane }
-          mark_is_right(walk)
-          angle_is_right(walk, passed, point, peak, angle)
+          mark_is_correct(walk)
+          angle_is_correct(walk, passed, point, peak, angle)
         }
 
         prove frame.sight(cell).has_wedge(frame.next, earlier_hole < drift) by {
-          wedge_is_right(frame, cell, earlier_hole)
+          wedge_is_correct(frame, cell, earlier_hole)
         }
 
         horizons[cell] = pack(angle, is_uncertain, earlier_hole < drift)

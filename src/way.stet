@@ -22,7 +22,7 @@ pub spec fn way_to(terrain: Terrain, cell: Int, other: Int) -> Way {
 }
 
 // Its columns or its rows, whichever are more.
-pub spec fn Way.paces(self) -> Int { max(@east.abs(), @north.abs()) }
+pub spec fn Way.extent(self) -> Int { max(@east.abs(), @north.abs()) }
 
 // How far a point is to the right of the line that goes this way, times this way's length.
 pub spec fn Way.aside(self, point: Way) -> Int { point.east * @north - point.north * @east }

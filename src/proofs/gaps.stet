@@ -23,7 +23,7 @@ proof fn least_gap_is_nearest(
   require is_gap_to_edge(to_left_edge, outlook.sight(fan.left), outlook.edge_margin)
   require is_gap_to_edge(to_right_edge, outlook.sight(fan.right), outlook.edge_margin)
 
-  spec to_hole = if paces_to_hole == no_hole { no_gap } else { paces_to_hole - 1 }
+  spec to_hole = if paces_to_hole == out_of_reach { no_gap } else { paces_to_hole - 1 }
   spec gap = min(to_hole, min(to_left_edge, to_right_edge))
   claim 0 <= gap <= no_gap
   claim outlook.is_known_up_to(gap) and (gap == no_gap or outlook.has_unknown_at(gap))

@@ -55,7 +55,7 @@ spec fn Frame.finds(self, cell: Int, angle: Int, is_uncertain: Bool) -> Bool {
     }
 }
 
-spec fn Frame.is_right(self, horizons: [Packed], cell: Int) -> Bool {
+spec fn Frame.is_correct(self, horizons: [Packed], cell: Int) -> Bool {
   0 <= cell < horizons.size
     and @finds(cell, angle_in(horizons[cell]), is_marked(horizons[cell]))
     and @sight(cell).has_wedge(@next, is_wedge_marked(horizons[cell]))
@@ -66,7 +66,7 @@ spec fn Frame.is_right(self, horizons: [Packed], cell: Int) -> Bool {
 spec fn Frame.has_swept(self, before: [Packed], after: [Packed], line: Int, end: Int) -> Bool {
   every cell, elevation in @terrain.elevations {
     is_passed = @line_of(cell) == line and @at_of(cell) < end and elevation != missing
-    if is_passed or @is_right(before, cell) { @is_right(after, cell) }
+    if is_passed or @is_correct(before, cell) { @is_correct(after, cell) }
   }
 }
 
@@ -173,7 +173,7 @@ proof fn hole_is_passed(walk: Walk, pace: Int) {
   }
 }
 
-proof fn mark_is_right(walk: Walk) {
+proof fn mark_is_correct(walk: Walk) {
   require walk.is_at_center()
 
   spec sight = walk.sight()
@@ -203,7 +203,7 @@ proof fn mark_is_right(walk: Walk) {
   pace_is_walked(walk, walk.at - walk.start)
 }
 
-proof fn angle_is_right(walk: Walk, passed: [Point], eye: Point, highest: Point?, angle: Int) {
+proof fn angle_is_correct(walk: Walk, passed: [Point], eye: Point, highest: Point?, angle: Int) {
   require walk.is_at_center(), walk.frame.is_profile(passed, walk.line, walk.start, walk.at)
   require eye.at == walk.at, walk.frame.under(walk.line, eye.at) == eye.height
   require hull.is_highest(highest, passed, eye)

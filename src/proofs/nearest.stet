@@ -31,16 +31,16 @@ spec fn Fan.is_found(self, found: [u32], terrain: Terrain, x: Int, y: Int) -> Bo
 }
 
 // `paces` is no more than the way to any hole that the fan after `step` accounts for, and if it's
-// not `no_hole`, some hole is that near.
+// not `out_of_reach`, some hole is that near.
 spec fn Fan.bounds_after(self, step: Step, paces: Int, terrain: Terrain, x: Int, y: Int) -> Bool {
   (every center: Way {
-    if @sees_hole(terrain, x, y, center) and @holds_after(step, center) { paces <= center.paces() }
-  }) and (paces >= no_hole or @has_hole_within(paces, terrain, x, y))
+    if @sees_hole(terrain, x, y, center) and @holds_after(step, center) { paces <= center.extent() }
+  }) and (paces >= out_of_reach or @has_hole_within(paces, terrain, x, y))
 }
 
 spec fn Fan.has_hole_within(self, paces: Int, terrain: Terrain, x: Int, y: Int) -> Bool {
   any center: Way {
-    @sees_hole(terrain, x, y, center) and center.paces() <= paces
+    @sees_hole(terrain, x, y, center) and center.extent() <= paces
   }
 }
 
@@ -50,7 +50,7 @@ proof fn step_carries_hole(fan: Fan, step: Step, paces: Int, terrain: Terrain, x
   claim fan.bounds_after(step, paces + step.paces(), terrain, x, y)
 
   prove every center: Way {
-    if fan.sees_hole(terrain, x + step.east, y - step.north, center) and center.paces() == paces {
+    if fan.sees_hole(terrain, x + step.east, y - step.north, center) and center.extent() == paces {
       fan.has_hole_within(paces + step.paces(), terrain, x, y)
     }
   } by {

@@ -13,7 +13,7 @@ pub spec fn Way.minus(self, other: Way) -> Way {
 // The sides are the same, or else `right` is clockwise from `left`, with no axis or diagonal
 // between.
 pub spec fn are_close(left: Way, right: Way) -> Bool {
-  left.paces() > 0
+  left.extent() > 0
     and (left == right
       or (left.aside(right) > 0
         and left.leads_toward(right)
@@ -25,7 +25,7 @@ pub spec fn is_in_fan_after(left: Way, right: Way, step: Way, center: Way) -> Bo
   rest = center.minus(step)
   is_in_fan(left, right, rest)
     and step.leads_toward(rest)
-    and rest.paces() + step.paces() == center.paces()
+    and rest.extent() + step.extent() == center.extent()
 }
 
 pub spec fn repeats(left: Way, right: Way, center: Way) -> Bool {
@@ -33,7 +33,7 @@ pub spec fn repeats(left: Way, right: Way, center: Way) -> Bool {
   if is_in_fan(left, right, center) {
     is_in_fan(left, right, center.plus(left))
       and is_in_fan(left, right, center.plus(right))
-      and (center.paces() <= left.paces() + right.paces()
+      and (center.extent() <= left.extent() + right.extent()
         or is_in_fan_after(left, right, left, center)
         or is_in_fan_after(left, right, right, center))
   }
@@ -136,10 +136,15 @@ proof fn fan_is_a_band(left: Way, right: Way, center: Way) {
   }
 }
 
-proof fn edges_are_in_order(left_aside: Int, left_paces: Int, right_aside: Int, right_paces: Int) {
-  require left_paces > 0, right_paces > 0, right_paces * left_aside > left_paces * right_aside
-  claim if right_aside >= -right_paces { left_aside > -left_paces }
-  claim if left_aside <= left_paces { right_aside < right_paces }
+proof fn edges_are_in_order(
+  left_aside: Int,
+  left_extent: Int,
+  right_aside: Int,
+  right_extent: Int,
+) {
+  require left_extent > 0, right_extent > 0, right_extent * left_aside > left_extent * right_aside
+  claim if right_aside >= -right_extent { left_aside > -left_extent }
+  claim if left_aside <= left_extent { right_aside < right_extent }
 }
 
 proof fn it_repeats_northward(left: Way, right: Way, center: Way) {
@@ -151,7 +156,7 @@ proof fn it_repeats_northward(left: Way, right: Way, center: Way) {
   fan_is_a_band(left, right, center.plus(right))
   fan_is_a_band(left, right, center.minus(left))
   fan_is_a_band(left, right, center.minus(right))
-  if is_in_fan(left, right, center) and center.paces() > left.paces() + right.paces() {
+  if is_in_fan(left, right, center) and center.extent() > left.extent() + right.extent() {
     band_splits(left, right, center)
   }
 }
@@ -159,11 +164,11 @@ proof fn it_repeats_northward(left: Way, right: Way, center: Way) {
 proof fn band_splits(left: Way, right: Way, center: Way) {
   require are_northerly(left, right), center.east >= 0, center.north >= 0
   require left.aside(center) >= -left.slack(), right.aside(center) <= right.slack()
-  require center.paces() > left.north + right.north
+  require center.extent() > left.north + right.north
 
   spec step = if left.aside(center.minus(right)) >= -left.slack() { right } else { left }
   spec rest = center.minus(step)
-  claim rest.east >= 0 and rest.north >= 0 and rest.paces() + step.north == center.paces()
+  claim rest.east >= 0 and rest.north >= 0 and rest.extent() + step.north == center.extent()
   claim left.aside(rest) >= -left.slack() and right.aside(rest) <= right.slack()
 
   only_a_diagonal_leans_over(right, center)

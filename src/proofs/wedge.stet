@@ -30,7 +30,7 @@ spec fn Frame.is_leftmost_hole(self, drift: Int, turn: Int, at: Int) -> Bool {
   (every hole in 0..cells {
     if @is_passed_hole(hole, turn, at) { drift <= @drift_of(hole) }
   })
-    and (drift == no_hole
+    and (drift == far_right
       or any hole in 0..cells { @is_passed_hole(hole, turn, at) and drift == @drift_of(hole) })
 }
 
@@ -77,7 +77,7 @@ proof fn leftmost_moves_on(walk: Walk, part: Int, drift: Int) {
 }
 
 // Turns and drifts put two cells in the same order as the map does.
-proof fn order_is_kept(frame: Frame, cell: Int, other: Int) {
+proof fn frame_keeps_order(frame: Frame, cell: Int, other: Int) {
   require 0 <= cell < frame.terrain.elevations.size, 0 <= other < frame.terrain.elevations.size
 
   spec a = frame.sight(cell)
@@ -92,7 +92,7 @@ proof fn order_is_kept(frame: Frame, cell: Int, other: Int) {
   scaling_keeps_order(own, others, frame.along.reach)
 }
 
-proof fn wedge_is_right(frame: Frame, cell: Int, earlier_hole: Int) {
+proof fn wedge_is_correct(frame: Frame, cell: Int, earlier_hole: Int) {
   spec turn = frame.turn_of(frame.line_of(cell))
 
   require 0 <= cell < frame.terrain.elevations.size, frame.is_leftmost_hole(earlier_hole, turn, 0)
@@ -101,7 +101,7 @@ proof fn wedge_is_right(frame: Frame, cell: Int, earlier_hole: Int) {
 
   spec line = frame.sight(cell)
   cell_is_on_a_line(frame, cell)
-  prove frame.drift_of(cell) < no_hole
+  prove frame.drift_of(cell) < far_right
   prove every hole, elevation in frame.terrain.elevations {
     (x, y) = (hole % frame.terrain.width, hole / frame.terrain.width)
     frame.is_passed_hole(hole, turn, 0)
@@ -111,6 +111,6 @@ proof fn wedge_is_right(frame: Frame, cell: Int, earlier_hole: Int) {
         == (sight.rightward(frame.next, x, y) < sight.rightward(frame.next, line.x, line.y))
   } by {
     cell_is_on_a_line(frame, hole)
-    order_is_kept(frame, cell, hole)
+    frame_keeps_order(frame, cell, hole)
   }
 }
