@@ -9,6 +9,25 @@ spec fn Frame.is_over_map(self, line: Int, at: Int) -> Bool {
   0 <= at < @along.size and 0 <= @place(line, at) <= (@across.size - 1) * @along.reach
 }
 
+spec fn Frame.has_cursor(self, cursor: Cursor) -> Bool {
+  (place, parts) = (@place(cursor.line, cursor.at), @along.reach)
+  cursor.cell == @cell(cursor.at, place / parts)
+    and cursor.part == place % parts
+    and cursor.cell_stride == @along.stride + @across.reach / parts * @across.stride
+    and cursor.part_stride == @across.reach % parts
+}
+
+proof fn parts_carry(place: Int, reach: Int, parts: Int) {
+  require place >= 0, reach >= 0, parts >= 1
+
+  spec carry = Int(place % parts + reach % parts >= parts)
+  spec lane = place / parts + reach / parts + carry
+  spec part = place % parts + reach % parts - carry * parts
+  claim (place + reach) / parts == lane and (place + reach) % parts == part
+
+  division_is_unique(place + reach, parts, lane, part)
+}
+
 spec fn Frame.under(self, line: Int, at: Int) -> Int? {
   opaque
   @ground(at, @place(line, at))
