@@ -3,6 +3,7 @@
 // The tool sweeps its map with `Horizons.new`, in src/horizons.stet, and then makes these calls.
 
 import ./src/candidates
+import ./src/day
 import ./src/horizons { Horizons }
 import ./src/kept { SiteInUse, can_all_be_kept, is_at, is_in_use, would_do_if_kept }
 import ./src/layout { Layout }
@@ -53,7 +54,7 @@ export fn fill_sunlight(horizons: Horizons, suns: [Sun], edit minutes: [u16], ed
   if minutes.size != cells or uncertain.size != cells { fail :wrong_grid_size }
   if sunlight.table_problem(suns) is some(problem) { fail problem }
 
-  sunlight.fill(horizons, suns, edit minutes, edit uncertain)
+  day.fill(:minutes_and_marks, horizons, suns, edit minutes, edit uncertain)
 }
 
 // Fills a grid of the map's size with the minutes that unknown ground can't take away. A row of the
@@ -73,7 +74,8 @@ export fn fill_sure_minutes(horizons: Horizons, suns: [Sun], edit sure_minutes: 
   if sure_minutes.size != horizons.width * horizons.height { fail :wrong_grid_size }
   if sunlight.table_problem(suns) is some(problem) { fail problem }
 
-  sure.fill(horizons, suns, edit sure_minutes)
+  var no_marks = List<u8>()
+  day.fill(:sure_minutes, horizons, suns, edit sure_minutes, edit no_marks)
 }
 
 // Suggests patches, best first. Each is the best that doesn't overlap an earlier one, among those

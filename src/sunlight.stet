@@ -1,10 +1,9 @@
-// Totals each cell's direct sunlight, from its horizons and a table of sun positions.
+// Says what a table of sun positions is, and which minutes and marks each of its rows gives a cell.
 
-import parallel
 import ./angles { full_turn, right_angle }
-import ./compass { is_beside, is_in_wedge }
+import ./compass { Flanks, is_beside, is_in_wedge }
 import ./horizons { Horizons }
-import ./packing { Packed }
+import ./packing { Horizon, Packed, toward_sun }
 import ./problem { Problem }
 
 // The most that a cell of the minutes grid can hold.
@@ -74,76 +73,51 @@ pub spec fn is_in_doubt(horizons: Horizons, cell: Int, sun: Sun) -> Bool {
   }
 }
 
-// The whole table is applied to this many cells at a time, so that they stay in the cache.
-pub const tile_size = 4096
+// One sun that's up, with the horizons on each side of it for a run of cells.
+pub data Beam { altitude: u16, minutes: u16, is_in_wedge: Bool, before: [Packed], after: [Packed] }
 
-pub fn fill(horizons: Horizons, suns: [Sun], edit minutes: [u16], edit uncertain: [u8]) {
-  proved require is_valid_table(suns), uncertain.size == minutes.size
-  proved require minutes.size == horizons.width * horizons.height
+pub inline fn Beam.new(
+  horizons: Horizons,
+  sun: Sun,
+  flanks: Flanks,
+  start: Size,
+  end: Size,
+) -> Beam {
+  proved require 0 < sun.altitude <= right_angle, 0 <= sun.minutes <= max_minutes
+  proved require max(flanks.before, flanks.after) < horizons.grids.size
+  proved require start <= end <= horizons.width * horizons.height
 
-  parallel.each_index(minutes.size.ceil_div(tile_size), tile => {
-    fill_tile(
-      horizons,
-      suns,
-      tile * tile_size,
-      edit minutes.chunk_up_to(tile, tile_size),
-      edit uncertain.chunk_up_to(tile, tile_size),
-    )
-  })
+  Beam {
+    altitude: u16(sun.altitude),
+    minutes: u16(sun.minutes),
+    is_in_wedge: flanks.before != flanks.after,
+    before: horizons.grids[flanks.before][start..end],
+    after: horizons.grids[flanks.after][start..end],
+  }
 }
 
-fn fill_tile(
-  horizons: Horizons,
-  suns: [Sun],
-  start: Size,
-  edit minutes: [u16],
-  edit uncertain: [u8],
-) {
-  proved require is_valid_table(suns), uncertain.size == minutes.size
-  proved require start + minutes.size <= horizons.width * horizons.height
-  claim every i, total in minutes { total == suns.sum(sun => credit(horizons, start + i, sun)) }
-  claim every i, mark in uncertain {
-    mark == Int(suns.any(sun => is_in_doubt(horizons, start + i, sun)))
-  }
+internal inline fn Beam.horizon(self, i: Int) -> Horizon {
+  toward_sun(@before[i], @after[i], @is_in_wedge)
+}
 
-  minutes.fill(0)
-  uncertain.fill(0)
-  end = start + minutes.size
-  for row, sun in suns {
-    // The totals are right for the rows so far.
-    invariant every i, total in minutes {
-      total == suns[..row].sum(each => credit(horizons, start + i, each))
-    }
+pub fn Beam.minutes_above(self, angle: u16) -> u16 {
+  if @altitude > angle { @minutes } else { 0 }
+}
 
-    invariant every total in minutes { total <= suns[..row].sum(each => each.minutes) }
-    invariant every i, mark in uncertain {
-      mark == Int(suns[..row].any(each => is_in_doubt(horizons, start + i, each)))
-    }
+pub simd fn add_minutes_and_marks(beam: Beam, edit minutes: [u16], edit uncertain: [u8]) {
+  require beam.before.size == minutes.size, beam.after.size == minutes.size
+  require uncertain.size == minutes.size
+  proved require every total in minutes { total + beam.minutes <= max_minutes }
 
-    prove every i in 0..minutes.size { flanks_decide(horizons, start + i, sun) } by {
-      only_flanks_matter(horizons, start + i, sun)
-    }
-
-    if sun.altitude <= 0 { continue }
-
-    flanks = compass.flanks(horizons.azimuths, sun.azimuth)
-    before = horizons.grids[flanks.before][start..end]
-    after = horizons.grids[flanks.after][start..end]
-    is_between = flanks.before != flanks.after
-    add_sun(
-      u16(sun.altitude),
-      u16(sun.minutes),
-      is_between,
-      before,
-      after,
-      edit minutes,
-      edit uncertain,
-    )
+  for i in 0..minutes.size {
+    horizon = beam.horizon(i)
+    minutes[i] += beam.minutes_above(horizon.angle)
+    uncertain[i] = if horizon.is_uncertain { 1 } else { uncertain[i] }
   }
 }
 
 pub spec fn flanks_decide(horizons: Horizons, cell: Int, sun: Sun) -> Bool {
-  compass.Flanks { before, after } = compass.flanks(horizons.azimuths, sun.azimuth)
+  Flanks { before, after } = compass.flanks(horizons.azimuths, sun.azimuth)
   highest = max(horizons.angle(cell, before), horizons.angle(cell, after))
   has_mark = horizons.is_marked(cell, before)
     or horizons.is_marked(cell, after)
@@ -152,26 +126,7 @@ pub spec fn flanks_decide(horizons: Horizons, cell: Int, sun: Sun) -> Bool {
     and is_in_doubt(horizons, cell, sun) == (sun.altitude > 0 and has_mark)
 }
 
-proof fn only_flanks_matter(horizons: Horizons, cell: Int, sun: Sun) {
+pub proof fn only_flanks_matter(horizons: Horizons, cell: Int, sun: Sun) {
   require 0 <= cell < horizons.width * horizons.height
   claim flanks_decide(horizons, cell, sun)
-}
-
-simd fn add_sun(
-  altitude: u16,
-  duration: u16,
-  is_between: Bool,
-  before: [Packed],
-  after: [Packed],
-  edit minutes: [u16],
-  edit uncertain: [u8],
-) {
-  require before.size == minutes.size, after.size == minutes.size, uncertain.size == minutes.size
-  proved require every total in minutes { total + duration <= max_minutes }
-
-  for i in 0..minutes.size {
-    horizon = packing.toward_sun(before[i], after[i], is_between)
-    minutes[i] += if altitude > horizon.angle { duration } else { 0 }
-    uncertain[i] = if horizon.is_uncertain { 1 } else { uncertain[i] }
-  }
 }
