@@ -256,6 +256,29 @@ proof fn angle_is_correct(walk: Walk, passed: [Point], eye: Point, highest: Poin
   }
 }
 
+proof fn sight_is_found(
+  walk: Walk,
+  passed: [Point],
+  eye: Point,
+  highest: Point?,
+  angle: Int,
+  is_uncertain: Bool,
+) {
+  spec frame = walk.frame
+  spec has_passed_hole = any at in 0..walk.at + 1 { frame.is_by_hole(walk.line, at) }
+
+  require walk.is_at_center(), frame.is_profile(passed, walk.line, walk.start, walk.at)
+  require eye.at == walk.at, frame.under(walk.line, eye.at) == eye.height
+  require hull.is_highest(highest, passed, eye), is_angle_to(angle, highest, eye, frame.step_length)
+  require is_uncertain == (has_passed_hole or walk.at - walk.start < frame.margin_paces)
+
+  claim frame.finds(frame.cell(walk.at, walk.lane), angle, is_uncertain)
+
+  cell_is_on_map(frame, walk.at, walk.lane)
+  mark_is_correct(walk)
+  angle_is_correct(walk, passed, eye, highest, angle)
+}
+
 spec fn is_angle_to(angle: Int, highest: Point?, eye: Point, step_length: F64) -> Bool {
   if highest is some(peak) and peak.height > eye.height {
     angles.of_slope(peak.height - eye.height, eye.at - peak.at, step_length) == angle

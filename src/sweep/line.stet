@@ -34,10 +34,10 @@ fn sweep_line(
     invariant frame.has_swept(old horizons, horizons, line, at)
 
     spec walk = Walk { frame, line, start, at, lane: frame.place(line, at) / frame.along.reach }
-
     proof line_passes(walk, cursor.part)
     proof leftmost_moves_on(walk, cursor.part, wedges.leftmost_hole)
     proof hole_is_under(frame, line, at)
+
     if cursor.height(frame) is some(height) {
       spec passed = hull.passed
       eye = Point { at, height }
@@ -46,15 +46,8 @@ fn sweep_line(
         has_passed_hole = has_passed_hole or frame.grazes_hole(line, at, cursor.cell)
         is_uncertain = has_passed_hole or at - start < margin_paces
         angle = skyline_angle(peak, eye, step_length)
-        prove frame.finds(cursor.cell, angle, is_uncertain) by {
-          mark_is_correct(walk)
-          angle_is_correct(walk, passed, eye, peak, angle)
-        }
-
-        prove frame.sight(cursor.cell).has_wedge(frame.next, wedges.has_hole(at)) by {
-          wedge_is_correct(frame, cursor.cell, earlier_hole)
-        }
-
+        proof sight_is_found(walk, passed, eye, peak, angle, is_uncertain)
+        proof wedge_is_correct(frame, cursor.cell, earlier_hole)
         horizons[cursor.cell] = pack(angle, is_uncertain, wedges.has_hole(at))
       }
     } else {
