@@ -49,9 +49,9 @@ pub SureSurvey is Grids {
 }
 
 pub spec fn SureSurvey.sure_minutes_in(self, area: Area) -> Int {
-  area.total(@sure_minutes, @width())
+  area.total(@sure_minutes, @survey.terrain.width)
 }
 
 pub spec fn SureSurvey.has_least_throughout(self, area: Area) -> Bool {
-  area.has_throughout(@least, @sure_minutes, @width())
+  area.has_throughout(@least, @sure_minutes, @survey.terrain.width)
 }
