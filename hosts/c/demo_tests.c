@@ -103,15 +103,15 @@ static void test_every_cell_in_random_land(void) {
   }
 }
 
-// test/hosts.sh copies the example out of README.md. It keeps two of the demo's own sites.
-static void test_readme_example(void) {
+// test/hosts.sh copies this example out of README.md. It keeps two of the demo's own sites.
+static void test_readme_keeping_sites(void) {
   sunhours_Survey survey = {
     .terrain = {WIDTH, HEIGHT, CELL_SIZE, {elevations, CELLS}},
     .minutes = {minutes, CELLS},
     .uncertain = {uncertain, CELLS},
     .excluded = {excluded, CELLS},
   };
-#include "readme_example.h"
+#include "readme_keeping.h"
   EXPECT(ranked.kind == sunhours_SurePatchListOrProblem_ok && ranked.ok.size == SITES);
   for (int i = 0; i < SITES; i++) {
     EXPECT(ranked.ok.data[i].patch.x == printed[i].x && ranked.ok.data[i].patch.y == printed[i].y);
@@ -127,6 +127,6 @@ int main(void) {
   test_every_cell_in_random_land();
   test_sites_under_ceiling(2);
   test_sites_under_ceiling(32);
-  test_readme_example();
+  test_readme_keeping_sites();
   puts("The demo's tests passed.");
 }
