@@ -78,16 +78,16 @@ fn fill_tile(
     }
 
     invariant every total in minutes { total <= suns[..row].sum(each => each.minutes) }
+
+    // So are the marks.
     invariant every i, mark in uncertain {
       mark == Int(suns[..row].any(each => is_in_doubt(horizons, start + i, each)))
     }
 
+    // Of all the directions, only the two beside the sun matter.
     prove every i in 0..minutes.size {
       sunlight.flanks_decide(horizons, start + i, sun)
         and sure.flanks_pick_ceiling(horizons, start + i, sun)
-    } by {
-      sunlight.only_flanks_matter(horizons, start + i, sun)
-      sure.only_one_ceiling_matters(horizons, start + i, sun)
     }
 
     if sun.altitude <= 0 { continue }

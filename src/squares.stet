@@ -61,6 +61,8 @@ internal fn runs<G: Grids>(
     var head = items[next_block]
     for start in block + 1..min(next_block, count - length + 1) {
       invariant every i in 0..start { grids.has_summary(band.part(i, i + length), items[i]) }
+
+      // The head has the next block's items that the last run reached, or else its first.
       invariant grids.has_summary(
         band.part(next_block, max(start + length - 1, next_block + 1)),
         head,

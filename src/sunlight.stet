@@ -125,8 +125,3 @@ pub spec fn flanks_decide(horizons: Horizons, cell: Int, sun: Sun) -> Bool {
   is_lit(horizons, cell, sun) == (sun.altitude > highest)
     and is_in_doubt(horizons, cell, sun) == (sun.altitude > 0 and has_mark)
 }
-
-pub proof fn only_flanks_matter(horizons: Horizons, cell: Int, sun: Sun) {
-  require 0 <= cell < horizons.width * horizons.height
-  claim flanks_decide(horizons, cell, sun)
-}

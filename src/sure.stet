@@ -66,8 +66,3 @@ pub spec fn flanks_pick_ceiling(horizons: Horizons, cell: Int, sun: Sun) -> Bool
     == (horizons.ceilings.get(before) is some(angles)
       and sun.altitude > if before == after { angles.on_line[cell] } else { angles.in_wedge[cell] })
 }
-
-pub proof fn only_one_ceiling_matters(horizons: Horizons, cell: Int, sun: Sun) {
-  require 0 <= cell < horizons.width * horizons.height
-  claim flanks_pick_ceiling(horizons, cell, sun)
-}

@@ -24,8 +24,6 @@ proof fn parts_carry(place: Int, reach: Int, parts: Int) {
   spec lane = place / parts + reach / parts + carry
   spec part = place % parts + reach % parts - carry * parts
   claim (place + reach) / parts == lane and (place + reach) % parts == part
-
-  division_is_unique(place + reach, parts, lane, part)
 }
 
 spec fn Frame.under(self, line: Int, at: Int) -> Int? {
