@@ -205,8 +205,8 @@ old, and by old ones it may suggest a site in full shade as sure.
 
 ## Limits
 - **Heights are read only on the swept lines.** A known peak that lies wholly between two of them
-  takes no sun and leaves no mark, and a slope may be steepest there.
-- **Between two directions, the higher horizon holds.**
+  takes no sun and leaves no mark, and a slope may be steepest there. The remedy is more directions.
+- **Between two directions, the higher horizon holds,** even if the ground toward the sun is lower.
 - **A sun whose azimuth is exactly a direction's stands on that one line,** for both its minutes and
   its mark. The two may differ by 0.005°, which is 9 cm for each kilometer, so the sun's own line
   can clip a distant hole without a mark.
@@ -219,7 +219,8 @@ old, and by old ones it may suggest a site in full shade as sure.
 - **Sure minutes allow only for holes and the margin.** The limits above hold for them too, so sun
   that's counted as sure can still be hidden.
 - **One hole can mark much of a map.** If the sun stands between two sight lines, a hole whose
-  center lies between them marks the cell from any distance.
+  center lies between them marks the cell from any distance. A horizon that you read speaks only of
+  its own line, and so may be certain though its cell isn't.
 - **One ceiling stands over all unknown ground,** and rises sheer at the map's edge. So a low cell
   near a hole or an edge has few sure minutes from that side.
 - **An uncertain patch may be suggested,** with its mark, and may even come first. To go by the
@@ -229,10 +230,10 @@ old, and by old ones it may suggest a site in full shade as sure.
 
 ## Time and memory
 Horizons take two bytes for each cell and direction. On four cores, a map of 2,500 x 2,500 cells is
-swept in about 3 s with 32 directions (450 MB), or 10 s with 64 (850 MB).
-The time grows with the square of the directions, to 40 s with 128 and 5 minutes with 360.
-Totaling a day and ranking the best 20 patches then take about 0.3 s each, and ranking needs about
-300 MB more. Sweeping and totaling use all cores, unless you call `sunhours_limit_threads`.
+swept in about 3 s with 32 directions (450 MB), or 10 s with 64 (850 MB). The time grows with the
+square of the directions, to 40 s with 128 and 5 minutes with 360. Totaling a day and ranking the
+best 20 patches then take about 0.3 s each, and ranking needs about 300 MB more. Sweeping and
+totaling use all cores, unless you call `sunhours_limit_threads`.
 
 With a ceiling, horizons take six bytes (2.5 GB for that map in 64 directions), and sweeping takes
 about twice as long, or nearly three times on level ground, however many holes there are. Totaling
